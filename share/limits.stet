@@ -2,3 +2,7 @@
 
 // How many editors from other shifts it takes to ratify a ruling.
 pub const quorum = 2
+
+// How long a ruling can stay in force on one editor's word.
+pub const max_provisional_days = 7
+pub const max_provisional_time = 24h * max_provisional_days

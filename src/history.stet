@@ -18,6 +18,10 @@ spec fn stands(ruling: Ruling, now: Moment) -> Bool {
   ruling.ratified_at is not none or now < ruling.posting.expires_at
 }
 
+pub fn wording_at(history: [Ruling], time: Moment) -> Text? {
+  history[try in_force(history, time)].posting.wording
+}
+
 // A stretch of time in which one ruling is in force, or none is. The last has no end.
 pub data Period { position: Size?, from: Moment, until: Moment? }
 

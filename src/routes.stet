@@ -4,8 +4,10 @@ import server/http
 import ./account
 import ./account_mail
 import ./people
+import ./posting
 import ./reset
 import ./state { database }
+import ./stylebook
 
 pub fn config() -> http.Config {
   http.Config {
@@ -17,7 +19,9 @@ pub fn config() -> http.Config {
 pub fn add(edit router: backend.Router) {
   account.add_routes(edit router)
   people.add_routes(edit router)
+  posting.add_routes(edit router)
   reset.add_routes(edit router)
+  stylebook.add_routes(edit router)
   backend.add_sign_out(edit router, database)
   router.background(() => account_mail.send_links(database))
 }

@@ -1,12 +1,31 @@
 // What the server saves, and the rules that every change has to follow.
+import unicode
 import server/members
 import server/saved_state
 import server/store
+import ../share/kinds { Kind }
+import ../share/limits { max_provisional_time }
 import ../share/shifts { Shift }
 import ./roles { Role }
+import ./ruling { Ruling }
+import ./texts { TermName, tidy }
 
 pub type UserName = Text
   where not it.is_blank() and it.char_count() <= 100, "Enter a name of up to 100 characters."
+
+// Something that the desk has to find words for.
+pub data Term { name: TermName, kind: Kind }
+
+pub data TermIndexes { name: store.Index<Text> }
+
+pub TermIndexes is store.Indexes<Text, Term> {
+  fn add_keys(edit self, _id: Text, term: Term) { @name.add_unique(name_key(term.name)) }
+}
+
+fn name_key(name: Str) -> Text { unicode.name_key(tidy(name)) }
+
+// A term's id, and the ruling's number within that term, which counts from 1.
+pub type RulingKey = (Text, Int)
 
 pub type State {
   // By user id. Others are shown these, and not email addresses.
@@ -14,9 +33,26 @@ pub type State {
 
   // Each editor's shift, by user id. Anyone who isn't here is a reporter.
   pub roster: store.Table<Text, Shift> = store.Table(),
+  pub terms: store.Table<Text, Term, store.InMemory, TermIndexes> = store.Table(),
+  pub rulings: store.Table<RulingKey, Ruling> = store.Table(),
 }
 
 pub State is store.Tables
+
+pub fn State.term_named(self, name: Str) -> Text? {
+  (id, _) = try @terms.find(it => it.name, name_key(name))
+  id
+}
+
+pub fn State.history_of(self, term_id: Str) -> List<Ruling> {
+  @rulings.all().under(term_id).values()
+}
+
+pub fn State.crew_of(self, shift: Shift) -> List<Text> {
+  claim every id: Text { result.has(id) == (@roster.row(id) == shift) }
+
+  @roster.all().keys().filter(id => @roster.get(id) == shift)
+}
 
 pub const database = saved_state.Database<State>.new()
 
@@ -36,7 +72,7 @@ pub State is saved_state.Stored {
 
   // This runs after every change, and `stet prove` shows that no mutation breaks a rule.
   fn rules(before: State, after: State, edit tx: saved_state.Tx) {
-    State { names, roster } = after
+    State { names, roster, terms, rulings } = after
     is_chief = tx.role >= Role.chief.rank()
 
     only_own_name = names.all_changes(before.names, (id, _, _) => id == tx.user_id)
@@ -46,5 +82,40 @@ pub State is saved_state.Stored {
     same_roster = roster.all_changes(before.roster, (_, _, _) => false)
     kept_roster = tx.keeps_rule("only a chief puts people on shifts", is_chief or same_roster)
     proved require kept_roster
+
+    same_terms = terms.all_changes(before.terms, (_, old_term, term) => {
+      old_term is none or (term is not none and is_chief)
+    })
+
+    kept_terms = tx.keeps_rule("a term is never removed, and only a chief renames it", same_terms)
+    proved require kept_terms
+
+    are_fair = rulings.all_changes(before.rulings, (key, old_ruling, new_ruling) => {
+      (none, some(added)) = (old_ruling, new_ruling) else return true
+      terms.has(key.0) and before.is_fair_posting(key, added, tx.user_id, tx.now)
+    })
+
+    kept_posting =
+      tx.keeps_rule("an editor posts a ruling in their own name, to expire soon", are_fair)
+    proved require kept_posting
+
+    are_fixed = rulings.all_changes(before.rulings, (_, old_ruling, new_ruling) => {
+      old_ruling is none or old_ruling?.posting == new_ruling?.posting
+    })
+
+    kept_record = tx.keeps_rule("a ruling is never reworded, extended or removed", are_fixed)
+    proved require kept_record
   }
+}
+
+fn State.is_fair_posting(self, key: RulingKey, added: Ruling, user_id: Str, now: Moment) -> Bool {
+  (term_id, number) = key
+  posting = added.posting
+  number == @rulings.count_under(term_id) + 1
+    and posting.author_id == user_id
+    and posting.shift == @roster.get(user_id)
+    and posting.crew == @crew_of(posting.shift)
+    and posting.posted_at == now
+    and now < posting.expires_at <= now + max_provisional_time
+    and added.votes.size == 0
 }

@@ -1,9 +1,29 @@
 // These tests break each rule in `State.rules` on purpose. The mutations never do, so nothing else
 // would notice if a rule were weakened or removed.
+import ./ruling { hour, provisional }
 
-fn is_allowed(user_id: Str, role: Role = :member, make_edit: fn(edit State)) -> Bool {
-  before = State {}
-  var after = copy before, tx = saved_state.fake_tx(user_id, Moment.epoch(), role.rank())
+const first = ("town", 1)
+const second = ("town", 2)
+
+// Dana's ruling on the town lapses at hour 8. Eve and Omar are on other shifts.
+fn sample_desk() -> State {
+  var db = State {}
+  for id in ["dana", "dev"] { db.roster.put(id, :day) }
+  db.roster.put("eve", :evening)
+  db.roster.put("omar", :overnight)
+  db.terms.put("town", Term { name: "The town", kind: :place })
+  db.rulings.put(first, provisional("Varnek", 8))
+  db
+}
+
+fn is_allowed(
+  user_id: Str,
+  role: Role = :member,
+  at: Int = 0,
+  before: State = sample_desk(),
+  make_edit: fn(edit State),
+) -> Bool {
+  var after = copy before, tx = saved_state.fake_tx(user_id, hour(at), role.rank())
   make_edit(edit after)
   saved_state.run_rules(before, after, edit tx)
   tx.broken_rule is none
@@ -18,4 +38,35 @@ test "only a chief sets someone else's name" {
 test "only a chief puts people on shifts" {
   expect not is_allowed(each("dana", "eve"), db => db.roster.put("dana", :overnight))
   expect is_allowed("eve", role: :chief, db => db.roster.put("dana", :overnight))
+}
+
+test "a term is never removed, and only a chief renames it" {
+  renamed = Term { name: "The river", kind: :place }
+  expect is_allowed("eve", role: :chief, db => db.terms.put("town", renamed))
+  expect not is_allowed("dana", db => db.terms.put("town", renamed))
+  expect not is_allowed("eve", role: :chief, db => db.terms.remove("town"))
+}
+
+test "an editor posts a ruling in their own name, to expire soon" {
+  fair = provisional("Varnik", 8)
+  expect is_allowed("dana", db => db.rulings.put(second, fair))
+  expect not is_allowed(each("dev", "rita"), role: :chief, db => db.rulings.put(second, fair))
+  expect not is_allowed("dana", at: 1, db => db.rulings.put(second, fair))
+  expect not is_allowed("dana", db => db.rulings.put(each(("town", 0), ("river", 1)), fair))
+  expect not is_allowed("dana", db => db.rulings.put(second, provisional("Varnik", each(0, 169))))
+}
+
+test "a ruling can't misstate its author's shift, or who was on it" {
+  var wrong_shift = provisional("Varnik", 8), wrong_crew = provisional("Varnik", 8)
+  wrong_shift.posting.shift = :evening
+  wrong_shift.posting.crew = ["eve"]
+  wrong_crew.posting.crew = ["dana"]
+  expect not is_allowed("dana", db => db.rulings.put(second, wrong_shift))
+  expect not is_allowed("dana", db => db.rulings.put(second, wrong_crew))
+}
+
+test "a ruling is never reworded, extended or removed" {
+  altered = each(provisional("Varnik", 8), provisional("Varnek", 9))
+  expect not is_allowed("dana", role: :chief, db => db.rulings.put(first, altered))
+  expect not is_allowed("dana", role: :chief, db => db.rulings.remove(first))
 }

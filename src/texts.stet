@@ -1,6 +1,22 @@
 // What people may type. A form shows the message that follows each `where`.
+import unicode
+
+pub type TermName = Text
+  where not unicode.trim(it).is_empty() and it.char_count() <= 100,
+    "Name the term in up to 100 characters."
 
 pub type Wording = Text
-  where not it.is_blank() and it.char_count() <= 160, "Enter a wording of up to 160 characters."
+  where not unicode.trim(it).is_empty() and it.char_count() <= 160,
+    "Enter a wording of up to 160 characters."
 
 pub type Guidance = Text where it.char_count() <= 500, "Keep the guidance to 500 characters."
+
+// Leaves one plain space between words, since pasted text often brings others.
+pub fn tidy(text: Str) -> Text {
+  var spaced = ""
+  for char in unicode.trim(text).chars {
+    spaced.push_char(if char.is_space() { ' ' } else { char })
+  }
+
+  spaced.split(' ').list().filter(word => not word.is_empty()).join(" ")
+}

@@ -1,0 +1,15 @@
+// Who may do what. Everyone who is signed in may read terms, rulings and votes, and an export
+// that's only for chiefs takes `Staff`. Every other test of who the user is goes here.
+import calls
+import ../share/shifts { Shift }
+import ./state { State }
+
+// Only this module can make one, so code that takes an Editor can't skip the check.
+pub check Editor { pub readonly id: Text, pub readonly shift: Shift }
+
+pub fn editor(db: State, user_id: Str) -> Editor {
+  shift = db.roster.get(user_id)
+    else fail calls.forbidden("Only editors can do that. A desk chief can put you on a shift.")
+
+  Editor { id: user_id, shift }
+}

@@ -1,0 +1,32 @@
+// What the scenes share. A scene starts on Monday, March 1, 2027, just after 09:00 UTC.
+import calls { ExportCall, Seen }
+import time
+import server/scenarios { TestClient }
+import ../share/shifts { Shift }
+import ./people { invited }
+import ./posting { Latest, Proposal }
+import ./stylebook
+
+pub fn editor(name: Str, shift: Shift) -> TestClient { invited(name, shift).0 }
+pub fn reporter() -> TestClient { invited("Rita").0 }
+
+// An hour past 23 is on a later day.
+pub fn monday_at(hour: Int) -> Moment {
+  (time.parse("2027-03-01T00:00:00Z") else panic("that's a valid time")) + 1h * hour
+}
+
+pub fn wait_until(hour: Int) { scenarios.wait(monday_at(hour) - Clock.now()) }
+
+pub fn opening(term: Str, wording: Str, until: Int) -> ExportCall<Text> {
+  Server.posting.open_term(term, :place, Proposal { wording, expires_at: monday_at(until) })
+}
+
+// `latest` is the number of the newest ruling that the editor has seen.
+pub fn replacing(term_id: Str, latest: Int, wording: Str, until: Int) -> ExportCall<()> {
+  proposal = Proposal { wording, expires_at: monday_at(until) }
+  Server.posting.replace_wording(Seen.of(Latest { term_id, number: latest }), proposal)
+}
+
+pub fn wording_of(reader: TestClient, term_id: Str) -> Text? {
+  reader.send(Server.stylebook.entries()).first_where(entry => entry.id == term_id)?.wording
+}

@@ -1,0 +1,82 @@
+// Posting a provisional ruling, on a new term or in place of an earlier wording.
+import calls { Seen }
+import server/backend { Tx }
+import ../share/kinds { Kind }
+import ../share/limits { max_provisional_days, max_provisional_time }
+import ./access { Editor }
+import ./ruling { Posting, Ruling }
+import ./state { State, Term }
+import ./texts { Guidance, TermName, Wording, tidy }
+
+pub data Proposal { wording: Wording, guidance: Guidance = "", expires_at: Moment }
+
+// How far a term's history had got when an editor chose to add to it.
+pub data Latest { term_id: Text, number: Int }
+
+// Returns the new term's id.
+export mutation open_term(
+  edit db: State,
+  edit tx: Tx,
+  name: TermName,
+  kind: Kind,
+  proposal: Proposal,
+) -> Text {
+  author = access.editor(db, tx.user_id)
+  if db.term_named(name) is not none {
+    fail calls.invalid(
+      "That term already has a ruling. Open it to propose a replacement.",
+      field: "name",
+    )
+  }
+
+  term_id = tx.new_id()
+  db.terms.insert(term_id, Term { name: tidy(name), kind })
+  post(edit db, author, term_id, proposal, tx.now)
+  term_id
+}
+
+// `seen` keeps two editors who are on the same story from overruling each other unawares.
+export mutation replace_wording(
+  edit db: State,
+  edit tx: Tx,
+  seen: Seen<Latest>,
+  proposal: Proposal,
+) {
+  author = access.editor(db, tx.user_id)
+  term_id = seen.value.term_id
+  if not db.terms.has(term_id) { fail calls.not_found("There's no such term.") }
+  seen.check_unchanged(
+    Latest { term_id, number: db.rulings.count_under(term_id) },
+    message: "Someone has just posted another ruling on this term. Read it before you post yours.",
+  )
+
+  post(edit db, author, term_id, proposal, tx.now)
+}
+
+fn post(edit db: State, author: Editor, term_id: Str, proposal: Proposal, now: Moment) {
+  check_expiry(proposal.expires_at, now)
+  posting = Posting {
+    wording: tidy(proposal.wording),
+    guidance: tidy(proposal.guidance),
+    author_id: author.id,
+    shift: author.shift,
+    crew: db.crew_of(author.shift),
+    posted_at: now,
+    expires_at: proposal.expires_at,
+  }
+
+  db.rulings.insert((term_id, db.rulings.count_under(term_id) + 1), Ruling { posting })
+}
+
+fn check_expiry(expires_at: Moment, now: Moment) {
+  if expires_at <= now {
+    fail calls.invalid("That time has already passed. Choose a later one.", field: "expires_at")
+  }
+
+  if expires_at > now + max_provisional_time {
+    fail calls.invalid(
+      "Choose a time in the next {max_provisional_days} days.",
+      field: "expires_at",
+    )
+  }
+}
