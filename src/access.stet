@@ -2,7 +2,8 @@
 // that's only for chiefs takes `Staff`. Every other test of who the user is goes here.
 import calls
 import ../share/shifts { Shift }
-import ./state { State }
+import ./ruling { Ruling }
+import ./state { RulingId, State, Term }
 
 // Only this module can make one, so code that takes an Editor can't skip the check.
 pub check Editor { pub readonly id: Text, pub readonly shift: Shift }
@@ -12,4 +13,12 @@ pub fn editor(db: State, user_id: Str) -> Editor {
     else fail calls.forbidden("Only editors can do that. A desk chief can put you on a shift.")
 
   Editor { id: user_id, shift }
+}
+
+pub fn term(db: State, id: Str) -> Term {
+  db.terms.get(id) else fail calls.not_found("There's no such term.")
+}
+
+pub fn saved_ruling(db: State, id: RulingId) -> Ruling {
+  db.rulings.get(id.key()) else fail calls.not_found("There's no such ruling.")
 }

@@ -5,7 +5,10 @@ import server/scenarios { TestClient }
 import ../share/shifts { Shift }
 import ./people { invited }
 import ./posting { Latest, Proposal }
+import ./ruling { Status }
+import ./state { RulingId }
 import ./stylebook
+import ./voting { Ballot }
 
 pub fn editor(name: Str, shift: Shift) -> TestClient { invited(name, shift).0 }
 pub fn reporter() -> TestClient { invited("Rita").0 }
@@ -25,6 +28,15 @@ pub fn opening(term: Str, wording: Str, until: Int) -> ExportCall<Text> {
 pub fn replacing(term_id: Str, latest: Int, wording: Str, until: Int) -> ExportCall<()> {
   proposal = Proposal { wording, expires_at: monday_at(until) }
   Server.posting.replace_wording(Seen.of(Latest { term_id, number: latest }), proposal)
+}
+
+// This is from an editor who has seen no objections.
+pub fn supporting(term_id: Str, number: Int) -> ExportCall<Status> {
+  Server.voting.support(Seen.of(Ballot { id: RulingId { term_id, number } }))
+}
+
+pub fn objecting(term_id: Str, number: Int) -> ExportCall<()> {
+  Server.voting.object(RulingId { term_id, number })
 }
 
 pub fn wording_of(reader: TestClient, term_id: Str) -> Text? {

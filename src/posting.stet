@@ -44,7 +44,7 @@ export mutation replace_wording(
 ) {
   author = access.editor(db, tx.user_id)
   term_id = seen.value.term_id
-  if not db.terms.has(term_id) { fail calls.not_found("There's no such term.") }
+  _ = access.term(db, term_id)
   seen.check_unchanged(
     Latest { term_id, number: db.rulings.count_under(term_id) },
     message: "Someone has just posted another ruling on this term. Read it before you post yours.",

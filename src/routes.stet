@@ -8,6 +8,7 @@ import ./posting
 import ./reset
 import ./state { database }
 import ./stylebook
+import ./voting
 
 pub fn config() -> http.Config {
   http.Config {
@@ -22,6 +23,7 @@ pub fn add(edit router: backend.Router) {
   posting.add_routes(edit router)
   reset.add_routes(edit router)
   stylebook.add_routes(edit router)
+  voting.add_routes(edit router)
   backend.add_sign_out(edit router, database)
   router.background(() => account_mail.send_links(database))
 }

@@ -7,7 +7,7 @@ import ../share/kinds { Kind }
 import ../share/limits { max_provisional_time }
 import ../share/shifts { Shift }
 import ./roles { Role }
-import ./ruling { Ruling }
+import ./ruling { Ruling, Votes }
 import ./texts { TermName, tidy }
 
 pub type UserName = Text
@@ -24,8 +24,11 @@ pub TermIndexes is store.Indexes<Text, Term> {
 
 fn name_key(name: Str) -> Text { unicode.name_key(tidy(name)) }
 
-// A term's id, and the ruling's number within that term, which counts from 1.
+// Each term's rulings are numbered from 1, in the order that they were posted.
+pub data RulingId { term_id: Text, number: Int }
 pub type RulingKey = (Text, Int)
+
+pub fn RulingId.key(self) -> RulingKey { (@term_id, @number) }
 
 pub type State {
   // By user id. Others are shown these, and not email addresses.
@@ -105,6 +108,21 @@ pub State is saved_state.Stored {
 
     kept_record = tx.keeps_rule("a ruling is never reworded, extended or removed", are_fixed)
     proved require kept_record
+
+    in_time = rulings.all_old_rows(before.rulings, saved => {
+      saved.ratified_at is none and tx.now < saved.posting.expires_at
+    })
+
+    kept_deadline = tx.keeps_rule("voting ends when a ruling is ratified or expires", in_time)
+    proved require kept_deadline
+
+    own_votes = rulings.all_changes(before.rulings, (_, old_ruling, new_ruling) => {
+      (some(saved), some(voted)) = (old_ruling, new_ruling) else return true
+      before.is_own_vote(saved.votes, voted.votes, tx.user_id)
+    })
+
+    kept_votes = tx.keeps_rule("an editor casts only their own vote", own_votes)
+    proved require kept_votes
   }
 }
 
@@ -118,4 +136,14 @@ fn State.is_fair_posting(self, key: RulingKey, added: Ruling, user_id: Str, now:
     and posting.posted_at == now
     and now < posting.expires_at <= now + max_provisional_time
     and added.votes.size == 0
+}
+
+fn State.is_own_vote(self, earlier: Votes, later: Votes, user_id: Str) -> Bool {
+  shift = @roster.get(user_id) else return false
+  earlier.all((id, _) => id == user_id or later.has(id))
+    and later.all((id, vote) => if id == user_id {
+      vote.shift == shift
+    } else {
+      earlier.get(id) == vote
+    })
 }

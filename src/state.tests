@@ -1,6 +1,6 @@
 // These tests break each rule in `State.rules` on purpose. The mutations never do, so nothing else
 // would notice if a rule were weakened or removed.
-import ./ruling { hour, provisional }
+import ./ruling { hour, provisional, ratified }
 
 const first = ("town", 1)
 const second = ("town", 2)
@@ -69,4 +69,39 @@ test "a ruling is never reworded, extended or removed" {
   altered = each(provisional("Varnik", 8), provisional("Varnek", 9))
   expect not is_allowed("dana", role: :chief, db => db.rulings.put(first, altered))
   expect not is_allowed("dana", role: :chief, db => db.rulings.remove(first))
+}
+
+test "a ruling can't be posted with votes already on it" {
+  expect not is_allowed("dana", db => db.rulings.put(second, ratified("Varnik")))
+}
+
+// Records support as if it were hour 0, whoever is asking and whatever the time really is.
+fn force_support(edit db: State, editor_id: Str, shift: Shift) {
+  saved = db.rulings.get(first) else panic("the sample has it")
+  db.rulings.put(first, saved.with_vote(editor_id, shift, :support, hour(0)))
+}
+
+test "voting ends when a ruling is ratified or expires" {
+  expect is_allowed("eve", at: 7, db => force_support(edit db, "eve", :evening))
+  expect not is_allowed("eve", at: 8, db => force_support(edit db, "eve", :evening))
+
+  var settled = sample_desk()
+  force_support(edit settled, "eve", :evening)
+  unsettled = settled.rulings.get(first) else panic("the sample has it")
+  force_support(edit settled, "omar", :overnight)
+  expect not is_allowed("omar", before: settled, db => db.rulings.put(first, unsettled))
+}
+
+test "an editor casts only their own vote" {
+  expect not is_allowed("omar", role: :chief, db => force_support(edit db, "eve", :evening))
+  expect not is_allowed("rita", db => force_support(edit db, "rita", :evening))
+  expect not is_allowed("eve", db => force_support(edit db, "eve", :overnight))
+
+  var supported = sample_desk()
+  force_support(edit supported, "eve", :evening)
+  expect not is_allowed(
+    "omar",
+    before: supported,
+    db => db.rulings.put(first, provisional("Varnek", 8)),
+  )
 }

@@ -1,0 +1,55 @@
+// Supporting a ruling, objecting to it, and changing one's mind.
+import calls { Seen }
+import server/backend { Tx }
+import ./access { Editor }
+import ./ruling { Ruling, Stance, Status, VoteRefusal }
+import ./state { RulingId, State }
+
+// What an editor knew when they chose to support a ruling. Ratification is final, so they're
+// stopped if an objection has come in that they haven't seen. More support doesn't stop them.
+pub data Ballot { id: RulingId, objector_ids: List<Text> = [] }
+
+pub fn Ballot.new(id: RulingId, saved: Ruling) -> Ballot {
+  objections = saved.votes.filter((_, vote) => vote.stance is :object)
+  Ballot { id, objector_ids: objections.keys().sorted() }
+}
+
+// This and `take_back` return the ruling's status afterward, since either can ratify it.
+export mutation support(edit db: State, edit tx: Tx, seen: Seen<Ballot>) -> Status {
+  (voter, id) = (access.editor(db, tx.user_id), seen.value.id)
+  current = Ballot(id, access.saved_ruling(db, id))
+  voted = cast(edit db, voter, id, :support, tx.now)
+
+  // This comes last, so that nobody is asked to vote again on a ruling that has closed.
+  seen.check_unchanged(
+    current,
+    message: "The objections have changed since you looked. Read them, and then vote again.",
+  )
+
+  voted.status(tx.now)
+}
+
+export mutation object(edit db: State, edit tx: Tx, id: RulingId) {
+  _ = cast(edit db, access.editor(db, tx.user_id), id, :object, tx.now)
+}
+
+export mutation take_back(edit db: State, edit tx: Tx, id: RulingId) -> Status {
+  cast(edit db, access.editor(db, tx.user_id), id, none, tx.now).status(tx.now)
+}
+
+fn cast(edit db: State, voter: Editor, id: RulingId, stance: Stance?, now: Moment) -> Ruling {
+  saved = access.saved_ruling(db, id)
+  voted = saved.with_vote(voter.id, voter.shift, stance, now) catch refusal {
+    fail calls.forbidden(explain(refusal))
+  }
+
+  db.rulings.put(id.key(), voted)
+  voted
+}
+
+table explain(refusal: VoteRefusal) -> Str {
+  :lapsed     => "Too late: that ruling has lapsed. If it's still right, post it again."
+  :ratified   => "That ruling has already been ratified. To change it, propose a replacement."
+  :own_ruling => "You can't vote on your own ruling."
+  :own_shift  => "That ruling came from your shift, so it's for the other shifts to decide."
+}

@@ -1,0 +1,106 @@
+import tasks
+import server/scenarios
+import ./desk {
+  editor, objecting, opening, replacing, reporter, supporting, wait_until, wording_of,
+}
+import ./main { play }
+import ./people { invited }
+
+with scenarios
+
+test "two editors from other shifts ratify a ruling, which then outlasts its expiry" {
+  play(() => {
+    (dana, eve, omar) = (editor("Dana", :day), editor("Eve", :evening), editor("Omar", :overnight))
+    town = dana.send(opening("The town", "Varnek", 10))
+    expect eve.send(supporting(town, 1)) is :provisional
+    expect eve.send(supporting(town, 1)) is :provisional
+    expect omar.send(supporting(town, 1)) is :ratified
+    expect eve.send(objecting(town, 1)) fails e and e.message.contains("already been ratified")
+    wait_until(11)
+    expect wording_of(dana, town) == "Varnek"
+  })
+}
+
+test "a ratification that arrives after the expiry is refused" {
+  play(() => {
+    (dana, eve, omar) = (editor("Dana", :day), editor("Eve", :evening), editor("Omar", :overnight))
+    town = dana.send(opening("The town", "Varnek", 10))
+    _ = eve.send(supporting(town, 1))
+    wait_until(10)
+    expect omar.send(supporting(town, 1)) fails e and e.message.starts_with("Too late")
+    expect wording_of(dana, town) is none
+  })
+}
+
+test "the author, their shift and reporters can't vote" {
+  play(() => {
+    (dana, dev, rita) = (editor("Dana", :day), editor("Dev", :day), reporter())
+    town = dana.send(opening("The town", "Varnek", 10))
+    for (voter, reason) in [
+      (dana, "your own ruling"),
+      (dev, "your shift"),
+      (rita, "Only editors"),
+    ] {
+      expect voter.send(supporting(town, 1)) fails e and e.message.contains(reason)
+      expect voter.send(objecting(town, 1)) fails e and e.message.contains(reason)
+    }
+  })
+}
+
+test "support is stopped by an objection that the editor hasn't seen" {
+  play(() => {
+    (dana, eve, omar) = (editor("Dana", :day), editor("Eve", :evening), editor("Omar", :overnight))
+    town = dana.send(opening("The town", "Varnek", 10))
+    omar.send(objecting(town, 1))
+    expect eve.send(supporting(town, 1)) fails e and e.message.contains("objections have changed")
+
+    // If Eve's vote had been saved, Omar's would now be the second.
+    _ = omar.send(Server.voting.take_back(RulingId { term_id: town, number: 1 }))
+    expect omar.send(supporting(town, 1)) is :provisional
+  })
+}
+
+test "an editor who objected can come round to supporting" {
+  play(() => {
+    town = editor("Dana", :day).send(opening("The town", "Varnek", 10))
+    _ = editor("Omar", :overnight).send(supporting(town, 1))
+    (eve, eve_id) = invited("Eve", :evening)
+    eve.send(objecting(town, 1))
+    ballot = Ballot { id: RulingId { term_id: town, number: 1 }, objector_ids: [eve_id] }
+    expect eve.send(Server.voting.support(Seen.of(ballot))) is :ratified
+  })
+}
+
+test "ratifying an older ruling leaves the newer one in force until that lapses" {
+  play(() => {
+    (dana, eve, omar) = (editor("Dana", :day), editor("Eve", :evening), editor("Omar", :overnight))
+    town = dana.send(opening("The town", "Varnek", 10))
+    eve.send(replacing(town, 1, "Varnik", 11))
+    for voter in [eve, omar] { _ = voter.send(supporting(town, 1)) }
+    expect wording_of(dana, town) == "Varnik"
+    wait_until(11)
+    expect wording_of(dana, town) == "Varnek"
+  })
+}
+
+test "of three editors who support at once, the second ratifies and the third is told so" {
+  play(() => {
+    town = editor("Dana", :day).send(opening("The town", "Varnek", 10))
+    voters = ["Eve", "Eli", "Edna"].map(name => editor(name, :evening))
+    simulate(only: [], () => {
+      replies = tasks.map_index(3, i => voters[i].post_call(supporting(town, 1)))
+      expect replies.count(reply => reply.status() == 200) == 2
+      expect replies.count(reply => reply.contains("already been ratified")) == 1
+    })
+  })
+}
+
+test "the deciding vote is kept, and can be sent again, if the server crashes or its disk fails" {
+  play(() => {
+    town = editor("Dana", :day).send(opening("The town", "Varnek", 100))
+    _ = editor("Eve", :evening).send(supporting(town, 1))
+    omar = editor("Omar", :overnight).with_header("idempotency-key", "deciding-vote")
+    _ = simulate(() => omar.post_call(supporting(town, 1)))
+    expect omar.send(supporting(town, 1)) is :ratified
+  })
+}
