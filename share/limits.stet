@@ -6,3 +6,6 @@ pub const quorum = 2
 // How long a ruling can stay in force on one editor's word.
 pub const max_provisional_days = 7
 pub const max_provisional_time = 24h * max_provisional_days
+
+// A wording is about to lapse once it has this long left.
+pub const warning_time = 2h

@@ -2,10 +2,13 @@
 
 @palette { color: #24457f; gray: warm }
 
-:root { --font-heading: Charter, "Bitstream Charter", "Iowan Old Style", Georgia, serif }
+:root { --font-heading: Charter, "Bitstream Charter", "Iowan Old Style", Georgia, "Liberation Serif", serif }
 
 .sign-in { width: 100%; max-width: 24rem; margin-inline: auto }
 .sign-in-again { width: 26rem; border: 0; background: none; box-shadow: none }
 .sign-in-again[open] { display: grid; gap: 1rem }
 .sign-in-again > .row { order: -1 }
 .sign-in-again::backdrop { background: var(--background) }
+
+/* Words that would go into a story are set as they'd be printed, wherever they appear. */
+.wording { font-family: var(--font-heading); font-weight: 700; overflow-wrap: anywhere }

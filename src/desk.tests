@@ -25,8 +25,14 @@ pub fn opening(term: Str, wording: Str, until: Int) -> ExportCall<Text> {
 }
 
 // `latest` is the number of the newest ruling that the editor has seen.
-pub fn replacing(term_id: Str, latest: Int, wording: Str, until: Int) -> ExportCall<()> {
-  proposal = Proposal { wording, expires_at: monday_at(until) }
+pub fn replacing(
+  term_id: Str,
+  latest: Int,
+  wording: Str,
+  until: Int,
+  guidance: Str = "",
+) -> ExportCall<()> {
+  proposal = Proposal { wording, guidance, expires_at: monday_at(until) }
   Server.posting.replace_wording(Seen.of(Latest { term_id, number: latest }), proposal)
 }
 

@@ -1,14 +1,22 @@
 // The one current wording for each term, which is what reporters look up.
 import server/backend { Now, User }
 import ../share/kinds { Kind }
+import ../share/limits { warning_time }
 import ./history { in_force }
 import ./ruling { Ruling, Status }
 import ./state { State, Term }
 
-// When a provisional wording runs out, and the one that would then return, if any would.
-pub data Lapse { at: Moment, returning: Text? }
+// A countdown goes by the server's clock, since that's the one that decides.
+pub data Deadline { at: Moment, minutes_left: Int, is_soon: Bool }
 
-// `wording` is none if all the term's rulings have lapsed.
+pub fn Deadline.new(at: Moment, now: Moment) -> Deadline {
+  Deadline { at, minutes_left: (at - now).round_up(1m) / 1m, is_soon: at - now <= warning_time }
+}
+
+// When a provisional wording runs out, and the one that would then return, if any would.
+pub data Lapse { deadline: Deadline, returning: Text? }
+
+// `wording` is none if all the term's rulings have lapsed. `avoid` has its other wordings.
 pub data Entry {
   key id: Text,
   term: Text,
@@ -17,6 +25,7 @@ pub data Entry {
   wording: Text?,
   guidance: Text,
   lapse: Lapse?,
+  avoid: List<Text>,
 }
 
 // This doesn't depend on who asks, so the server runs it once for all the pages that follow it.
@@ -34,10 +43,22 @@ pub fn Entry.new(id: Str, term: Term, rulings: [Ruling], now: Moment) -> Entry {
     wording: current?.posting.wording,
     guidance: current?.posting.guidance else "",
     lapse: next_lapse(rulings, now),
+    avoid: other_wordings(rulings, current?.posting.wording),
   }
 }
 
 fn next_lapse(rulings: [Ruling], now: Moment) -> Lapse? {
   at = try history.period_from(rulings, now).until
-  Lapse { at, returning: history.wording_at(rulings, at) }
+  Lapse { deadline: Deadline(at, now), returning: history.wording_at(rulings, at) }
+}
+
+// The newest comes first.
+fn other_wordings(rulings: [Ruling], current: Text?) -> List<Text> {
+  var others = List<Text>()
+  for earlier in reverse rulings {
+    wording = earlier.posting.wording
+    if wording != current and not others.has(wording) { others.push(wording) }
+  }
+
+  others
 }

@@ -2,6 +2,7 @@
 import avatar { Avatar }
 import icons { Icon }
 import router
+import widgets/toasts
 import ../../share/shifts { job_title }
 import ../../src/account
 import ./sign_in { SignInAgain }
@@ -58,6 +59,7 @@ pub view Shell(children: view()) in Layout {
     </header>
     <main class="flow">children()</main>
   </div>
+  <toasts.ToastList/>
 }
 
 view NavLink(section: Str, children: view()) {

@@ -1,0 +1,45 @@
+// Small pieces that several screens draw.
+import icons { Icon }
+import locale
+import widgets/toasts
+import ../../src/ruling { Status }
+import ../../src/stylebook { Deadline }
+
+// A time in the coming week, in the reader's own zone, such as "Mon 10:00 PM".
+pub fn day_and_time(at: Moment) -> Text {
+  "{locale.moment_date(at, :short_weekday)} {locale.moment_time(at)}"
+}
+
+pub view StatusBadge(status: Status) {
+  match status {
+    :provisional => <span class="badge warning"><Icon name={icons.hourglass}/>"Provisional"</span>
+    :ratified => <span class="badge success"><Icon name={icons.check}/>"Ratified"</span>
+    :lapsed => <span class="badge">"Lapsed"</span>
+  }
+}
+
+pub view Countdown(deadline: Deadline) {
+  <span class.danger={deadline.is_soon}>
+    "Lapses in {locale.duration(1m * deadline.minutes_left)}"
+  </span>
+}
+
+pub fn what_follows(returning: Text?) -> Text {
+  if returning is some(wording) { "“{wording}” returns" } else { "no wording is left" }
+}
+
+pub view CopyButton(wording: Str) {
+  <button
+    class="ghost icon small"
+    aria-label="Copy {wording}"
+    on.click={
+      if await Clipboard.write(wording) {
+        toasts.show("Copied “{wording}”")
+      } else {
+        toasts.show("Your browser wouldn't copy that.", kind: :error)
+      }
+    }
+  >
+    <Icon name={icons.clipboard}/>
+  </button>
+}

@@ -1,0 +1,56 @@
+import test_tabs { css }
+import server/scenarios { becomes_true }
+import ./busy_desk { busy_desk }
+import ./desk { reporter, supporting, wait_until }
+import ./main { play }
+
+with scenarios, test_tabs
+
+test "a reporter sees one wording for each term, and what's about to lapse" {
+  play(() => {
+    tab = busy_desk().rita.open_tab("/")
+    expect tab.texts(css("td .term"))
+      == ["Closed area", "Dockers' union", "Event at the port", "Harbor town", "Port director"]
+    expect tab.is_visible("No wording is in force. Ask the desk.")
+    expect tab.texts(css("td .wording"))
+      == ["United Dockworkers", "explosion", "Varnek", "Ilse Maršík"]
+    expect tab.texts(css("td .badge"))
+      == ["Lapsed", "Ratified", "Provisional", "Provisional", "Provisional"]
+    expect tab.texts(css(".avoid")) == ["Not: bombing · blast · port incident", "Not: Varnik"]
+    expect tab.is_visible("Lapses in 15h, then no wording is left")
+
+    // "bombing" is newer than "blast", but will have expired first.
+    expect tab.texts(css(".lapsing .wording")) == ["Varnek", "explosion"]
+    expect tab.texts(css(".lapsing a > :last-child"))
+      == ["Then “Varnik” returns", "Then “blast” returns"]
+  })
+}
+
+test "searching for an old spelling finds the current one, which can be copied" {
+  play(() => {
+    tab = busy_desk().rita.open_tab("/")
+    tab.type("Find a term or any spelling", "varnik")
+    expect becomes_true(2s, () => tab.texts(css("td .wording")) == ["Varnek"])
+    tab.click("Copy Varnek")
+    expect tab.copied() == "Varnek"
+  })
+}
+
+test "a screen that's left open follows a lapse and a ratification" {
+  play(() => {
+    busy = busy_desk()
+    scenarios.wait(59m)
+    tab = busy.rita.open_tab("/")
+    _ = busy.omar.send(supporting(busy.blast, 4))
+    expect becomes_true(5s, () => tab.texts(css(".lapsing .wording")) == ["Varnek"])
+    wait_until(16)
+    expect becomes_true(5s, () => tab.texts(css("td .wording")).has("Varnik"))
+    expect tab.is_visible("Not: Varnek") and tab.count(css(".lapsing")) == 0
+  })
+}
+
+test "a new desk says that it has no rulings" {
+  play(() => {
+    expect reporter().open_tab("/").is_visible("The desk hasn't ruled on anything yet.")
+  })
+}
