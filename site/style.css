@@ -12,3 +12,7 @@
 
 /* Words that would go into a story are set as they'd be printed, wherever they appear. */
 .wording { font-family: var(--font-heading); font-weight: 700; overflow-wrap: anywhere }
+
+.shift-day { background: light-dark(#dff0fb, #14354b); color: light-dark(#14527a, #a8d8f8) }
+.shift-evening { background: light-dark(#f8e3f1, #47203d); color: light-dark(#802765, #f2b8e0) }
+.shift-overnight { background: light-dark(#e4e3f6, #2c2a55); color: light-dark(#3b3890, #c5c2fa) }

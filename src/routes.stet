@@ -8,6 +8,7 @@ import ./posting
 import ./reset
 import ./state { database }
 import ./stylebook
+import ./terms
 import ./voting
 
 pub fn config() -> http.Config {
@@ -23,6 +24,7 @@ pub fn add(edit router: backend.Router) {
   posting.add_routes(edit router)
   reset.add_routes(edit router)
   stylebook.add_routes(edit router)
+  terms.add_routes(edit router)
   voting.add_routes(edit router)
   backend.add_sign_out(edit router, database)
   router.background(() => account_mail.send_links(database))

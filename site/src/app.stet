@@ -5,6 +5,7 @@ import ./layout { Entrance }
 import ./people_screen
 import ./reset_screens
 import ./sign_in { SignInForm }
+import ./term_screen
 import ./wordings_screen
 
 // This takes a screen's place if there's no such address, or if a query that the screen awaits is

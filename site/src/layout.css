@@ -7,7 +7,7 @@
 .entrance aside { display: grid; align-content: center; gap: 1rem; padding: clamp(1.5rem, 6vw, 6rem); background: #16233b; color: #dfe5f0; font-size: 1.15rem }
 .entrance aside :global(svg) { width: 2.5rem; height: 2.5rem; color: #f0b44c }
 .entrance main { place-self: center; width: min(27rem, 100%); padding: 1.5rem }
-.masthead { font: 700 clamp(2rem, 4.5vw, 3.75rem) / 1.05 var(--font-heading); color: white }
+.masthead { margin: 0; font: 700 clamp(2rem, 4.5vw, 3.75rem) / 1.05 var(--font-heading); color: white }
 
 @media (max-width: 48rem) {
   .entrance { grid-template: auto 1fr / 1fr }

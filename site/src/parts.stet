@@ -2,6 +2,7 @@
 import icons { Icon }
 import locale
 import widgets/toasts
+import ../../share/shifts { Shift }
 import ../../src/ruling { Status }
 import ../../src/stylebook { Deadline }
 
@@ -16,6 +17,10 @@ pub view StatusBadge(status: Status) {
     :ratified => <span class="badge success"><Icon name={icons.check}/>"Ratified"</span>
     :lapsed => <span class="badge">"Lapsed"</span>
   }
+}
+
+pub view ShiftBadge(shift: Shift) {
+  <span class="badge shift-{shift.name}">{shift.label}</span>
 }
 
 pub view Countdown(deadline: Deadline) {

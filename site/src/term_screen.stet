@@ -1,0 +1,60 @@
+// One term's wording, its forecast, and every ruling that there has been on it.
+import ../../src/stylebook { Entry }
+import ../../src/terms { Outlook }
+import ./layout { Shell }
+import ./parts { CopyButton, Countdown, StatusBadge, day_and_time }
+import ./ruling_card { RulingCard }
+
+view TermScreen(id: Text) at "/terms/{id}" in Shell {
+  live detail = await Server.terms.detail(id)
+  live entry = @detail.entry
+
+  <title>{@entry.term}</title>
+  <header>
+    <hgroup><h1>{@entry.term}</h1><p>{@entry.kind.label}</p></hgroup>
+  </header>
+  <div class="term">
+    <aside class="stack">
+      <CurrentWording entry={@entry}/>
+      if @detail.outlook.size > 1 { <Forecast outlook={@detail.outlook}/> }
+    </aside>
+    <div class="stack">
+      <h2>"Rulings, newest first"</h2>
+      for card in @detail.rulings key card.id.number { <RulingCard card={card}/> }
+    </div>
+  </div>
+}
+
+view CurrentWording(entry: Entry) {
+  <h2>"Write this"</h2>
+  <div class="current">
+    if entry.wording is some(wording) {
+      <p><span class="wording">{wording}</span><CopyButton wording={wording}/></p>
+      if not entry.guidance.is_empty() { <p>{entry.guidance}</p> }
+      <p class="row">
+        <StatusBadge status={entry.status}/>
+        if entry.lapse is some(lapse) { <Countdown deadline={lapse.deadline}/> }
+      </p>
+    } else {
+      <p>"Every ruling on this term has lapsed, so no wording is in force. Ask the desk."</p>
+    }
+  </div>
+}
+
+view Forecast(outlook: List<Outlook>) {
+  <h2>"If nobody acts"</h2>
+  <ol class="forecast">
+    for i, step in outlook key i {
+      <li>
+        if step.wording is some(wording) {
+          <span class="wording">{wording}</span>
+        } else {
+          <span>"No wording"</span>
+        }
+        <small>
+          if step.until is some(until) { "until {day_and_time(until)}" } else { "from then on" }
+        </small>
+      </li>
+    }
+  </ol>
+}

@@ -1,0 +1,76 @@
+// A ruling as the page shows it, with its votes and its place among the term's other rulings.
+import ../share/shifts { Shift }
+import ./account { name_of }
+import ./history { Period, forecast }
+import ./ruling { Ruling, Stance, Status, support_needed }
+import ./state { RulingId, State }
+import ./stylebook { Deadline }
+
+pub data Byline { name: Text, shift: Shift }
+
+pub type Standing =
+  | in_force
+  | returns(at: Moment)  // It comes back then, unless a newer ruling is ratified.
+  | covered  // It would lapse before the newer rulings do, but could come back if it's ratified.
+  | over  // It has lapsed, or a newer ruling has been ratified, so it can never come back.
+
+pub data Card {
+  id: RulingId,
+  wording: Text,
+  guidance: Text,
+  author: Byline,
+  posted_at: Moment,
+  deadline: Deadline,
+  ratified_at: Moment?,
+  status: Status,
+  standing: Standing,
+  supporters: List<Byline>,
+  objectors: List<Byline>,
+  support_needed: Int,
+}
+
+// A term's rulings, newest first.
+pub fn cards_of(db: State, term_id: Str, now: Moment) -> List<Card> {
+  rulings = db.history_of(term_id)
+  periods = forecast(rulings, now)
+  var cards = List<Card>()
+  for position, saved in reverse rulings {
+    posting = saved.posting
+    cards.push(Card {
+      id: RulingId { term_id, number: position + 1 },
+      wording: posting.wording,
+      guidance: posting.guidance,
+      author: Byline { name: name_of(db, posting.author_id), shift: posting.shift },
+      posted_at: posting.posted_at,
+      deadline: Deadline(posting.expires_at, now),
+      ratified_at: saved.ratified_at,
+      status: saved.status(now),
+      standing: standing_of(rulings, position, periods, now),
+      supporters: voters(db, saved, :support),
+      objectors: voters(db, saved, :object),
+      support_needed: support_needed(saved.votes),
+    })
+  }
+
+  cards
+}
+
+fn standing_of(rulings: [Ruling], position: Size, periods: [Period], now: Moment) -> Standing {
+  if periods.first_where(period => period.position == position) is some(own) {
+    return if own.from == now { :in_force } else { :returns(own.from) }
+  }
+
+  is_replaced = rulings[position + 1..].any(newer => newer.status(now) is :ratified)
+  if is_replaced or rulings[position].status(now) is :lapsed { :over } else { :covered }
+}
+
+fn voters(db: State, saved: Ruling, stance: Stance) -> List<Byline> {
+  var found = List<Byline>()
+  for editor_id, vote in saved.votes {
+    if vote.stance == stance {
+      found.push(Byline { name: name_of(db, editor_id), shift: vote.shift })
+    }
+  }
+
+  found
+}

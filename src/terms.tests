@@ -1,0 +1,65 @@
+import test_tabs { css }
+import server/scenarios
+import ./busy_desk { busy_desk }
+import ./desk { reporter, supporting, wait_until }
+import ./main { play }
+
+with scenarios, test_tabs
+
+test "a term's screen shows what follows, and where each ruling stands" {
+  play(() => {
+    tab = busy_desk().rita.open_tab("/")
+    tab.click(css("td a", text: "Event at the port"))
+    expect tab.texts(css(".current .wording")) == ["explosion"]
+    expect tab.texts(css(".forecast span")) == ["explosion", "blast", "port incident"]
+    expect tab.texts(css(".forecast small"))
+      == ["until Mon 5:00 PM", "until Mon 10:00 PM", "from then on"]
+    expect tab.texts(css(".ruling h3")) == ["explosion", "bombing", "blast", "port incident"]
+    expect tab.texts(css(".standing")) == [
+      "In force.",
+      "A newer ruling outlasts this one, which can only return if it's ratified.",
+      "Returns Mon 5:00 PM, unless a newer ruling is ratified.",
+      "Returns Mon 10:00 PM, unless a newer ruling is ratified.",
+    ]
+    expect tab.texts(css(".outcome")) == [
+      "Lapses in 2h · Mon 5:00 PM",
+      "Lapses in 1h · Mon 4:00 PM",
+      "Lapses in 7h · Mon 10:00 PM",
+      "Mar 1, 2027, 10:00 AM",
+    ]
+  })
+}
+
+test "each ruling lists its votes, and how many more it needs" {
+  play(() => {
+    busy = busy_desk()
+    tab = busy.rita.open_tab("/terms/{busy.blast}")
+    expect tab.texts(css(".votes > *")).join(" | ")
+      == [
+        "Support | Dana Okafor Day | To ratify | 1 more from outside the Evening shift",
+        "Object | Eve Lindqvist Evening | To ratify | 2 more from outside the Day shift",
+        "To ratify | 2 more from outside the Day shift",
+        "Support | Eve Lindqvist Evening Omar Haddad Overnight",
+      ].join(" | ")
+    expect tab.count(css(".pips i")) == 6 and tab.count(css(".pips .filled")) == 1
+  })
+}
+
+test "rulings that can never return say why" {
+  play(() => {
+    busy = busy_desk()
+    wait_until(16)
+    _ = busy.omar.send(supporting(busy.blast, 4))
+    tab = busy.rita.open_tab("/terms/{busy.blast}")
+    replaced = "Replaced for good, since a newer ruling has been ratified."
+    expect tab.texts(css(".standing"))
+      == ["In force.", "It wasn't ratified in time.", replaced, replaced]
+    expect not tab.is_visible("If nobody acts")
+  })
+}
+
+test "a link to a term that doesn't exist says so" {
+  play(() => {
+    expect reporter().open_tab("/terms/nothing").is_visible("There's no such term.")
+  })
+}
