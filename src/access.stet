@@ -1,14 +1,15 @@
 // Who may do what. Everyone who is signed in may read terms, rulings and votes, and an export
 // that's only for chiefs takes `Staff`. Every other test of who the user is goes here.
 import calls
+import server/private_rows
 import ../share/shifts { Shift }
 import ./ruling { Ruling }
-import ./state { RulingId, State, Term }
+import ./state { Remark, RulingId, State, Term }
 
 // Only this module can make one, so code that takes an Editor can't skip the check.
 pub check Editor { pub readonly id: Text, pub readonly shift: Shift }
 
-pub fn editor(db: State, user_id: Str) -> Editor {
+pub fn as_editor(db: State, user_id: Str) -> Editor {
   shift = db.roster.get(user_id)
     else fail calls.forbidden("Only editors can do that. A desk chief can put you on a shift.")
 
@@ -21,4 +22,15 @@ pub fn term(db: State, id: Str) -> Term {
 
 pub fn saved_ruling(db: State, id: RulingId) -> Ruling {
   db.rulings.get(id.key()) else fail calls.not_found("There's no such ruling.")
+}
+
+// The discussion of a ruling, with each author's id. This is the only way to read a remark.
+pub fn remarks_on(db: State, user_id: Str, id: RulingId) -> List<(Text, Remark)> {
+  claim if db.roster.row(user_id) is none { result.is_empty() }
+
+  if not db.roster.has(user_id) { return [] }
+  db.remarks.all().under(id.key()).values().filter_map(stored => {
+    remark = try stored.read(private_rows.read_as(stored.owner))
+    (copy stored.owner, copy remark)
+  })
 }

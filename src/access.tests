@@ -2,6 +2,7 @@ import server/access_test { Customer }
 import server/scenarios { anonymous }
 import server/two_worlds
 import ./account { signed_in }
+import ./desk { editor, objecting, opening, replacing, reporter, supporting }
 import ./main { play }
 import ./people { invited }
 
@@ -27,20 +28,49 @@ test "only a chief can tell what someone's email address is" with scenarios {
   })
 }
 
+test "only editors can tell why someone objected" with scenarios {
+  set_time_limit(5m)
+  two_worlds.run(play, worlds => {
+    (dana, eve, rita) = (editor("Dana", :day), editor("Eve", :evening), reporter())
+    town = dana.send(opening("The town", "Varnek", 22))
+    _ = worlds.secretly_either(
+      owner: eve,
+      outsiders: [rita, anonymous()],
+      () => eve.post_call(objecting(town, 1, "The mayor told me otherwise.")),
+      () => eve.post_call(objecting(town, 1, "My source is the harbor master.")),
+    )
+  })
+}
+
 // This is called twice, on one server.
 fn set_up_users(name: Str) -> Customer {
-  (reporter, signed_out, chief) = (invited(name).0, invited("old-{name}").0, signed_in("chief"))
+  (writer, signed_out, chief) = (invited(name).0, invited("old-{name}").0, signed_in("chief"))
   expect signed_out.post("/_calls/sign_out", "").status() == 204
-  ((editor, _), (leaver, leaver_id)) = (invited("day-{name}", :day), invited("left-{name}", :day))
+  (leaver, leaver_id) = invited("left-{name}", :day)
   chief.send(Server.people.set_disabled(leaver_id, true))
+
+  (author, voter) = (editor("day-{name}", :day), editor("evening-{name}", :evening))
+  term_id = author.send(opening("Town of {name}", "Old {name}", 22))
+  author.send(replacing(term_id, 1, "New {name}", 22))
+  voter.send(objecting(term_id, 1, "It isn't {name}."))
+  _ = voter.send(supporting(term_id, 2))
   Customer {
-    people: [editor, reporter],
+    people: [voter, author, copy writer],
     staff: [chief],
     staff_only: ["/_calls/people/*"],
-    refused: [(signed_out, not_for_visitors), (leaver, not_for_visitors)],
+    refused: [
+      (signed_out, not_for_visitors),
+      (leaver, not_for_visitors),
+      (writer, not_for_reporters),
+    ],
   }
 }
 
 const not_for_visitors = """
   /_calls/* except /_calls/account/sign_in /_calls/reset/* /_calls/session /_calls/sign_out
+  """
+
+const not_for_reporters = """
+  /_calls/* except /_calls/account/* /_calls/reset/* /_calls/session /_calls/sign_out
+  /_calls/stylebook/entries /_calls/terms/detail
   """

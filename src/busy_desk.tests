@@ -43,7 +43,7 @@ pub fn busy_desk() -> BusyDesk {
   dana.send(replacing(blast, 2, "bombing", 16))
   dana.send(replacing(town, 1, "Varnek", 16, "This is the town council's own spelling."))
   wait_until(14)
-  eve.send(objecting(blast, 3))
+  eve.send(objecting(blast, 3, "Only the harbor master says so, and off the record."))
   eve.send(replacing(blast, 3, "explosion", 17, "Don't imply a cause until police give one."))
   _ = open(
     eli,

@@ -1,12 +1,15 @@
 // A ruling as the page shows it, with its votes and its place among the term's other rulings.
 import ../share/shifts { Shift }
+import ./access
 import ./account { name_of }
 import ./history { Period, forecast }
 import ./ruling { Ruling, Stance, Status, support_needed }
-import ./state { RulingId, State }
+import ./state { RemarkKind, RulingId, State }
 import ./stylebook { Deadline }
 
 pub data Byline { name: Text, shift: Shift }
+
+pub data ShownRemark { author: Byline, kind: RemarkKind, text: Text, at: Moment }
 
 pub type Standing =
   | in_force
@@ -27,17 +30,18 @@ pub data Card {
   supporters: List<Byline>,
   objectors: List<Byline>,
   support_needed: Int,
+  remarks: List<ShownRemark>,
 }
 
 // A term's rulings, newest first.
-pub fn cards_of(db: State, term_id: Str, now: Moment) -> List<Card> {
+pub fn cards_of(db: State, user_id: Str, term_id: Str, now: Moment) -> List<Card> {
   rulings = db.history_of(term_id)
   periods = forecast(rulings, now)
   var cards = List<Card>()
   for position, saved in reverse rulings {
-    posting = saved.posting
+    (id, posting) = (RulingId { term_id, number: position + 1 }, saved.posting)
     cards.push(Card {
-      id: RulingId { term_id, number: position + 1 },
+      id,
       wording: posting.wording,
       guidance: posting.guidance,
       author: Byline { name: name_of(db, posting.author_id), shift: posting.shift },
@@ -49,6 +53,7 @@ pub fn cards_of(db: State, term_id: Str, now: Moment) -> List<Card> {
       supporters: voters(db, saved, :support),
       objectors: voters(db, saved, :object),
       support_needed: support_needed(saved.votes),
+      remarks: discussion_of(db, user_id, id),
     })
   }
 
@@ -73,4 +78,13 @@ fn voters(db: State, saved: Ruling, stance: Stance) -> List<Byline> {
   }
 
   found
+}
+
+fn discussion_of(db: State, user_id: Str, id: RulingId) -> List<ShownRemark> {
+  access.remarks_on(db, user_id, id).map(((author_id, remark)) => ShownRemark {
+    author: Byline { name: name_of(db, author_id), shift: remark.shift },
+    kind: remark.kind,
+    text: remark.text,
+    at: remark.at,
+  })
 }

@@ -4,7 +4,7 @@ import time
 import server/scenarios { TestClient }
 import ../share/shifts { Shift }
 import ./people { invited }
-import ./posting { Latest, Proposal }
+import ./posting { Proposal }
 import ./ruling { Status }
 import ./state { RulingId }
 import ./stylebook
@@ -33,7 +33,7 @@ pub fn replacing(
   guidance: Str = "",
 ) -> ExportCall<()> {
   proposal = Proposal { wording, guidance, expires_at: monday_at(until) }
-  Server.posting.replace_wording(Seen.of(Latest { term_id, number: latest }), proposal)
+  Server.posting.replace_wording(Seen.of(RulingId { term_id, number: latest }), proposal)
 }
 
 // This is from an editor who has seen no objections.
@@ -41,8 +41,8 @@ pub fn supporting(term_id: Str, number: Int) -> ExportCall<Status> {
   Server.voting.support(Seen.of(Ballot { id: RulingId { term_id, number } }))
 }
 
-pub fn objecting(term_id: Str, number: Int) -> ExportCall<()> {
-  Server.voting.object(RulingId { term_id, number })
+pub fn objecting(term_id: Str, number: Int, reason: Str = "I disagree.") -> ExportCall<()> {
+  Server.voting.object(RulingId { term_id, number }, reason)
 }
 
 pub fn wording_of(reader: TestClient, term_id: Str) -> Text? {

@@ -4,14 +4,18 @@ import server/backend { Tx }
 import ../share/kinds { Kind }
 import ../share/limits { max_provisional_days, max_provisional_time }
 import ./access { Editor }
+import ./discussion { add_remark }
 import ./ruling { Posting, Ruling }
-import ./state { State, Term }
-import ./texts { Guidance, TermName, Wording, tidy }
+import ./state { RulingId, State, Term }
+import ./texts { Guidance, RemarkText, TermName, Wording, tidy }
 
-pub data Proposal { wording: Wording, guidance: Guidance = "", expires_at: Moment }
-
-// How far a term's history had got when an editor chose to add to it.
-pub data Latest { term_id: Text, number: Int }
+// Reporters see the `guidance`, and only editors see the `grounds`.
+pub data Proposal {
+  wording: Wording,
+  guidance: Guidance = "",
+  grounds: RemarkText? = none,
+  expires_at: Moment,
+}
 
 // Returns the new term's id.
 export mutation open_term(
@@ -21,7 +25,7 @@ export mutation open_term(
   kind: Kind,
   proposal: Proposal,
 ) -> Text {
-  author = access.editor(db, tx.user_id)
+  author = access.as_editor(db, tx.user_id)
   if db.term_named(name) is not none {
     fail calls.invalid(
       "That term already has a ruling. Open it to propose a replacement.",
@@ -35,18 +39,19 @@ export mutation open_term(
   term_id
 }
 
-// `seen` keeps two editors who are on the same story from overruling each other unawares.
+// `seen` is the term's newest ruling, as the editor last saw it. That keeps two editors who are on
+// the same story from overruling each other unawares.
 export mutation replace_wording(
   edit db: State,
   edit tx: Tx,
-  seen: Seen<Latest>,
+  seen: Seen<RulingId>,
   proposal: Proposal,
 ) {
-  author = access.editor(db, tx.user_id)
+  author = access.as_editor(db, tx.user_id)
   term_id = seen.value.term_id
   _ = access.term(db, term_id)
   seen.check_unchanged(
-    Latest { term_id, number: db.rulings.count_under(term_id) },
+    RulingId { term_id, number: db.rulings.count_under(term_id) },
     message: "Someone has just posted another ruling on this term. Read it before you post yours.",
   )
 
@@ -65,7 +70,9 @@ fn post(edit db: State, author: Editor, term_id: Str, proposal: Proposal, now: M
     expires_at: proposal.expires_at,
   }
 
-  db.rulings.insert((term_id, db.rulings.count_under(term_id) + 1), Ruling { posting })
+  id = RulingId { term_id, number: db.rulings.count_under(term_id) + 1 }
+  db.rulings.insert(id.key(), Ruling { posting })
+  if proposal.grounds is some(grounds) { add_remark(edit db, author, id, :grounds, grounds, now) }
 }
 
 fn check_expiry(expires_at: Moment, now: Moment) {

@@ -1,6 +1,7 @@
 // What the server saves, and the rules that every change has to follow.
 import unicode
 import server/members
+import server/private_rows { Private }
 import server/saved_state
 import server/store
 import ../share/kinds { Kind }
@@ -8,7 +9,7 @@ import ../share/limits { max_provisional_time }
 import ../share/shifts { Shift }
 import ./roles { Role }
 import ./ruling { Ruling, Votes }
-import ./texts { TermName, tidy }
+import ./texts { RemarkText, TermName, tidy }
 
 pub type UserName = Text
   where not it.is_blank() and it.char_count() <= 100, "Enter a name of up to 100 characters."
@@ -30,6 +31,11 @@ pub type RulingKey = (Text, Int)
 
 pub fn RulingId.key(self) -> RulingKey { (@term_id, @number) }
 
+// A remark gives the author's grounds for a ruling, or the reason for an objection, or is a
+// comment.
+pub type RemarkKind = grounds | objection | comment
+pub data Remark { kind: RemarkKind, text: RemarkText, shift: Shift, at: Moment }
+
 pub type State {
   // By user id. Others are shown these, and not email addresses.
   pub names: store.Table<Text, UserName> = store.Table(),
@@ -38,6 +44,9 @@ pub type State {
   pub roster: store.Table<Text, Shift> = store.Table(),
   pub terms: store.Table<Text, Term, store.InMemory, TermIndexes> = store.Table(),
   pub rulings: store.Table<RulingKey, Ruling> = store.Table(),
+
+  // By the ruling's key, and then in order. Each row's owner is the editor who wrote it.
+  pub remarks: store.Table<(Text, Int, Int), Private<Remark>> = store.Table(),
 }
 
 pub State is store.Tables
@@ -75,7 +84,7 @@ pub State is saved_state.Stored {
 
   // This runs after every change, and `stet prove` shows that no mutation breaks a rule.
   fn rules(before: State, after: State, edit tx: saved_state.Tx) {
-    State { names, roster, terms, rulings } = after
+    State { names, roster, terms, rulings, remarks } = after
     is_chief = tx.role >= Role.chief.rank()
 
     only_own_name = names.all_changes(before.names, (id, _, _) => id == tx.user_id)
@@ -123,6 +132,13 @@ pub State is saved_state.Stored {
 
     kept_votes = tx.keeps_rule("an editor casts only their own vote", own_votes)
     proved require kept_votes
+
+    own_remarks = remarks.all_changes(before.remarks, (_, old_remark, remark) => {
+      old_remark is none and remark?.owner == tx.user_id and before.roster.has(tx.user_id)
+    })
+
+    kept_remarks = tx.keeps_rule("an editor's remark is their own, and stays", own_remarks)
+    proved require kept_remarks
   }
 }
 

@@ -105,3 +105,15 @@ test "an editor casts only their own vote" {
     db => db.rulings.put(first, provisional("Varnek", 8)),
   )
 }
+
+test "an editor's remark is their own, and stays" {
+  key = ("town", 1, 1)
+  remark = Remark { kind: :comment, text: "Why?", shift: :day, at: hour(0) }
+  expect is_allowed("dev", db => db.remarks.put(key, Private("dev", remark)))
+  expect not is_allowed("eve", db => db.remarks.put(key, Private("dev", remark)))
+  expect not is_allowed("rita", db => db.remarks.put(key, Private("rita", remark)))
+
+  var discussed = sample_desk()
+  discussed.remarks.put(key, Private("dev", remark))
+  expect not is_allowed("dev", before: discussed, db => db.remarks.remove(key))
+}

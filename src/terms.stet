@@ -11,7 +11,7 @@ pub data Outlook { wording: Text?, until: Moment? }
 
 pub data TermDetail { entry: Entry, outlook: List<Outlook>, rulings: List<Card> }
 
-export query detail(_: User, db: State, now: Now, id: Text) -> TermDetail {
+export query detail(user: User, db: State, now: Now, id: Text) -> TermDetail {
   rulings = db.history_of(id)
   TermDetail {
     entry: Entry(id, access.term(db, id), rulings, now),
@@ -19,6 +19,6 @@ export query detail(_: User, db: State, now: Now, id: Text) -> TermDetail {
       wording: period.position.map(position => Text(rulings[position].posting.wording)),
       until: period.until,
     }),
-    rulings: cards_of(db, id, now),
+    rulings: cards_of(db, user.id, id, now),
   }
 }

@@ -11,6 +11,10 @@ pub type Wording = Text
 
 pub type Guidance = Text where it.char_count() <= 500, "Keep the guidance to 500 characters."
 
+pub type RemarkText = Text
+  where not unicode.trim(it).is_empty() and it.char_count() <= 1_000,
+    "Write something, in up to 1,000 characters."
+
 // Leaves one plain space between words, since pasted text often brings others.
 pub fn tidy(text: Str) -> Text {
   var spaced = ""

@@ -2,8 +2,10 @@
 import calls { Seen }
 import server/backend { Tx }
 import ./access { Editor }
+import ./discussion { add_remark }
 import ./ruling { Ruling, Stance, Status, VoteRefusal }
 import ./state { RulingId, State }
+import ./texts { RemarkText }
 
 // What an editor knew when they chose to support a ruling. Ratification is final, so they're
 // stopped if an objection has come in that they haven't seen. More support doesn't stop them.
@@ -16,7 +18,7 @@ pub fn Ballot.new(id: RulingId, saved: Ruling) -> Ballot {
 
 // This and `take_back` return the ruling's status afterward, since either can ratify it.
 export mutation support(edit db: State, edit tx: Tx, seen: Seen<Ballot>) -> Status {
-  (voter, id) = (access.editor(db, tx.user_id), seen.value.id)
+  (voter, id) = (access.as_editor(db, tx.user_id), seen.value.id)
   current = Ballot(id, access.saved_ruling(db, id))
   voted = cast(edit db, voter, id, :support, tx.now)
 
@@ -29,12 +31,14 @@ export mutation support(edit db: State, edit tx: Tx, seen: Seen<Ballot>) -> Stat
   voted.status(tx.now)
 }
 
-export mutation object(edit db: State, edit tx: Tx, id: RulingId) {
-  _ = cast(edit db, access.editor(db, tx.user_id), id, :object, tx.now)
+export mutation object(edit db: State, edit tx: Tx, id: RulingId, reason: RemarkText) {
+  voter = access.as_editor(db, tx.user_id)
+  _ = cast(edit db, voter, id, :object, tx.now)
+  add_remark(edit db, voter, id, :objection, reason, tx.now)
 }
 
 export mutation take_back(edit db: State, edit tx: Tx, id: RulingId) -> Status {
-  cast(edit db, access.editor(db, tx.user_id), id, none, tx.now).status(tx.now)
+  cast(edit db, access.as_editor(db, tx.user_id), id, none, tx.now).status(tx.now)
 }
 
 fn cast(edit db: State, voter: Editor, id: RulingId, stance: Stance?, now: Moment) -> Ruling {
