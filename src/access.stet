@@ -9,11 +9,13 @@ import ./state { Remark, RulingId, State, Term }
 // Only this module can make one, so code that takes an Editor can't skip the check.
 pub check Editor { pub readonly id: Text, pub readonly shift: Shift }
 
-pub fn as_editor(db: State, user_id: Str) -> Editor {
-  shift = db.roster.get(user_id)
-    else fail calls.forbidden("Only editors can do that. A desk chief can put you on a shift.")
+pub fn find_editor(db: State, user_id: Str) -> Editor? {
+  Editor { id: user_id, shift: try db.roster.get(user_id) }
+}
 
-  Editor { id: user_id, shift }
+pub fn as_editor(db: State, user_id: Str) -> Editor {
+  find_editor(db, user_id)
+    else fail calls.forbidden("Only editors can do that. A desk chief can put you on a shift.")
 }
 
 pub fn term(db: State, id: Str) -> Term {

@@ -1,21 +1,30 @@
 // A ruling as the page shows it, with its votes and its place among the term's other rulings.
 import ../share/shifts { Shift }
-import ./access
+import ./access { Editor }
 import ./account { name_of }
 import ./history { Period, forecast }
 import ./ruling { Ruling, Stance, Status, support_needed }
 import ./state { RemarkKind, RulingId, State }
 import ./stylebook { Deadline }
+import ./voting { Ballot }
 
 pub data Byline { name: Text, shift: Shift }
 
-pub data ShownRemark { author: Byline, kind: RemarkKind, text: Text, at: Moment }
+pub data ShownRemark { author: Text, kind: RemarkKind, text: Text, at: Moment }
 
 pub type Standing =
   | in_force
   | returns(at: Moment)  // It comes back then, unless a newer ruling is ratified.
   | covered  // It would lapse before the newer rulings do, but could come back if it's ratified.
   | over  // It has lapsed, or a newer ruling has been ratified, so it can never come back.
+
+// The reader's own vote, on a ruling that's open to them.
+pub data MyVote {
+  ballot: Ballot,
+  stance: Stance?,
+  support_ratifies: Bool,
+  taking_back_ratifies: Bool,
+}
 
 pub data Card {
   id: RulingId,
@@ -31,12 +40,15 @@ pub data Card {
   objectors: List<Byline>,
   support_needed: Int,
   remarks: List<ShownRemark>,
+  may_discuss: Bool,
+  my_vote: MyVote?,
 }
 
 // A term's rulings, newest first.
 pub fn cards_of(db: State, user_id: Str, term_id: Str, now: Moment) -> List<Card> {
   rulings = db.history_of(term_id)
   periods = forecast(rulings, now)
+  reader = access.find_editor(db, user_id)
   var cards = List<Card>()
   for position, saved in reverse rulings {
     (id, posting) = (RulingId { term_id, number: position + 1 }, saved.posting)
@@ -54,6 +66,8 @@ pub fn cards_of(db: State, user_id: Str, term_id: Str, now: Moment) -> List<Card
       objectors: voters(db, saved, :object),
       support_needed: support_needed(saved.votes),
       remarks: discussion_of(db, user_id, id),
+      may_discuss: reader is not none,
+      my_vote: my_vote(reader, id, saved, now),
     })
   }
 
@@ -69,6 +83,18 @@ fn standing_of(rulings: [Ruling], position: Size, periods: [Period], now: Moment
   if is_replaced or rulings[position].status(now) is :lapsed { :over } else { :covered }
 }
 
+fn my_vote(reader: Editor?, id: RulingId, saved: Ruling, now: Moment) -> MyVote? {
+  voter = try reader
+  supported = saved.with_vote(voter.id, voter.shift, :support, now) catch _ { return none }
+  taken_back = saved.with_vote(voter.id, voter.shift, none, now) catch _ { return none }
+  MyVote {
+    ballot: Ballot(id, saved),
+    stance: saved.votes.get(voter.id)?.stance,
+    support_ratifies: supported.status(now) is :ratified,
+    taking_back_ratifies: taken_back.status(now) is :ratified,
+  }
+}
+
 fn voters(db: State, saved: Ruling, stance: Stance) -> List<Byline> {
   var found = List<Byline>()
   for editor_id, vote in saved.votes {
@@ -82,7 +108,7 @@ fn voters(db: State, saved: Ruling, stance: Stance) -> List<Byline> {
 
 fn discussion_of(db: State, user_id: Str, id: RulingId) -> List<ShownRemark> {
   access.remarks_on(db, user_id, id).map(((author_id, remark)) => ShownRemark {
-    author: Byline { name: name_of(db, author_id), shift: remark.shift },
+    author: name_of(db, author_id),
     kind: remark.kind,
     text: remark.text,
     at: remark.at,

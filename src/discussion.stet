@@ -21,5 +21,5 @@ pub fn add_remark(
   now: Moment,
 ) {
   key = (id.term_id, id.number, db.remarks.count_under(id.key()) + 1)
-  db.remarks.insert(key, Private(author.id, Remark { kind, text, shift: author.shift, at: now }))
+  db.remarks.insert(key, Private(author.id, Remark { kind, text, at: now }))
 }

@@ -8,7 +8,7 @@ with scenarios
 
 fn discussion_for(reader: TestClient, term_id: Str) -> List<Text> {
   remarks = reader.send(Server.terms.detail(term_id)).rulings[0].remarks
-  remarks.map(remark => "{remark.author.name}, {remark.kind.name}: {remark.text}")
+  remarks.map(remark => "{remark.author}, {remark.kind.name}: {remark.text}")
 }
 
 test "editors read the grounds, objections and comments in order, and a reporter reads none" {

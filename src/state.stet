@@ -34,7 +34,7 @@ pub fn RulingId.key(self) -> RulingKey { (@term_id, @number) }
 // A remark gives the author's grounds for a ruling, or the reason for an objection, or is a
 // comment.
 pub type RemarkKind = grounds | objection | comment
-pub data Remark { kind: RemarkKind, text: RemarkText, shift: Shift, at: Moment }
+pub data Remark { kind: RemarkKind, text: RemarkText, at: Moment }
 
 pub type State {
   // By user id. Others are shown these, and not email addresses.

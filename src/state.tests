@@ -108,7 +108,7 @@ test "an editor casts only their own vote" {
 
 test "an editor's remark is their own, and stays" {
   key = ("town", 1, 1)
-  remark = Remark { kind: :comment, text: "Why?", shift: :day, at: hour(0) }
+  remark = Remark { kind: :comment, text: "Why?", at: hour(0) }
   expect is_allowed("dev", db => db.remarks.put(key, Private("dev", remark)))
   expect not is_allowed("eve", db => db.remarks.put(key, Private("dev", remark)))
   expect not is_allowed("rita", db => db.remarks.put(key, Private("rita", remark)))

@@ -1,5 +1,5 @@
 .ruling { display: grid; gap: .6rem; overflow-wrap: anywhere }
-.ruling > *, .ruling h3 { margin: 0 }
+.ruling > :global(*), .ruling h3 { margin: 0 }
 .ruling h3 { font-size: 1.4rem }
 .in-force { border-color: var(--primary) }
 .in-force .standing { color: var(--primary-text) }

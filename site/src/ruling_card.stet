@@ -3,10 +3,13 @@ import locale
 import widgets/relative_time { RelativeTime }
 import ../../src/cards { Byline, Card }
 import ./parts { Countdown, ShiftBadge, StatusBadge, day_and_time }
+import ./remarks { Discussion }
+import ./vote_buttons { VoteButtons }
 
 pub view RulingCard(card: Card) {
   <article
     class="card ruling"
+    tabindex="-1"
     class.in-force={card.standing is :in_force}
     class.over={card.standing is :over}
   >
@@ -23,6 +26,8 @@ pub view RulingCard(card: Card) {
     if not card.guidance.is_empty() { <p>{card.guidance}</p> }
     <p class="standing">{describe_standing(card)}</p>
     <Votes card={card}/>
+    if card.my_vote is some(vote) { <VoteButtons card={card} vote={vote}/> }
+    if card.may_discuss { <Discussion card={card}/> }
   </article>
 }
 

@@ -1,0 +1,81 @@
+// An editor's own vote on a ruling.
+import calls
+import icons { Icon }
+import widgets/dialog
+import widgets/toasts
+import ../../src/cards { Card, MyVote }
+import ../../src/ruling { Status }
+import ../../src/voting
+
+pub view VoteButtons(card: Card, vote: MyVote) {
+  live decision = calls.deciding_on(vote.ballot)
+  var is_objecting = false
+
+  if @is_objecting {
+    <ObjectionForm card={card} on.close={@is_objecting = false}/>
+    return
+  }
+
+  <div class="row">
+    if vote.stance != :support {
+      <button
+        class="primary"
+        aria-label="Support {card.wording}"
+        on.click={
+          if vote.support_ratifies and not await confirm_ratifying(card.wording) { return }
+          announce(card.wording, await Server.voting.support(@decision.seen))
+        }
+      >
+        <Icon name={icons.check}/>
+        if vote.support_ratifies { "Support and ratify" } else { "Support" }
+      </button>
+    }
+    if vote.stance != :object {
+      <button aria-label="Object to {card.wording}" on.click={@is_objecting = true}>
+        <Icon name={icons.hand}/>"Object"
+      </button>
+    }
+    if vote.stance is some(stance) {
+      <button
+        class="ghost"
+        aria-label="Take back my vote on {card.wording}"
+        on.click={
+          if vote.taking_back_ratifies and not await confirm_ratifying(card.wording) { return }
+          announce(card.wording, await Server.voting.take_back(card.id))
+        }
+      >
+        if stance is :support { "Take back my support" } else { "Take back my objection" }
+      </button>
+    }
+  </div>
+}
+
+fn confirm_ratifying(wording: Text) -> Bool {
+  await dialog.confirm(
+    "Ratify “{wording}”?",
+    detail: "Yours is the deciding vote. The ruling will no longer lapse, and voting will close.",
+    accept: "Ratify",
+  )
+}
+
+fn announce(wording: Str, status: Status) {
+  if status is :ratified { toasts.show("“{wording}” is ratified.", kind: :success) }
+}
+
+view ObjectionForm(card: Card, on.close) {
+  <form
+    on.submit={
+      await Server.voting.object(card.id, form)
+      on.close()
+    }
+  >
+    <label>
+      "Why do you object?"
+      <textarea name="reason" rows="2" required autofocus></textarea>
+    </label>
+    <footer>
+      <button class="primary">"Send objection"</button>
+      <button type="button" on.click={on.close()}>"Cancel"</button>
+    </footer>
+  </form>
+}
