@@ -57,7 +57,7 @@ fn set_up_users(name: Str) -> Customer {
   Customer {
     people: [voter, author, copy writer],
     staff: [chief],
-    staff_only: ["/_calls/people/*"],
+    staff_only: ["/_calls/people/*", "/_calls/hours/saved", "/_calls/hours/change"],
     refused: [
       (signed_out, not_for_visitors),
       (leaver, not_for_visitors),
@@ -72,5 +72,5 @@ const not_for_visitors = """
 
 const not_for_reporters = """
   /_calls/* except /_calls/account/* /_calls/reset/* /_calls/session /_calls/sign_out
-  /_calls/stylebook/entries /_calls/terms/detail
+  /_calls/stylebook/entries /_calls/terms/detail /_calls/hours/stints
   """

@@ -9,6 +9,7 @@ import ../share/limits { max_provisional_time }
 import ../share/shifts { Shift }
 import ./roles { Role }
 import ./ruling { Ruling, Votes }
+import ./schedule { Schedule }
 import ./texts { RemarkText, TermName, tidy }
 
 pub type UserName = Text
@@ -42,6 +43,7 @@ pub type State {
 
   // Each editor's shift, by user id. Anyone who isn't here is a reporter.
   pub roster: store.Table<Text, Shift> = store.Table(),
+  pub schedule: Schedule = Schedule {},
   pub terms: store.Table<Text, Term, store.InMemory, TermIndexes> = store.Table(),
   pub rulings: store.Table<RulingKey, Ruling> = store.Table(),
 
@@ -84,7 +86,7 @@ pub State is saved_state.Stored {
 
   // This runs after every change, and `stet prove` shows that no mutation breaks a rule.
   fn rules(before: State, after: State, edit tx: saved_state.Tx) {
-    State { names, roster, terms, rulings, remarks } = after
+    State { names, roster, schedule: hours, terms, rulings, remarks } = after
     is_chief = tx.role >= Role.chief.rank()
 
     only_own_name = names.all_changes(before.names, (id, _, _) => id == tx.user_id)
@@ -94,6 +96,9 @@ pub State is saved_state.Stored {
     same_roster = roster.all_changes(before.roster, (_, _, _) => false)
     kept_roster = tx.keeps_rule("only a chief puts people on shifts", is_chief or same_roster)
     proved require kept_roster
+
+    kept_hours = tx.keeps_rule("only a chief sets the hours", is_chief or hours == before.schedule)
+    proved require kept_hours
 
     same_terms = terms.all_changes(before.terms, (_, old_term, term) => {
       old_term is none or (term is not none and is_chief)

@@ -40,6 +40,11 @@ test "only a chief puts people on shifts" {
   expect is_allowed("eve", role: :chief, db => db.roster.put("dana", :overnight))
 }
 
+test "only a chief sets the hours" {
+  expect not is_allowed("dana", db => { db.schedule.zone_name = "Asia/Tokyo" })
+  expect is_allowed("eve", role: :chief, db => { db.schedule.zone_name = "Asia/Tokyo" })
+}
+
 test "a term is never removed, and only a chief renames it" {
   renamed = Term { name: "The river", kind: :place }
   expect is_allowed("eve", role: :chief, db => db.terms.put("town", renamed))

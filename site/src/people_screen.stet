@@ -1,11 +1,14 @@
 // The chief's list of accounts. For anyone else the query is refused, and they get the error page.
 import ../../share/shifts { Shift, job_title }
+import ../../src/hours
 import ../../src/people { Person }
 import ../../src/roles { Role }
+import ./hours_form { HoursForm }
 import ./layout { Field, Shell }
 
 view PeopleScreen() at "/people" in Shell {
   live everyone = await Server.people.list()
+  live schedule = await Server.hours.saved()
 
   <title>"People"</title>
   <h1>"People"</h1>
@@ -31,6 +34,7 @@ view PeopleScreen() at "/people" in Shell {
     </label>
     <button class="primary">"Invite"</button>
   </form>
+  <HoursForm saved={@schedule}/>
 }
 
 view PersonRow(person: Person) {
