@@ -16,3 +16,10 @@
 .shift-day { background: light-dark(#dff0fb, #14354b); color: light-dark(#14527a, #a8d8f8) }
 .shift-evening { background: light-dark(#f8e3f1, #47203d); color: light-dark(#802765, #f2b8e0) }
 .shift-overnight { background: light-dark(#e4e3f6, #2c2a55); color: light-dark(#3b3890, #c5c2fa) }
+
+.with-panel { display: grid; grid-template-columns: minmax(0, 22rem) minmax(0, 1fr); align-items: start; gap: 2.5rem }
+.with-panel h2 { margin: 0 }
+
+@media (max-width: 56rem) {
+  .with-panel { grid-template-columns: minmax(0, 1fr); gap: 1.5rem }
+}

@@ -1,11 +1,12 @@
 // Posting a provisional ruling, on a new term or in place of an earlier wording.
 import calls { Seen }
-import server/backend { Tx }
+import server/backend { Now, Tx, User }
 import ../share/kinds { Kind }
-import ../share/limits { max_provisional_days, max_provisional_time }
+import ../share/limits { max_provisional_days, max_provisional_time, warning_time }
 import ./access { Editor }
 import ./discussion { add_remark }
 import ./ruling { Posting, Ruling }
+import ./schedule { Stint }
 import ./state { RulingId, State, Term }
 import ./texts { Guidance, RemarkText, TermName, Wording, tidy }
 
@@ -15,6 +16,13 @@ pub data Proposal {
   guidance: Guidance = "",
   grounds: RemarkText? = none,
   expires_at: Moment,
+}
+
+// The other shifts' coming turns, whose ends make good expiries. One that's nearly over doesn't.
+export query later_stints(user: User, db: State, now: Now) -> List<Stint> {
+  author = access.as_editor(db, user.id)
+  db.schedule.stints(now)
+    .filter(stint => stint.shift != author.shift and stint.ends_at > now + warning_time)
 }
 
 // Returns the new term's id.

@@ -1,5 +1,7 @@
 import tasks
-import server/scenarios { kill, start }
+import test_tabs { css }
+import server/scenarios { kill, start, wait }
+import ./busy_desk { busy_desk }
 import ./desk { editor, opening, replacing, reporter, wait_until, wording_of }
 import ./main { play }
 import ./stylebook
@@ -61,5 +63,84 @@ test "of three editors who replace a wording at once, one does and the others ar
       expect replies.count(reply => reply.contains("Someone has just posted")) == 2
       expect wording_of(editors[0], town) == names[winner]
     })
+  })
+}
+
+// ## Through the page
+
+test "a new ruling is good until the next shift ends, and is posted once on a bad network"
+    with test_tabs {
+  play(() => {
+    tab = editor("Dana", :day).open_tab("/")
+    tab.click("Post a ruling")
+    tab.type("Term", "The town")
+    tab.type("Wording", "Varnek")
+    tab.type("Grounds, which only editors see (optional)", "The mayor says so.")
+    expect tab.has_text(css(".consequence"), "by Mon 10:00 PM, it lapses and no wording is left.")
+    tab.set_network(each(:lost_reply(1), :repeat(5s)))
+    tab.click("Post ruling")
+    wait(10s)
+    expect tab.texts(css(".ruling h3")) == ["Varnek"] and tab.is_visible("The mayor says so.")
+    expect tab.texts(css(".forecast small")) == ["until Mon 10:00 PM", "from then on"]
+  })
+}
+
+test "an expiry that has passed is explained, and what was typed stays" with test_tabs {
+  play(() => {
+    tab = editor("Dana", :day).open_tab("/post")
+    tab.type("Term", "The town")
+    tab.type("Wording", "Varnek")
+    tab.type("Good until", "2027-03-01T08:00")
+    expect tab.is_visible("That leaves the Evening shift no time to ratify it.")
+    tab.click("Post ruling")
+    expect tab.is_visible("That time has already passed. Choose a later one.")
+    expect tab.value("Wording") == "Varnek"
+  })
+}
+
+test "an old spelling leads to its term, where the form says what would return" with test_tabs {
+  play(() => {
+    tab = busy_desk().eve.open_tab("/post")
+    tab.type("Term", "bomb")
+    tab.click("Replace the wording for Event at the port")
+    expect tab.has_text(
+      css(".consequence"),
+      "by Tue 6:00 AM, it lapses and “port incident” returns.",
+    )
+    tab.type("Good until", "2027-03-01T16:59")
+    expect tab.has_text(css(".consequence"), "“explosion” returns.")
+    tab.type("Good until", "2027-03-01T17:00")
+    expect tab.has_text(css(".consequence"), "“blast” returns.")
+
+    tab.click("End of the Day shift")
+    tab.type("Wording", "gas explosion")
+    tab.click("Post ruling")
+    expect tab.texts(css(".forecast span")) == ["gas explosion", "port incident"]
+    expect tab.is_visible("until Tue 2:00 PM")
+  })
+}
+
+test "an editor is stopped once if someone else posts while they're typing" with test_tabs {
+  play(() => {
+    busy = busy_desk()
+    tab = busy.eve.open_tab("/terms/{busy.town}")
+    tab.click("Propose a replacement")
+    tab.type("Wording", "Warnek")
+    busy.omar.send(replacing(busy.town, 2, "Port Varnek", 20))
+    wait(3s)
+    tab.click("Post ruling")
+    expect tab.has_text(css("body"), "has changed since")
+    expect wording_of(busy.rita, busy.town) == "Port Varnek"
+    tab.click("Post ruling")
+    expect wording_of(busy.rita, busy.town) == "Warnek"
+  })
+}
+
+test "a reporter isn't offered the form, and is told why if they go to it" with test_tabs {
+  play(() => {
+    tab = reporter().open_tab("/")
+    expect not tab.is_visible("Post a ruling")
+    tab.visit("/post")
+    expect tab.is_visible("Only editors can do that. A desk chief can put you on a shift.")
   })
 }

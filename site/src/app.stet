@@ -3,6 +3,7 @@ import calls { CallError }
 import ./account_screen
 import ./layout { Entrance }
 import ./people_screen
+import ./post_screens
 import ./reset_screens
 import ./sign_in { SignInForm }
 import ./term_screen

@@ -1,6 +1,3 @@
-.term { display: grid; grid-template-columns: minmax(0, 22rem) minmax(0, 1fr); align-items: start; gap: 2.5rem }
-.term h2 { margin: 0 }
-
 .current { display: grid; gap: .6rem; margin-bottom: 1rem; padding: 1.25rem; border-radius: var(--radius); background: var(--selected); overflow-wrap: anywhere }
 .current p { margin: 0 }
 .current .wording { margin-inline-end: .35rem; font-size: 2rem; line-height: 1.15 }
@@ -12,7 +9,3 @@
 .forecast li:first-child::before { background: var(--primary) }
 .forecast span { margin-top: -.35rem; font-size: 1.1rem; line-height: 1.3 }
 .forecast small { color: var(--muted-foreground) }
-
-@media (max-width: 56rem) {
-  .term { grid-template-columns: minmax(0, 1fr); gap: 1.5rem }
-}

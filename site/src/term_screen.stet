@@ -1,28 +1,40 @@
 // One term's wording, its forecast, and every ruling that there has been on it.
+import icons { Icon }
+import ../../src/account
 import ../../src/stylebook { Entry }
-import ../../src/terms { Outlook }
+import ../../src/terms { Outlook, TermDetail }
 import ./layout { Shell }
 import ./parts { CopyButton, Countdown, StatusBadge, day_and_time }
 import ./ruling_card { RulingCard }
 
 view TermScreen(id: Text) at "/terms/{id}" in Shell {
+  live me = await Server.account.me()
   live detail = await Server.terms.detail(id)
   live entry = @detail.entry
 
   <title>{@entry.term}</title>
   <header>
     <hgroup><h1>{@entry.term}</h1><p>{@entry.kind.label}</p></hgroup>
+    if @me.shift is not none {
+      <a class="button" href="/terms/{id}/replace">
+        <Icon name={icons.pen_line}/>"Propose a replacement"
+      </a>
+    }
   </header>
-  <div class="term">
-    <aside class="stack">
-      <CurrentWording entry={@entry}/>
-      if @detail.outlook.size > 1 { <Forecast outlook={@detail.outlook}/> }
-    </aside>
+  <div class="with-panel">
+    <WordingPanel detail={@detail}/>
     <div class="stack">
       <h2>"Rulings, newest first"</h2>
       for card in @detail.rulings key card.id.number { <RulingCard card={card}/> }
     </div>
   </div>
+}
+
+pub view WordingPanel(detail: TermDetail) {
+  <aside class="stack">
+    <CurrentWording entry={detail.entry}/>
+    if detail.outlook.size > 1 { <Forecast outlook={detail.outlook}/> }
+  </aside>
 }
 
 view CurrentWording(entry: Entry) {

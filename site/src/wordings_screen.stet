@@ -1,13 +1,16 @@
 // The first screen, where everyone looks up what to write.
 import fields
+import icons { Icon }
 import extra/data_table { Query, column }
 import ../../share/kinds { Kind }
+import ../../src/account
 import ../../src/ruling { Status }
 import ../../src/stylebook { Entry }
 import ./layout { Shell }
 import ./parts { CopyButton, Countdown, StatusBadge, day_and_time, what_follows }
 
 view WordingsScreen() at "/" in Shell {
+  live me = await Server.account.me()
   live entries = await Server.stylebook.entries()
   live lapsing = @entries
     .filter(entry => entry.lapse?.deadline.is_soon == true)
@@ -19,6 +22,9 @@ view WordingsScreen() at "/" in Shell {
       <h1>"Wordings in force"</h1>
       <p>"What to write right now. This page keeps itself up to date."</p>
     </hgroup>
+    if @me.shift is not none {
+      <a class="button primary" href="/post"><Icon name={icons.plus}/>"Post a ruling"</a>
+    }
   </header>
   if not @lapsing.is_empty() {
     <ul class="lapsing" aria-label="About to lapse">

@@ -1,0 +1,98 @@
+// The forms for posting a ruling, on a new term or in place of a wording.
+import calls
+import router
+import text_search
+import widgets/combobox { Combobox }
+import ../../share/kinds { Kind }
+import ../../src/posting
+import ../../src/state { RulingId }
+import ../../src/stylebook { Entry }
+import ../../src/terms
+import ./layout { Shell }
+import ./proposal_fields { ProposalFields }
+import ./term_screen { WordingPanel }
+
+view NewRulingScreen() at "/post" in Shell {
+  live stints = await Server.posting.later_stints()
+  live entries = await Server.stylebook.entries()
+
+  <title>"Post a ruling"</title>
+  <header class="new-ruling">
+    <hgroup><h1>"Post a ruling"</h1><p>"Reporters will see it at once."</p></hgroup>
+  </header>
+  <form
+    class="card new-ruling"
+    on.submit={
+      id = await Server.posting.open_term(form)
+      router.push("/terms/{id}")
+    }
+  >
+    <div class="term-and-kind">
+      <TermField entries={@entries}/>
+      <label>
+        "Kind"
+        <select name="kind">
+          for kind in Kind.all { <option value={kind}>{kind.label}</option> }
+        </select>
+      </label>
+    </div>
+    <ProposalFields stints={@stints} outlook={[]} on.cancel={router.push("/")}/>
+  </form>
+}
+
+// Offers the terms that the desk already has, so that one thing doesn't end up with two wordings.
+view TermField(entries: List<Entry>) {
+  var typed = ""
+  live similar = entries.filter(entry => not @typed.is_blank() and mentions(entry, @typed.trim()))
+
+  <div>
+    <label>
+      "Term"
+      <Combobox
+        name="name"
+        placeholder="What needs a wording, such as “Capital of Ukraine”"
+        required
+        text={@typed}
+        options={@similar[..min(@similar.size, 8)]}
+        no_options=""
+        on.input={@typed = value}
+        on.pick={router.push("/terms/{value.id}/replace")}
+      >
+        view row(entry) { "Replace the wording for {entry.term}" }
+      </Combobox>
+    </label>
+  </div>
+}
+
+fn mentions(entry: Entry, typed: Str) -> Bool {
+  text_search.contains(entry.term, typed)
+    or text_search.contains(entry.wording else "", typed)
+    or entry.avoid.any(wording => text_search.contains(wording, typed))
+}
+
+view ReplacementScreen(id: Text) at "/terms/{id}/replace" in Shell {
+  live stints = await Server.posting.later_stints()
+  live detail = await Server.terms.detail(id)
+  live decision = calls.deciding_on(RulingId { term_id: id, number: @detail.rulings.size })
+
+  <title>"Propose a replacement"</title>
+  <header>
+    <hgroup><h1>"Propose a replacement"</h1><p>{@detail.entry.term}</p></hgroup>
+  </header>
+  <div class="with-panel">
+    <WordingPanel detail={@detail}/>
+    <form
+      class="card"
+      on.submit={
+        await Server.posting.replace_wording(@decision.seen, form)
+        router.push("/terms/{id}")
+      }
+    >
+      <ProposalFields
+        stints={@stints}
+        outlook={@detail.outlook}
+        on.cancel={router.push("/terms/{id}")}
+      />
+    </form>
+  </div>
+}

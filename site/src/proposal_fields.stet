@@ -1,0 +1,66 @@
+// The fields that every new ruling has, and what will come of posting it.
+import ../../share/limits { quorum }
+import ../../src/schedule { Stint }
+import ../../src/terms { Outlook }
+import ./layout { Field }
+import ./parts { day_and_time, what_follows }
+
+pub view ProposalFields(stints: List<Stint>, outlook: List<Outlook>, on.cancel) {
+  <Field label="Wording" name="wording" class="wording" required autocomplete="off"/>
+  <div>
+    <label>
+      "Guidance for reporters (optional)"
+      <textarea name="guidance" rows="2"></textarea>
+    </label>
+  </div>
+  <div>
+    <label>
+      "Grounds, which only editors see (optional)"
+      <textarea name="grounds" rows="2"></textarea>
+    </label>
+  </div>
+  <ExpiryField stints={stints} outlook={outlook}/>
+  <footer>
+    <button class="primary">"Post ruling"</button>
+    <button type="button" on.click={on.cancel()}>"Cancel"</button>
+  </footer>
+}
+
+view ExpiryField(stints: List<Stint>, outlook: List<Outlook>) {
+  var expires_at = stints.first()?.ends_at
+
+  <div class="expiry">
+    <div>
+      <label>
+        "Good until"
+        <input type="datetime-local" name="expires_at" value={edit @expires_at} required/>
+      </label>
+    </div>
+    <div class="segmented">
+      for stint in stints[..min(stints.size, 2)] key stint.ends_at {
+        <button
+          type="button"
+          class="small"
+          aria-pressed={@expires_at == stint.ends_at}
+          on.click={@expires_at = stint.ends_at}
+        >
+          "End of the {stint.shift.label} shift"
+        </button>
+      }
+    </div>
+  </div>
+
+  at = @expires_at else return
+
+  <p class="alert consequence">
+    "Unless {quorum} editors from other shifts ratify it by {day_and_time(at)}, "
+    "it lapses and {what_follows(wording_at(outlook, at))}."
+  </p>
+  if stints.first() is some(next) and at <= next.starts_at {
+    <p class="alert warning">"That leaves the {next.shift.label} shift no time to ratify it."</p>
+  }
+}
+
+fn wording_at(outlook: [Outlook], at: Moment) -> Text? {
+  outlook.first_where(step => not (step.until is some(until) and until <= at))?.wording
+}
