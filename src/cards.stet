@@ -5,7 +5,7 @@ import ./account { name_of }
 import ./history { Period, forecast }
 import ./ruling { Ruling, Stance, Status, support_needed }
 import ./state { RemarkKind, RulingId, State }
-import ./stylebook { Deadline }
+import ./stylebook { Deadline, Lapse, next_lapse }
 import ./voting { Ballot }
 
 pub data Byline { name: Text, shift: Shift }
@@ -13,7 +13,7 @@ pub data Byline { name: Text, shift: Shift }
 pub data ShownRemark { author: Text, kind: RemarkKind, text: Text, at: Moment }
 
 pub type Standing =
-  | in_force
+  | in_force(lapse: Lapse?)
   | returns(at: Moment)  // It comes back then, unless a newer ruling is ratified.
   | covered  // It would lapse before the newer rulings do, but could come back if it's ratified.
   | over  // It has lapsed, or a newer ruling has been ratified, so it can never come back.
@@ -40,7 +40,7 @@ pub data Card {
   objectors: List<Byline>,
   support_needed: Int,
   remarks: List<ShownRemark>,
-  may_discuss: Bool,
+  is_for_editor: Bool,
   my_vote: MyVote?,
 }
 
@@ -66,7 +66,7 @@ pub fn cards_of(db: State, user_id: Str, term_id: Str, now: Moment) -> List<Card
       objectors: voters(db, saved, :object),
       support_needed: support_needed(saved.votes),
       remarks: discussion_of(db, user_id, id),
-      may_discuss: reader is not none,
+      is_for_editor: reader is not none,
       my_vote: my_vote(reader, id, saved, now),
     })
   }
@@ -76,7 +76,7 @@ pub fn cards_of(db: State, user_id: Str, term_id: Str, now: Moment) -> List<Card
 
 fn standing_of(rulings: [Ruling], position: Size, periods: [Period], now: Moment) -> Standing {
   if periods.first_where(period => period.position == position) is some(own) {
-    return if own.from == now { :in_force } else { :returns(own.from) }
+    return if own.from == now { :in_force(next_lapse(rulings, now)) } else { :returns(own.from) }
   }
 
   is_replaced = rulings[position + 1..].any(newer => newer.status(now) is :ratified)

@@ -1,11 +1,9 @@
-// Reading the desk's hours, and setting them.
+// A chief's setting of the desk's hours.
 import calls { Edit }
 import tzdata
-import server/backend { Now, Staff, User }
-import ./schedule { Schedule, Stint }
+import server/backend { Staff }
+import ./schedule { Schedule }
 import ./state { State }
-
-export query stints(_: User, db: State, now: Now) -> List<Stint> { db.schedule.stints(now) }
 
 export query saved(_: Staff, db: State) -> Schedule { db.schedule }
 

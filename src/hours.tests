@@ -2,7 +2,9 @@ import test_tabs
 import server/scenarios
 import ./account { signed_in }
 import ./desk { editor, monday_at }
+import ./handover
 import ./main { play }
+import ./schedule { Stint }
 
 test "a chief sets the hours, and is told of mistakes" with scenarios, test_tabs {
   play(() => {
@@ -19,7 +21,7 @@ test "a chief sets the hours, and is told of mistakes" with scenarios, test_tabs
 
     tab.type("The desk's time zone", "Europe/Paris")
     tab.click("Save hours")
-    expect chief.send(Server.hours.stints())[0]
+    expect chief.send(Server.handover.day_ahead()).stints[0]
       == Stint { shift: :day, starts_at: monday_at(5), ends_at: monday_at(14) }
   })
 }

@@ -4,6 +4,7 @@ import server/http
 import ./account
 import ./account_mail
 import ./discussion
+import ./handover
 import ./hours
 import ./people
 import ./posting
@@ -23,6 +24,7 @@ pub fn config() -> http.Config {
 pub fn add(edit router: backend.Router) {
   account.add_routes(edit router)
   discussion.add_routes(edit router)
+  handover.add_routes(edit router)
   hours.add_routes(edit router)
   people.add_routes(edit router)
   posting.add_routes(edit router)

@@ -32,6 +32,15 @@ pub type RulingKey = (Text, Int)
 
 pub fn RulingId.key(self) -> RulingKey { (@term_id, @number) }
 
+// `closes` is when the voting on a ruling ended, or is due to.
+pub data RulingIndexes { closes: store.Index<Moment> }
+
+pub RulingIndexes is store.Indexes<RulingKey, Ruling> {
+  fn add_keys(edit self, _key: RulingKey, saved: Ruling) {
+    @closes.add(saved.ratified_at else saved.posting.expires_at)
+  }
+}
+
 // A remark gives the author's grounds for a ruling, or the reason for an objection, or is a
 // comment.
 pub type RemarkKind = grounds | objection | comment
@@ -45,7 +54,7 @@ pub type State {
   pub roster: store.Table<Text, Shift> = store.Table(),
   pub schedule: Schedule = Schedule {},
   pub terms: store.Table<Text, Term, store.InMemory, TermIndexes> = store.Table(),
-  pub rulings: store.Table<RulingKey, Ruling> = store.Table(),
+  pub rulings: store.Table<RulingKey, Ruling, store.InMemory, RulingIndexes> = store.Table(),
 
   // By the ruling's key, and then in order. Each row's owner is the editor who wrote it.
   pub remarks: store.Table<(Text, Int, Int), Private<Remark>> = store.Table(),
@@ -60,6 +69,16 @@ pub fn State.term_named(self, name: Str) -> Text? {
 
 pub fn State.history_of(self, term_id: Str) -> List<Ruling> {
   @rulings.all().under(term_id).values()
+}
+
+// The ids of the terms that have had a provisional ruling at any moment after `time`.
+pub fn State.terms_open_after(self, time: Moment) -> List<Text> {
+  var ids = List<Text>(), seen = Set<Text>()
+  for (term_id, _) in @rulings.all_by(it => it.closes).after(time).keys() {
+    if seen.add(term_id) { ids.push(term_id) }
+  }
+
+  ids
 }
 
 pub fn State.crew_of(self, shift: Shift) -> List<Text> {

@@ -47,7 +47,7 @@ pub fn Entry.new(id: Str, term: Term, rulings: [Ruling], now: Moment) -> Entry {
   }
 }
 
-fn next_lapse(rulings: [Ruling], now: Moment) -> Lapse? {
+pub fn next_lapse(rulings: [Ruling], now: Moment) -> Lapse? {
   at = try history.period_from(rulings, now).until
   Lapse { deadline: Deadline(at, now), returning: history.wording_at(rulings, at) }
 }

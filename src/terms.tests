@@ -16,7 +16,7 @@ test "a term's screen shows what follows, and where each ruling stands" {
       == ["until Mon 5:00 PM", "until Mon 10:00 PM", "from then on"]
     expect tab.texts(css(".ruling h3")) == ["explosion", "bombing", "blast", "port incident"]
     expect tab.texts(css(".standing")) == [
-      "In force.",
+      "In force. If it lapses, “blast” returns.",
       "A newer ruling outlasts this one, which can only return if it's ratified.",
       "Returns Mon 5:00 PM, unless a newer ruling is ratified.",
       "Returns Mon 10:00 PM, unless a newer ruling is ratified.",

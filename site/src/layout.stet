@@ -4,8 +4,10 @@ import icons { Icon }
 import router
 import widgets/dialog
 import widgets/toasts
+import widgets/tooltips
 import ../../share/shifts { job_title }
 import ../../src/account
+import ../../src/handover
 import ./sign_in { SignInAgain }
 
 const app_name = "Good Until Next Shift"
@@ -36,6 +38,7 @@ pub view Entrance(children: view()) in Layout {
 // This goes around the screens that need an account.
 pub view Shell(children: view()) in Layout {
   live me = await Server.account.me()
+  live awaiting = await Server.handover.count_awaiting_me()
 
   task live { await Server.follow_changes() }
 
@@ -44,6 +47,13 @@ pub view Shell(children: view()) in Layout {
       <a class="brand" href="/"><Icon name={icons.hourglass}/>{app_name}</a>
       <nav>
         <NavLink section=""><Icon name={icons.book_open}/>"Wordings"</NavLink>
+        <NavLink section="handover">
+          <Icon name={icons.vote}/>
+          "Handover"
+          if @awaiting > 0 {
+            <span class="badge" data-tip="Waiting for your vote">{@awaiting}</span>
+          }
+        </NavLink>
         if @me.is_chief {
           <NavLink section="people"><Icon name={icons.users}/>"People"</NavLink>
         }
@@ -62,6 +72,7 @@ pub view Shell(children: view()) in Layout {
   </div>
   <dialog.ConfirmDialog/>
   <toasts.ToastList/>
+  <tooltips.Tooltips/>
 }
 
 view NavLink(section: Str, children: view()) {

@@ -14,3 +14,9 @@
 .votes dd { display: flex; flex-wrap: wrap; align-items: baseline; gap: .25rem .75rem; margin: 0 }
 .pips i { display: inline-block; width: .7rem; height: .7rem; margin-inline-end: .2rem; border: 1.5px solid var(--success); border-radius: 50% }
 .pips .filled { background: var(--success) }
+
+.outcome { margin-inline-start: auto }
+
+@media (max-width: 36rem) {
+  .outcome { flex-basis: 100% }
+}

@@ -2,7 +2,7 @@
 import locale
 import widgets/relative_time { RelativeTime }
 import ../../src/cards { Byline, Card }
-import ./parts { Countdown, ShiftBadge, StatusBadge, day_and_time }
+import ./parts { Countdown, ShiftBadge, StatusBadge, day_and_time, what_follows }
 import ./remarks { Discussion }
 import ./vote_buttons { VoteButtons }
 
@@ -10,13 +10,13 @@ pub view RulingCard(card: Card) {
   <article
     class="card ruling"
     tabindex="-1"
-    class.in-force={card.standing is :in_force}
+    class.in-force={card.standing is :in_force(_)}
     class.over={card.standing is :over}
   >
     <div class="row">
       <h3 class="wording">{card.wording}</h3>
       <StatusBadge status={card.status}/>
-      <span class="end outcome"><Outcome card={card}/></span>
+      <span class="outcome"><Outcome card={card}/></span>
     </div>
     <p class="muted">
       <Name person={card.author}/>
@@ -27,7 +27,7 @@ pub view RulingCard(card: Card) {
     <p class="standing">{describe_standing(card)}</p>
     <Votes card={card}/>
     if card.my_vote is some(vote) { <VoteButtons card={card} vote={vote}/> }
-    if card.may_discuss { <Discussion card={card}/> }
+    if card.is_for_editor { <Discussion card={card}/> }
   </article>
 }
 
@@ -42,7 +42,8 @@ view Outcome(card: Card) {
 
 fn describe_standing(card: Card) -> Text {
   match card.standing {
-    :in_force => "In force."
+    :in_force(none) => "In force."
+    :in_force(some(lapse)) => "In force. If it lapses, {what_follows(lapse.returning)}."
     :returns(at) => "Returns {day_and_time(at)}, unless a newer ruling is ratified."
     :covered => "A newer ruling outlasts this one, which can only return if it's ratified."
     :over if card.status is :lapsed => "It wasn't ratified in time."

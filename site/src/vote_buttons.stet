@@ -59,13 +59,18 @@ fn confirm_ratifying(wording: Text) -> Bool {
 }
 
 fn announce(wording: Str, status: Status) {
-  if status is :ratified { toasts.show("“{wording}” is ratified.", kind: :success) }
+  if status is :ratified {
+    toasts.show("“{wording}” is ratified.", kind: :success)
+  } else {
+    toasts.show("That's recorded. “{wording}” is still provisional.")
+  }
 }
 
 view ObjectionForm(card: Card, on.close) {
   <form
     on.submit={
       await Server.voting.object(card.id, form)
+      announce(card.wording, :provisional)
       on.close()
     }
   >

@@ -1,0 +1,59 @@
+import test_tabs { BrowserTab, css }
+import server/scenarios
+import ./busy_desk { busy_desk }
+import ./desk { editor }
+import ./main { play }
+
+with scenarios, test_tabs
+
+fn width_of(tab: BrowserTab, label: Str) -> Text {
+  style = tab.attribute(css(".bar", showing: label), "style") else ""
+  style.replace("width:", "").replace(";", "").trim()
+}
+
+test "the timeline draws each shift and each wording for as long as it lasts" {
+  play(() => {
+    tab = busy_desk().rita.open_tab("/handover")
+    expect tab.is_visible("The Evening shift has the desk until Mon 10:00 PM.")
+    expect tab.texts(css(".shifts b")) == ["Evening", "Overnight", "Day", "Evening"]
+    expect tab.texts(css(".timeline a")) == ["Harbor town", "Event at the port", "Port director"]
+    expect tab.texts(css(".bar.provisional b")) == ["Varnek", "explosion", "blast", "Ilse Maršík"]
+    expect tab.texts(css(".bar.ratified b")) == ["Varnik", "port incident"]
+
+    // Of the 24 hours, these last 8, 2, 5, 17 and 9.
+    labels = ["Overnight", "explosion", "blast", "port incident", "No wording"]
+    expect labels.map(label => width_of(tab, label))
+      == ["33.33%", "8.33%", "20.83%", "70.83%", "37.5%"]
+  })
+}
+
+test "an editor's queue leaves out their own shift's rulings, and those that they've voted on" {
+  play(() => {
+    tab = busy_desk().eve.open_tab("/handover")
+    expect tab.texts(css(".ruling h3")) == ["Varnek", "blast"]
+    expect tab.is_visible("Waiting for your vote (2)") and tab.texts(css("nav .badge")) == ["2"]
+    tab.click("All (5)")
+    expect tab.texts(css(".ruling h3"))
+      == ["bombing", "Varnek", "explosion", "blast", "Ilse Maršík"]
+  })
+}
+
+test "ratifying a ruling clears it from the queue, along with the older ones that it replaces" {
+  play(() => {
+    tab = busy_desk().omar.open_tab("/handover")
+    expect tab.texts(css("nav .badge")) == ["5"]
+    tab.click("Support explosion")
+    tab.click("Ratify")
+    expect tab.is_visible("“explosion” is ratified.")
+    expect tab.texts(css(".ruling h3")) == ["Varnek", "Ilse Maršík"]
+    expect tab.texts(css(".timeline a")) == ["Harbor town", "Port director"]
+    expect tab.texts(css("nav .badge")) == ["2"]
+  })
+}
+
+test "a quiet desk has nothing to hand over" {
+  play(() => {
+    tab = editor("Dana", :day).open_tab("/handover")
+    expect tab.is_visible("Nothing is waiting to be ratified.") and tab.count(css(".badge")) == 0
+  })
+}
