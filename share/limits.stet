@@ -9,3 +9,6 @@ pub const max_provisional_time = 24h * max_provisional_days
 
 // A wording is about to lapse once it has this long left.
 pub const warning_time = 2h
+
+// How far back the log of changes goes.
+pub const recent_days = 3

@@ -3,6 +3,7 @@ import server/backend
 import server/http
 import ./account
 import ./account_mail
+import ./changes
 import ./discussion
 import ./handover
 import ./hours
@@ -23,6 +24,7 @@ pub fn config() -> http.Config {
 // A file's add_routes serves its queries and mutations.
 pub fn add(edit router: backend.Router) {
   account.add_routes(edit router)
+  changes.add_routes(edit router)
   discussion.add_routes(edit router)
   handover.add_routes(edit router)
   hours.add_routes(edit router)

@@ -58,6 +58,9 @@ pub fn Ruling.status(self, now: Moment) -> Status {
   if now < @posting.expires_at { :provisional } else { :lapsed }
 }
 
+// When the voting ended, or is due to.
+pub fn Ruling.closes_at(self) -> Moment { @ratified_at else @posting.expires_at }
+
 pub type VoteRefusal = lapsed | ratified | own_ruling | own_shift
 
 // Returns why this editor may not vote now, or none if they may.

@@ -32,13 +32,10 @@ pub type RulingKey = (Text, Int)
 
 pub fn RulingId.key(self) -> RulingKey { (@term_id, @number) }
 
-// `closes` is when the voting on a ruling ended, or is due to.
 pub data RulingIndexes { closes: store.Index<Moment> }
 
 pub RulingIndexes is store.Indexes<RulingKey, Ruling> {
-  fn add_keys(edit self, _key: RulingKey, saved: Ruling) {
-    @closes.add(saved.ratified_at else saved.posting.expires_at)
-  }
+  fn add_keys(edit self, _key: RulingKey, saved: Ruling) { @closes.add(saved.closes_at()) }
 }
 
 // A remark gives the author's grounds for a ruling, or the reason for an objection, or is a

@@ -1,6 +1,7 @@
 // The page. Each screen is a view with an address, in one of the files that's imported here.
 import calls { CallError }
 import ./account_screen
+import ./changes_screen
 import ./handover_screen
 import ./layout { Entrance }
 import ./people_screen

@@ -54,6 +54,7 @@ pub view Shell(children: view()) in Layout {
             <span class="badge" data-tip="Waiting for your vote">{@awaiting}</span>
           }
         </NavLink>
+        <NavLink section="changes"><Icon name={icons.scroll_text}/>"Changes"</NavLink>
         if @me.is_chief {
           <NavLink section="people"><Icon name={icons.users}/>"People"</NavLink>
         }
