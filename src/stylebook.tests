@@ -54,3 +54,25 @@ test "a new desk says that it has no rulings" {
     expect reporter().open_tab("/").is_visible("The desk hasn't ruled on anything yet.")
   })
 }
+
+test "a story is checked against the wordings in force, and again when one lapses" {
+  play(() => {
+    rita = busy_desk().rita
+    scenarios.wait(59m)
+    tab = rita.open_tab("/check")
+    story = "A bombing in Varnek, said Ilse Marsik, near the exclusion zone."
+    tab.type("Your story", story)
+    expect tab.texts(css(".proof")) == [story]
+    expect tab.texts(css("mark")) == ["bombing", "Ilse Marsik", "exclusion zone"]
+    expect tab.texts(css(".advice")) == [
+      "For “bombing”, write explosion",
+      "For “Ilse Marsik”, write Ilse Maršík",
+      "“exclusion zone” has lapsed. Ask the desk.",
+    ]
+
+    tab.type("Your story", "An explosion in Varnek.")
+    expect tab.is_visible("No outdated wordings were found.")
+    wait_until(16)
+    expect becomes_true(5s, () => tab.texts(css(".advice")) == ["For “Varnek”, write Varnik"])
+  })
+}

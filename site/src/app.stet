@@ -2,6 +2,7 @@
 import calls { CallError }
 import ./account_screen
 import ./changes_screen
+import ./check_screen
 import ./handover_screen
 import ./layout { Entrance }
 import ./people_screen

@@ -55,6 +55,7 @@ pub view Shell(children: view()) in Layout {
           }
         </NavLink>
         <NavLink section="changes"><Icon name={icons.scroll_text}/>"Changes"</NavLink>
+        <NavLink section="check"><Icon name={icons.spell_check}/>"Check copy"</NavLink>
         if @me.is_chief {
           <NavLink section="people"><Icon name={icons.users}/>"People"</NavLink>
         }

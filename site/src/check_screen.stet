@@ -1,0 +1,58 @@
+// A reporter checks a story here before filing it. The story is never sent to the server.
+import ../../src/stylebook
+import ./copy_check { Mention, problems_in }
+import ./layout { Shell }
+
+view CheckScreen() at "/check" in Shell {
+  live entries = await Server.stylebook.entries()
+  var story = ""
+  live problems = problems_in(@story, @entries)
+
+  <title>"Check copy"</title>
+  <header>
+    <hgroup>
+      <h1>"Check copy"</h1>
+      <p>"Finds wordings that have lapsed or been replaced. Your story isn't sent anywhere."</p>
+    </hgroup>
+  </header>
+  <div class="columns">
+    <textarea aria-label="Your story" placeholder="Paste your story" value={edit @story}></textarea>
+    <div class="stack">
+      if @story.is_blank() {
+        <p class="empty">"Anything that needs changing will be marked here."</p>
+      } else if @problems.is_empty() {
+        <div class="alert success" role="status">"No outdated wordings were found."</div>
+      } else {
+        <h2>"{@problems.size.with_noun("wording", "wordings")} to look at"</h2>
+        <ul class="list">
+          for i, problem in @problems key i { <Advice problem={problem}/> }
+        </ul>
+        <MarkedStory story={@story} problems={@problems}/>
+      }
+    </div>
+  </div>
+}
+
+view Advice(problem: Mention) {
+  <li>
+    <div class="advice">
+      if problem.entry.wording is some(current) {
+        "For “{problem.text}”, write "
+        <span class="wording">{current}</span>
+      } else {
+        "“{problem.text}” has lapsed. Ask the desk."
+      }
+    </div>
+    <a href="/terms/{problem.entry.id}">{problem.entry.term}</a>
+  </li>
+}
+
+view MarkedStory(story: Str, problems: List<Mention>) {
+  <div class="card proof">
+    for i, problem in problems key i {
+      {story[(problems.get(i - 1)?.span.end else 0)..problem.span.start]}
+      <mark>{problem.text}</mark>
+    }
+    {story[(problems.last()?.span.end else 0)..]}
+  </div>
+}

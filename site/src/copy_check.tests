@@ -1,0 +1,50 @@
+fn ruled(wording: Text?, avoid: List<Text>) -> Entry {
+  Entry {
+    id: "",
+    term: "",
+    kind: :other,
+    status: :ratified,
+    wording,
+    guidance: "",
+    lapse: none,
+    avoid,
+  }
+}
+
+fn flagged(story: Str, entries: [Entry]) -> List<Text> {
+  problems_in(story, entries).map(problem => problem.text)
+}
+
+test "an old wording is flagged in any case, but not inside another word" {
+  expect flagged("KIEV: Kiev's Kievan past. Kyiv, KYIV", [ruled("Kyiv", ["Kiev"])])
+    == ["KIEV", "Kiev"]
+}
+
+test "an old wording is let through inside a current one, but not the other way round" {
+  expect flagged("A gas blast. The Blast.", [ruled("gas blast", ["blast"])]) == ["Blast"]
+  expect flagged("A gas blast. The blast.", [ruled("blast", ["gas blast"])]) == ["gas blast"]
+  expect flagged("chicken Kiev", [ruled("Kyiv", ["Kiev"]), ruled("chicken Kiev", [])]).is_empty()
+}
+
+test "accents count, and so do capitals that the desk has ruled against" {
+  expect flagged("Marsik and Maršík", [ruled("Maršík", [])]) == ["Marsik"]
+  expect flagged("old town, Old Town, OLD TOWN", [ruled("Old Town", ["old town"])]) == ["old town"]
+}
+
+test "a line break or a curly apostrophe doesn't hide a wording" {
+  entry = ruled("Dockers' Hall", ["Workers' Hall", "Hall"])
+  expect flagged("Workers’\nHall, Dockers’ Hall", [entry]) == ["Workers’ Hall"]
+}
+
+test "the problems in any story are in order, and don't overlap" (picks: List<u8>) {
+  pieces = ["é", "e", "e\u{301}", "İ", "ß", "'", "’", " ", "\n"]
+  story = picks.map(pick => Text(pieces[Int(pick) % pieces.size])).join("")
+  var reached = 0
+  for problem in problems_in(story, [
+    ruled("é", ["e e", "ss", "i'"]),
+    ruled(none, ["e", "\u{301}"]),
+  ]) {
+    expect reached <= problem.span.start < problem.span.end
+    reached = problem.span.end
+  }
+}
