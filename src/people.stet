@@ -3,6 +3,8 @@
 //
 // Nothing here sets a password or an address, since whoever can do that can sign in as anyone, and
 // read what's private to them. People choose their own passwords, by a link that's mailed to them.
+import calls
+import fields
 import server/backend { After, Staff, Tx }
 import server/members
 import server/password_reset
@@ -34,6 +36,8 @@ pub data Person {
   is_disabled: Bool,
   may_change: Bool,
 }
+
+pub Person is fields.Fields
 
 export query list(staff: Staff) -> List<Person> {
   database.members().list().items.map(member => Person {
@@ -69,6 +73,15 @@ Invitation is backend.Change {
     db.names.put(member.id, @name)
     assign(edit db, member.id, @shift)
   }
+}
+
+// A chief may put themselves on a shift too. With none, the person is a reporter.
+export mutation set_shift(_: Staff, edit db: State, id: Text, shift: Shift?) {
+  if not db.names.has(id) {
+    fail calls.not_found("That person is no longer on the desk.")
+  }
+
+  assign(edit db, id, shift)
 }
 
 fn assign(edit db: State, id: Str, shift: Shift?) {

@@ -1,7 +1,8 @@
-import test_tabs { open_tab }
+import test_tabs { css, role }
 import server/scenarios { TestClient, anonymous, checkpoint }
 import ../share/shifts { Shift }
 import ./account { email_of, mailed_code, signed_in }
+import ./desk { editor, opening, supporting }
 import ./main { play }
 import ./people
 import ./reset
@@ -19,7 +20,8 @@ fn id_of(chief: TestClient, name: Str) -> Text {
   copy (everyone.first_where(it => it.email == email_of(name)) else panic("not listed")).id
 }
 
-test "a chief invites an editor, and later disables them" with scenarios, test_tabs {
+test "a chief invites an editor, and later moves, promotes and disables them"
+    with scenarios, test_tabs {
   play(() => {
     (office, since) = (signed_in("chief").open_tab("/"), checkpoint())
     office.click("People")
@@ -31,17 +33,28 @@ test "a chief invites an editor, and later disables them" with scenarios, test_t
 
     eve = signed_in("eve")
     expect eve.send(Server.account.me()).shift == :evening
-    office.click("Disable eve@example.com")
+    office.click("Job of Eve")
+    office.click(role(:menuitemradio, "Reporter"))
+    expect eve.send(Server.account.me()).shift is none
+
+    office.click("Account of Eve")
+    office.click("Make a chief")
+    office.click("Promote")
+    expect eve.send(Server.account.me()).is_chief
+
+    office.click("Account of Eve")
+    office.click("Disable")
     expect eve.send(Server.account.me()) fails e and e.kind is :signed_out
   })
 }
 
-test "an editor can't list, invite, promote or disable anyone" with scenarios {
+test "an editor can't list, invite, move, promote or disable anyone" with scenarios {
   play(() => {
     ((dana, dana_id), (_, eve_id)) = (invited("Dana", :day), invited("Eve", :evening))
     inviting = Server.people.invite("Omar", "omar@example.com", :overnight)
     expect dana.send(inviting) fails e and e.kind is :forbidden
     expect dana.send(Server.people.list()) fails e and e.kind is :forbidden
+    expect dana.send(Server.people.set_shift(dana_id, :evening)) fails e and e.kind is :forbidden
     expect dana.send(Server.people.set_role(dana_id, :chief)) fails e and e.kind is :forbidden
     expect dana.send(Server.people.set_disabled(eve_id, true)) fails e and e.kind is :forbidden
   })
@@ -54,5 +67,30 @@ test "a chief can disable another, even the first, but not themselves" with scen
     ann.send(Server.people.set_disabled(id_of(ann, "chief"), true))
     expect first.send(Server.people.list()) fails e and e.kind is :signed_out
     expect ann.send(Server.people.set_disabled(ann_id, true)) fails e and e.kind is :forbidden
+  })
+}
+
+test "moving editors to another shift doesn't let them ratify their own shift's ruling"
+    with scenarios {
+  play(() => {
+    ((dana, dana_id), (dev, dev_id)) = (invited("Dana", :day), invited("Dev", :day))
+    (town, chief) = (dana.send(opening("The town", "Varnek", 12)), signed_in("chief"))
+    for id in [dana_id, dev_id] { chief.send(Server.people.set_shift(id, :evening)) }
+    expect dana.send(supporting(town, 1)) fails e and e.message.contains("your own ruling")
+    expect dev.send(supporting(town, 1)) fails e and e.message.contains("your shift")
+    expect chief.send(supporting(town, 1)) fails e and e.message.contains("Only editors")
+  })
+}
+
+test "a chief is warned when too few editors are left to ratify a shift's rulings"
+    with scenarios, test_tabs {
+  play(() => {
+    _ = (editor("Dana", :day), editor("Dev", :day), editor("Eve", :evening))
+    _ = editor("Omar", :overnight)
+    office = signed_in("chief").open_tab("/people")
+    expect office.count(css(".alert")) == 0
+    office.click("Account of Omar")
+    office.click("Disable")
+    expect office.count(css(".alert")) == 1 and office.has_text(css(".alert"), "The Day shift's")
   })
 }
