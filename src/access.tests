@@ -57,7 +57,7 @@ fn set_up_users(name: Str) -> Customer {
   Customer {
     people: [voter, author, copy writer],
     staff: [chief],
-    staff_only: ["/_calls/people/*", "/_calls/hours/saved", "/_calls/hours/change"],
+    staff_only: ["/_calls/people/*", "/_calls/hours/*", "/_calls/terms/correct"],
     refused: [
       (signed_out, not_for_visitors),
       (leaver, not_for_visitors),

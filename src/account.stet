@@ -1,5 +1,6 @@
 // Signing in, and a user's own account.
-import server/backend { Password, Session, User }
+import calls { Edit }
+import server/backend { Password, Session, Tx, User }
 import ../share/shifts { Shift }
 import ./roles
 import ./state { database, State }
@@ -16,6 +17,12 @@ export query me(user: User, db: State) -> Me {
     shift: db.roster.get(user.id),
     is_chief: roles.with_rank(user.role) is :chief,
   }
+}
+
+export mutation rename(edit db: State, edit tx: Tx, name: Edit<UserName>) -> UserName {
+  chosen = name.over(db.names.get(tx.user_id) else panic("every account has a name"))
+  db.names.put(tx.user_id, chosen)
+  chosen
 }
 
 export mutation sign_in(edit session: Session, email: Text, password: Password) by anyone {

@@ -1,11 +1,14 @@
 // One term: what's in force, what follows, and how it came to that.
-import server/backend { Now, User }
+import calls { Edit }
+import server/backend { Now, Staff, User }
+import ../share/kinds { Kind }
 import ./access
 import ./cards { Card, cards_of }
 import ./history { forecast }
 import ./ruling { Ruling, Status }
-import ./state { State }
+import ./state { State, Term }
 import ./stylebook { Entry }
+import ./texts { TermName, tidy }
 
 // One step of a term's forecast. The last has no end.
 pub data Outlook { wording: Text?, status: Status, until: Moment? }
@@ -30,4 +33,19 @@ export query detail(user: User, db: State, now: Now, id: Text) -> TermDetail {
     outlook: outlook_of(rulings, now),
     rulings: cards_of(db, user.id, id, now),
   }
+}
+
+pub data Heading { name: TermName, kind: Kind }
+
+// This is only for chiefs, since a new name changes what the term's ratified wordings are about.
+export mutation correct(_: Staff, edit db: State, id: Text, change: Edit<Heading>) -> Heading {
+  saved = access.term(db, id)
+  typed = change.over(Heading { name: saved.name, kind: saved.kind })
+  if db.term_named(typed.name) is some(other) and other != id {
+    fail calls.invalid("Another term already has that name.")
+  }
+
+  name = tidy(typed.name)
+  db.terms.put(id, Term { name, kind: typed.kind })
+  Heading { name, kind: typed.kind }
 }

@@ -1,7 +1,8 @@
 import test_tabs { css }
 import server/scenarios
+import ./account { signed_in }
 import ./busy_desk { busy_desk }
-import ./desk { reporter, supporting, wait_until }
+import ./desk { editor, opening, reporter, supporting, wait_until }
 import ./main { play }
 
 with scenarios, test_tabs
@@ -61,5 +62,23 @@ test "rulings that can never return say why" {
 test "a link to a term that doesn't exist says so" {
   play(() => {
     expect reporter().open_tab("/terms/nothing").is_visible("There's no such term.")
+  })
+}
+
+test "a chief corrects a term's name, but not to another term's, and an editor can't" {
+  play(() => {
+    dana = editor("Dana", :day)
+    (town, _) = (dana.send(opening("Twon", "Varnek", 12)), dana.send(opening("River", "Orla", 12)))
+    change = Edit.of(Heading { name: "Twon", kind: :place }, Heading { name: "Town", kind: :place })
+    expect dana.send(Server.terms.correct(town, change)) fails e and e.kind is :forbidden
+
+    tab = signed_in("chief").open_tab("/terms/{town}")
+    tab.click("Correct the term")
+    tab.type("Term", "river")
+    tab.click("Save")
+    expect tab.is_visible("Another term already has that name.")
+    tab.type("Term", "Town")
+    tab.click("Save")
+    expect tab.texts(css("h1")) == ["Town"] and tab.texts(css(".ruling h3")) == ["Varnek"]
   })
 }

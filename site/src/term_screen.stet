@@ -3,6 +3,7 @@ import icons { Icon }
 import ../../src/account
 import ../../src/stylebook { Entry }
 import ../../src/terms { Outlook, TermDetail }
+import ./correct_term { CorrectTermButton }
 import ./layout { Shell }
 import ./parts { CopyButton, Countdown, StatusBadge, day_and_time }
 import ./ruling_card { RulingCard }
@@ -15,6 +16,7 @@ view TermScreen(id: Text) at "/terms/{id}" in Shell {
   <title>{@entry.term}</title>
   <header>
     <hgroup><h1>{@entry.term}</h1><p>{@entry.kind.label}</p></hgroup>
+    if @me.is_chief { <CorrectTermButton entry={@entry}/> }
     if @me.shift is not none {
       <a class="button" href="/terms/{id}/replace">
         <Icon name={icons.pen_line}/>"Propose a replacement"
