@@ -4,6 +4,8 @@
 
 :root { --font-heading: Charter, "Bitstream Charter", "Iowan Old Style", Georgia, "Liberation Serif", serif }
 
+form.card { align-content: start }
+
 .sign-in { width: 100%; max-width: 24rem; margin-inline: auto }
 .sign-in-again { width: 26rem; border: 0; background: none; box-shadow: none }
 .sign-in-again[open] { display: grid; gap: 1rem }

@@ -44,7 +44,9 @@ pub view Shell(children: view()) in Layout {
 
   <div class="shell">
     <header>
-      <a class="brand" href="/"><Icon name={icons.hourglass}/>{app_name}</a>
+      <a class="brand" href="/" aria-label={app_name}>
+        <Icon name={icons.hourglass}/><span>{app_name}</span>
+      </a>
       <nav>
         <NavLink section=""><Icon name={icons.book_open}/>"Wordings"</NavLink>
         <NavLink section="handover">
@@ -63,7 +65,7 @@ pub view Shell(children: view()) in Layout {
       <div class="row">
         <a class="me" href="/account" aria-label="Your account">
           <Avatar name={@me.name}/>
-          <span class="wide-only">{@me.name}<small>{job_title(@me.shift)}</small></span>
+          <span class="who">{@me.name}<small>{job_title(@me.shift)}</small></span>
         </a>
         <button class="ghost icon" aria-label="Sign out" on.click={Server.sign_out("/")}>
           <Icon name={icons.log_out}/>

@@ -44,7 +44,7 @@ view PeopleTable(everyone: List<Person>) {
     column("shift", "Job"),
     data_table.actions_column("Actions"),
   ]
-  live table = data_table.table(everyone, person => person.id, @columns, default_sort: "shift,name")
+  live table = data_table.table(everyone, person => person.id, @columns, default_sort: "name")
 
   <div class="row"><data_table.Search table={@table}/></div>
   <data_table.Table table={@table} label="People">

@@ -27,12 +27,18 @@ view WordingsScreen() at "/" in Shell {
     }
   </header>
   if not @lapsing.is_empty() {
-    <ul class="lapsing" aria-label="About to lapse">
+    <h2>"About to lapse"</h2>
+    <ul class="lapsing">
       for entry in @lapsing { <LapseWarning entry={entry}/> }
     </ul>
   }
   if @entries.is_empty() {
-    <p class="empty">"The desk hasn't ruled on anything yet."</p>
+    <div class="empty">
+      <p>"The desk hasn't ruled on anything yet."</p>
+      if @me.is_chief {
+        <a href="/people">"Invite your editors, or put yourself on a shift"</a>
+      }
+    </div>
   } else {
     <WordingTable entries={@entries}/>
   }
