@@ -19,6 +19,11 @@ spec fn stands(ruling: Ruling, now: Moment) -> Bool {
 }
 
 pub fn wording_at(history: [Ruling], time: Moment) -> Text? {
+  claim match in_force(history, time) {
+    some(position) => result == history[position].posting.wording
+    none => result is none
+  }
+
   history[try in_force(history, time)].posting.wording
 }
 

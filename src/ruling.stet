@@ -35,7 +35,7 @@ pub data Ruling { posting: Posting, votes: Votes = Map(), ratified_at: Moment? =
     and (ratified_at is not none) == (support_needed(votes) == 0)
     and not (ratified_at is some(at) and at >= posting.expires_at)
 
-pub fn tally(votes: Votes, stance: Stance) -> Size {
+fn tally(votes: Votes, stance: Stance) -> Size {
   votes.values().count(vote => vote.stance == stance)
 }
 
@@ -64,7 +64,7 @@ pub fn Ruling.closes_at(self) -> Moment { @ratified_at else @posting.expires_at 
 pub type VoteRefusal = lapsed | ratified | own_ruling | own_shift
 
 // Returns why this editor may not vote now, or none if they may.
-pub fn Ruling.vote_refusal(self, editor_id: Str, shift: Shift, now: Moment) -> VoteRefusal? {
+fn Ruling.vote_refusal(self, editor_id: Str, shift: Shift, now: Moment) -> VoteRefusal? {
   match @status(now) {
     :lapsed => :lapsed
     :ratified => :ratified
@@ -89,6 +89,11 @@ pub fn Ruling.with_vote(
       and @posting.is_outsider(editor_id, shift))
   claim if succeeds {
     result.posting == @posting and result.votes.get(editor_id)?.stance == stance
+  }
+
+  claim if succeeds {
+    (result.ratified_at is not none)
+      == is_enough(tally(result.votes, :support), tally(result.votes, :object))
   }
 
   if @vote_refusal(editor_id, shift, now) is some(refusal) { fail refusal }

@@ -2,7 +2,7 @@
 import server/backend { Now, User }
 import ../share/kinds { Kind }
 import ../share/limits { warning_time }
-import ./history { in_force }
+import ./history { in_force, period_from, wording_at }
 import ./ruling { Ruling, Status }
 import ./state { State, Term }
 
@@ -34,6 +34,18 @@ export query entries(_: User, db: State, now: Now) -> List<Entry> {
 }
 
 pub fn Entry.new(id: Str, term: Term, rulings: [Ruling], now: Moment) -> Entry {
+  claim result.wording == wording_at(rulings, now)
+
+  // A reporter is never caught out. The wording holds until the time shown, or for good if none is,
+  // and what's said to return then does.
+  claim every time: Moment {
+    if now <= time and not (result.lapse is some(due) and due.deadline.at <= time) {
+      wording_at(rulings, time) == result.wording
+    }
+  }
+
+  claim if result.lapse is some(due) { due.returning == wording_at(rulings, due.deadline.at) }
+
   current = in_force(rulings, now).map(position => rulings[position])
   Entry {
     id,
@@ -48,8 +60,8 @@ pub fn Entry.new(id: Str, term: Term, rulings: [Ruling], now: Moment) -> Entry {
 }
 
 pub fn next_lapse(rulings: [Ruling], now: Moment) -> Lapse? {
-  at = try history.period_from(rulings, now).until
-  Lapse { deadline: Deadline(at, now), returning: history.wording_at(rulings, at) }
+  at = try period_from(rulings, now).until
+  Lapse { deadline: Deadline(at, now), returning: wording_at(rulings, at) }
 }
 
 // The newest comes first.

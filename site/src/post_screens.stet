@@ -23,6 +23,7 @@ view NewRulingScreen() at "/post" in Shell {
   <form
     class="card new-ruling"
     on.submit={
+      // allow(unchecked-edit): this only adds a term, and the form only suggests an expiry.
       id = await Server.posting.open_term(form)
       router.push("/terms/{id}")
     }
