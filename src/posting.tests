@@ -47,7 +47,8 @@ test "a term can't be opened twice by changing its case or spacing" {
   play(() => {
     dana = editor("Dana", :day)
     _ = dana.send(opening("The town", "Varnek", 12))
-    expect dana.send(opening(" the \u{a0}TOWN", "Varnik", 12)) fails e
+    lookalike = each(" the \u{a0}TOWN", "The town\u{200b}")
+    expect dana.send(opening(lookalike, "Varnik", 12)) fails e
       and e.message.contains("already has a ruling")
   })
 }

@@ -1,5 +1,4 @@
 // What the server saves, and the rules that every change has to follow.
-import unicode
 import server/members
 import server/private_rows { Private }
 import server/saved_state
@@ -10,7 +9,7 @@ import ../share/shifts { Shift }
 import ./roles { Role }
 import ./ruling { Ruling, Votes }
 import ./schedule { Schedule }
-import ./texts { RemarkText, TermName, tidy }
+import ./texts { RemarkText, TermName, name_key }
 
 pub type UserName = Text
   where not it.is_blank() and it.char_count() <= 100, "Enter a name of up to 100 characters."
@@ -23,8 +22,6 @@ pub data TermIndexes { name: store.Index<Text> }
 pub TermIndexes is store.Indexes<Text, Term> {
   fn add_keys(edit self, _id: Text, term: Term) { @name.add_unique(name_key(term.name)) }
 }
-
-fn name_key(name: Str) -> Text { unicode.name_key(tidy(name)) }
 
 // Each term's rulings are numbered from 1, in the order that they were posted.
 pub data RulingId { term_id: Text, number: Int }

@@ -24,3 +24,8 @@ pub fn tidy(text: Str) -> Text {
 
   spaced.split(' ').list().filter(word => not word.is_empty()).join(" ")
 }
+
+// Two names have the same key if they differ only in case, spacing or invisible characters.
+pub fn name_key(name: Str) -> Text {
+  unicode.name_key(tidy(unicode.split_where(name, unicode.is_default_ignorable).join("")))
+}
