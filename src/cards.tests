@@ -60,7 +60,7 @@ test "each person is offered only the votes that they may cast" {
   })
 }
 
-test "two objections raise the support that's needed" {
+test "two objections raise the support that's needed, and dropping one breaks the tie" {
   play(() => {
     busy = busy_desk()
     for voter in [copy busy.omar, editor("Olga", :overnight)] {
@@ -71,6 +71,11 @@ test "two objections raise the support that's needed" {
     expect tab.texts(css(".needed")) == ["2 more from outside the Day shift"]
     tab.click("Support Varnek")
     expect tab.texts(css(".needed")) == ["1 more from outside the Day shift"]
+
+    objector = busy.omar.open_tab("/terms/{busy.town}")
+    objector.click("Take back my vote on Varnek")
+    objector.click("Ratify")
+    expect objector.texts(css(".current .badge")) == ["Ratified"]
   })
 }
 

@@ -86,6 +86,14 @@ test "a new ruling is good until the next shift ends, and is posted once on a ba
   })
 }
 
+test "a shift that's about to end isn't the one that's asked to ratify" with test_tabs {
+  play(() => {
+    wait_until(21)
+    tab = editor("Dana", :day).open_tab("/post")
+    expect tab.has_text(css(".consequence"), "by Tue 6:00 AM")
+  })
+}
+
 test "an expiry that has passed is explained, and what was typed stays" with test_tabs {
   play(() => {
     tab = editor("Dana", :day).open_tab("/post")

@@ -1,7 +1,7 @@
 import test_tabs { css }
 import server/scenarios { becomes_true }
 import ./busy_desk { busy_desk }
-import ./desk { reporter, supporting, wait_until }
+import ./desk { editor, opening, replacing, reporter, supporting, wait_until }
 import ./main { play }
 
 with scenarios, test_tabs
@@ -74,5 +74,17 @@ test "a story is checked against the wordings in force, and again when one lapse
     expect tab.is_visible("No outdated wordings were found.")
     wait_until(16)
     expect becomes_true(5s, () => tab.texts(css(".advice")) == ["For “Varnek”, write Varnik"])
+  })
+}
+
+test "a wording returns with its own guidance, and one that was posted twice is listed once" {
+  play(() => {
+    dana = editor("Dana", :day)
+    town = dana.send(opening("The town", "Varnik", 12))
+    dana.send(replacing(town, 1, "Varnek", 12, "Follow the council."))
+    dana.send(replacing(town, 2, "Varnik", 10, "Follow the atlas."))
+    wait_until(10)
+    tab = dana.open_tab("/")
+    expect tab.is_visible("Follow the council.") and tab.texts(css(".avoid")) == ["Not: Varnik"]
   })
 }
