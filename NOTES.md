@@ -8,6 +8,7 @@ The brief leaves these open. Each line says what the app does until you decide o
 3. **Does "a later shift" mean whoever is on duty?** No. It means an editor who belongs to another shift, at any hour before the expiry.
 4. **How far off may an expiry be?** Seven days. With no limit, one editor could settle a wording for years with nobody's agreement.
 5. **Can an author withdraw a ruling?** No, since the brief says that the newest unexpired one is in force. They post a replacement.
+6. **Are desk chiefs trusted?** Yes. The app counts accounts, so a chief who invited themselves under two more addresses could ratify their own ruling.
 
 ## Rules that always hold
 
@@ -34,3 +35,14 @@ The brief leaves these open. Each line says what the app does until you decide o
 ## Other rules that a user would notice
 - "Newest" goes by when a ruling was posted, and not by when it was ratified.
 - A vote still counts after its editor changes shift or leaves.
+- Until the voting closes, an editor can change their vote or take it back. Taking back an objection ratifies the ruling if that breaks a tie.
+- An objection needs a reason. Objections never end a ruling early: only a replacement does.
+- An editor who hasn't seen a ruling's latest objections is stopped once before supporting it. So is one who hasn't seen a term's latest ruling, before replacing it.
+- A ruling that has been replaced can still be ratified until it expires, and is then what returns if the newer ones lapse. Once a newer one is ratified, it leaves the Handover queue.
+- Anyone on a shift can post the same wording again, which starts a new ruling with no votes.
+- "About to lapse" means within two hours, by the server's clock. Times are shown in the reader's own zone.
+- The suggested expiry is the end of the next turn of a shift other than the author's, skipping one that ends within two hours. Shifts start at 06:00, 14:00 and 22:00 UTC until a chief changes that.
+- Two terms can't have names that differ only in case or spacing. A term is never removed.
+- Any editor can comment on any ruling, even a closed one. Nothing in a discussion can be edited or removed.
+- Check copy matches whole words. Accents count, and capitals count only if the desk has dropped exactly that form.
+- Everyone can change their own name, which then shows on their earlier rulings and votes too.
