@@ -61,14 +61,96 @@ pub fn State.term_named(self, name: Str) -> Text? {
   id
 }
 
+// Each term's rulings are numbered from 1 with no gap, and the term exists. `State.invariants`
+// makes this true of every state that a query or a mutation is given.
+pub spec fn State.is_valid(self) -> Bool {
+  every key: RulingKey {
+    if @rulings.row(key) is not none {
+      @terms.row(key.0) is not none
+        and (key.1 == 1 or (key.1 > 1 and @rulings.row((key.0, key.1 - 1)) is not none))
+    }
+  }
+}
+
+pub proof fn new_state_is_valid() { claim State {}.is_valid() }
+
 pub fn State.history_of(self, term_id: Str) -> List<Ruling> {
-  @rulings.all().under(term_id).values()
+  // It has all of the term's rulings and no others, and ruling 1 comes first.
+  claim if @is_valid() {
+    every i in 0..result.size { identical(@rulings.row((term_id, i + 1)), some(result[i])) }
+  }
+
+  claim if @is_valid() {
+    every number: Int {
+      (@rulings.row((term_id, number)) is not none) == (1 <= number <= result.size)
+    }
+  }
+
+  rows = @rulings.all().under(term_id).to_list()
+  spec keys = rows.map(row => row.0)
+  prove every key: RulingKey {
+    keys.has(key) == (key.0 == term_id and @rulings.row(key) is not none)
+  }
+
+  prove every i in 0..keys.size {
+    every j in 0..i { keys[j].1 < keys[i].1 }
+  }
+
+  prove if @is_valid() {
+    every i in 0..keys.size { keys[i].1 == i + 1 }
+  } by {
+    counts_from_one(keys, keys.size)
+  }
+
+  prove if @is_valid() {
+    every i in 0..rows.size { rows[i].0 == (term_id, i + 1) }
+  }
+
+  spec fetched = rows
+  var history = List<Ruling>()
+  for done, (_, saved) in take rows {
+    invariant history.size == done and every i in 0..done { identical(history[i], fetched[i].1) }
+
+    history.push(saved)
+  }
+
+  history
+}
+
+// Numbers that rise from 1 with no gap are 1, 2, 3 and so on.
+proof fn counts_from_one(keys: [RulingKey], count: Size) {
+  require count <= keys.size
+  require every i in 0..keys.size {
+    every j in 0..i { keys[j].1 < keys[i].1 }
+  }
+
+  require every key in keys { key.1 == 1 or (key.1 > 1 and keys.has((key.0, key.1 - 1))) }
+  claim every i in 0..count { keys[i].1 == i + 1 }
+
+  if count > 0 { counts_from_one(keys, count - 1) }
 }
 
 // The ids of the terms that have had a provisional ruling at any moment after `time`.
 pub fn State.terms_open_after(self, time: Moment) -> List<Text> {
+  claim every key: RulingKey {
+    if @rulings.row(key) is some(saved) and time < saved.closes_at() { result.has(key.0) }
+  }
+
+  claim result.all_distinct(id => id)
+  claim if @is_valid() {
+    every id in result { @terms.row(id) is not none }
+  }
+
   var ids = List<Text>(), seen = Set<Text>()
-  for (term_id, _) in @rulings.all_by(it => it.closes).after(time).keys() {
+  keys = @rulings.all_by(it => it.closes).after(time).keys()
+  prove every key: RulingKey {
+    if @rulings.row(key) is some(saved) and time < saved.closes_at() { keys.has(key) }
+  }
+
+  for done, (term_id, _) in keys {
+    invariant every id: Text { seen.has(id) == ids.has(id) }
+    invariant every i in 0..done { ids.has(keys[i].0) }
+
     if seen.add(term_id) { ids.push(term_id) }
   }
 
@@ -158,6 +240,28 @@ pub State is saved_state.Stored {
     kept_remarks = tx.keeps_rule("an editor's remark is their own, and stays", own_remarks)
     proved require kept_remarks
   }
+
+  // A start runs this too, with an empty `before`, on rows that may have come from a backup.
+  fn invariants(before: State, after: State, edit checks: saved_state.Checks) {
+    are_in_place = after.rulings.all_changes(before.rulings, (key, _, _) => after.is_in_place(key))
+      and (before.rulings.size() > 0 or after.has_valid_rulings())
+
+    checks.guard_rule("a ruling has a term, and its number leaves no gap", are_in_place)
+    proved require if before.is_valid() and checks.have_passed() and are_in_place {
+      after.is_valid()
+    }
+  }
+}
+
+fn State.is_in_place(self, key: RulingKey) -> Bool {
+  (term_id, number) = key
+  @terms.has(term_id) and (number == 1 or (number > 1 and @rulings.has((term_id, number - 1))))
+}
+
+fn State.has_valid_rulings(self) -> Bool {
+  claim if result { @is_valid() }
+
+  @rulings.all().keys().all(key => @is_in_place(key))
 }
 
 fn State.is_fair_posting(self, key: RulingKey, added: Ruling, user_id: Str, now: Moment) -> Bool {

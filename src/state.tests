@@ -122,3 +122,26 @@ test "an editor's remark is their own, and stays" {
   discussed.remarks.put(key, Private("dev", remark))
   expect not is_allowed("dev", before: discussed, db => db.remarks.remove(key))
 }
+
+test "a ruling has a term, and its number leaves no gap" {
+  var damaged = sample_desk()
+  expect damaged.has_valid_rulings()
+  (key, stray) = (each(("town", 0), ("town", 3), ("river", 1)), provisional("Varnik", 8))
+  damaged.rulings.put(key, stray)
+  expect not damaged.has_valid_rulings()
+
+  supported = stray.with_vote("eve", :evening, :support, hour(0))
+  expect not is_allowed("eve", before: damaged, db => db.rulings.put(key, supported))
+}
+
+// The proof of `history_of` takes the store's word for how its keys are ordered and grouped.
+test "a long history is in order, and has nothing from a term whose id begins the same way" {
+  var db = State {}
+  for number in reverse 1..=300 {
+    db.rulings.put(("town", number), provisional("{number}", 8))
+    db.rulings.put(("town2", number), provisional("other", 8))
+  }
+
+  expect db.history_of("town").map(saved => Text(saved.posting.wording))
+    == List.filled_by(300, i => "{i + 1}")
+}
