@@ -10,6 +10,8 @@ import ./state { State, Term }
 pub data Deadline { at: Moment, minutes_left: Int, is_soon: Bool }
 
 pub fn Deadline.new(at: Moment, now: Moment) -> Deadline {
+  claim result.at == at and result.is_soon == (at - now <= 2h)
+
   Deadline { at, minutes_left: (at - now).round_up(1m) / 1m, is_soon: at - now <= warning_time }
 }
 
@@ -30,7 +32,13 @@ pub data Entry {
 
 // This doesn't depend on who asks, so the server runs it once for all the pages that follow it.
 export query entries(_: User, db: State, now: Now) -> List<Entry> {
-  db.terms.all().map(row => Entry(row.key(), row.value(), db.history_of(row.key()), now))
+  // Each term has exactly one entry, which is made from its own rulings.
+  spec terms = db.terms.entries()
+  claim succeeds
+    and result.size == terms.size
+    and every i, (id, term) in terms { result[i] == Entry(id, term, db.history_of(id), now) }
+
+  db.terms.all().to_list().map(((id, term)) => Entry(id, term, db.history_of(id), now))
 }
 
 pub fn Entry.new(id: Str, term: Term, rulings: [Ruling], now: Moment) -> Entry {
@@ -45,6 +53,34 @@ pub fn Entry.new(id: Str, term: Term, rulings: [Ruling], now: Moment) -> Entry {
   }
 
   claim if result.lapse is some(due) { due.returning == wording_at(rulings, due.deadline.at) }
+
+  claim result.id == id and result.term == term.name and result.kind == term.kind
+
+  // The status and the guidance are those of the ruling in force.
+  claim match in_force(rulings, now) {
+    some(position) => result.guidance == rulings[position].posting.guidance
+      and result.status
+        == if rulings[position].ratified_at is none { :provisional } else { :ratified }
+    none => result.guidance == "" and result.status is :lapsed
+  }
+
+  // A wording has a countdown exactly when it's called provisional.
+  claim (result.lapse is not none) == (result.status is :provisional)
+  claim if result.lapse is some(due) {
+    in_force(rulings, now) is some(position)
+      and due.deadline == Deadline(rulings[position].posting.expires_at, now)
+  }
+
+  // Each other wording is listed once, and nobody is told to avoid the one that's in force.
+  claim every saved in rulings {
+    result.avoid.has(saved.posting.wording) == (saved.posting.wording != result.wording)
+  }
+
+  claim every wording in result.avoid {
+    any saved in rulings { saved.posting.wording == wording }
+  }
+
+  claim result.avoid.all_distinct(wording => wording)
 
   current = in_force(rulings, now).map(position => rulings[position])
   Entry {
@@ -67,7 +103,16 @@ pub fn next_lapse(rulings: [Ruling], now: Moment) -> Lapse? {
 // The newest comes first.
 fn other_wordings(rulings: [Ruling], current: Text?) -> List<Text> {
   var others = List<Text>()
-  for earlier in reverse rulings {
+  for position, earlier in reverse rulings {
+    invariant others.all_distinct(other => other)
+    invariant every other in others {
+      other != current and any saved in rulings { saved.posting.wording == other }
+    }
+
+    invariant every saved in rulings[position..] {
+      saved.posting.wording == current or others.has(saved.posting.wording)
+    }
+
     wording = earlier.posting.wording
     if wording != current and not others.has(wording) { others.push(wording) }
   }
