@@ -1,9 +1,10 @@
 // A ruling as the page shows it, with its votes and its place among the term's other rulings.
 import ../share/shifts { Shift }
+import ../share/statuses { Status }
 import ./access { Editor }
 import ./account { name_of }
 import ./history { Period, forecast }
-import ./ruling { Ruling, Stance, Status, support_needed }
+import ./ruling { Ruling, Stance, support_needed }
 import ./state { RemarkKind, RulingId, State }
 import ./stylebook { Deadline, Lapse, next_lapse }
 import ./voting { Ballot }

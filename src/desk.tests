@@ -3,9 +3,9 @@ import calls { ExportCall, Seen }
 import time
 import server/scenarios { TestClient }
 import ../share/shifts { Shift }
+import ../share/statuses { Status }
 import ./people { invited }
 import ./posting { Proposal }
-import ./ruling { Status }
 import ./state { RulingId }
 import ./stylebook
 import ./voting { Ballot }

@@ -1,10 +1,11 @@
 // What a shift finds when it comes on: the rulings that will lapse unless someone acts.
 import server/backend { Now, User }
+import ../share/outlook { Outlook }
 import ./access
 import ./cards { Card, cards_of }
 import ./schedule { Stint }
 import ./state { State }
-import ./terms { Outlook, outlook_of }
+import ./terms { outlook_of }
 
 pub data OpenRuling { term: Text, card: Card, awaits_me: Bool }
 

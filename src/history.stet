@@ -36,6 +36,9 @@ pub fn forecast(history: [Ruling], now: Moment) -> List<Period> {
   claim result.first()?.from == now and result.last() is some(last) and last.until is none
   claim every i in 1..result.size { result[i - 1].until == result[i].from }
   claim every period in result { comes_true(history, period) }
+  claim every period in result {
+    now <= period.from and not (period.until is some(end) and end <= period.from)
+  }
 
   var periods = List<Period>(), from = now
   loop {

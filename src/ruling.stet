@@ -1,6 +1,7 @@
 // One ruling, and how it comes to be ratified.
 import ../share/limits { quorum }
 import ../share/shifts { Shift }
+import ../share/statuses { Status }
 import ./texts { Guidance, Wording }
 
 // The part of a ruling that never changes. `crew` has the ids of everyone who was on the author's
@@ -50,8 +51,6 @@ pub fn support_needed(votes: Votes) -> Int {
 }
 
 spec fn is_enough(support: Int, objections: Int) -> Bool { support >= 2 and support > objections }
-
-pub type Status = provisional | ratified | lapsed
 
 pub fn Ruling.status(self, now: Moment) -> Status {
   if @ratified_at is not none { return :ratified }

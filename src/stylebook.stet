@@ -2,8 +2,9 @@
 import server/backend { Now, User }
 import ../share/kinds { Kind }
 import ../share/limits { warning_time }
+import ../share/statuses { Status }
 import ./history { in_force, period_from, wording_at }
-import ./ruling { Ruling, Status }
+import ./ruling { Ruling }
 import ./state { State, Term }
 
 // A countdown goes by the server's clock, since that's the one that decides.

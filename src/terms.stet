@@ -2,18 +2,32 @@
 import calls { Edit }
 import server/backend { Now, Staff, User }
 import ../share/kinds { Kind }
+import ../share/outlook { Outlook, covers, returning_at }
 import ./access
 import ./cards { Card, cards_of }
-import ./history { forecast }
-import ./ruling { Ruling, Status }
+import ./history { forecast, in_force, wording_at }
+import ./ruling { Ruling }
 import ./state { State, Term }
 import ./stylebook { Entry }
 import ./texts { TermName, tidy }
 
-// One step of a term's forecast. The last has no end.
-pub data Outlook { wording: Text?, status: Status, until: Moment? }
-
 pub fn outlook_of(rulings: [Ruling], now: Moment) -> List<Outlook> {
+  // Only the last step has no end, and each of the others lasts for a while.
+  claim result.size > 0
+    and every i, step in result { (step.until is none) == (i == result.size - 1) }
+  claim every i, step in result {
+    if step.until is some(end) {
+      now < end and (i == 0 or (result[i - 1].until is some(start) and start < end))
+    }
+  }
+
+  // If nobody acts, each step comes true at every instant in it.
+  claim every i, step in result {
+    every time: Moment {
+      if now <= time and covers(result, i, time) { describes(step, rulings, time) }
+    }
+  }
+
   forecast(rulings, now).map(period => {
     current = period.position.map(position => rulings[position])
     Outlook {
@@ -24,9 +38,36 @@ pub fn outlook_of(rulings: [Ruling], now: Moment) -> List<Outlook> {
   })
 }
 
+spec fn describes(step: Outlook, rulings: [Ruling], time: Moment) -> Bool {
+  match in_force(rulings, time) {
+    some(position) => step.wording == rulings[position].posting.wording
+      and step.status
+        == if rulings[position].ratified_at is none { :provisional } else { :ratified }
+    none => step.wording is none and step.status is :lapsed
+  }
+}
+
+// The replacement form says what would return before its ruling exists. Here that ruling has been
+// posted, as the last of `rulings`.
+pub proof fn replacement_form_comes_true(rulings: [Ruling], now: Moment) {
+  require rulings.size > 0
+
+  spec (earlier, added) = (rulings[..rulings.size - 1], rulings[rulings.size - 1])
+  spec expiry = added.posting.expires_at
+  claim if added.ratified_at is none and now < expiry and outlook_of(earlier, now) returns shown {
+    returning_at(shown, expiry) == wording_at(rulings, expiry)
+  }
+}
+
 pub data TermDetail { entry: Entry, outlook: List<Outlook>, rulings: List<Card> }
 
 export query detail(user: User, db: State, now: Now, id: Text) -> TermDetail {
+  claim succeeds == (db.terms.row(id) is not none)
+  claim if succeeds and db.terms.row(id) is some(term) {
+    result.entry == Entry(id, term, db.history_of(id), now)
+      and result.outlook == outlook_of(db.history_of(id), now)
+  }
+
   rulings = db.history_of(id)
   TermDetail {
     entry: Entry(id, access.term(db, id), rulings, now),

@@ -1,9 +1,10 @@
 // Supporting a ruling, objecting to it, and changing one's mind.
 import calls { Seen }
 import server/backend { Tx }
+import ../share/statuses { Status }
 import ./access { Editor }
 import ./discussion { add_remark }
-import ./ruling { Ruling, Stance, Status, VoteRefusal }
+import ./ruling { Ruling, Stance, VoteRefusal }
 import ./state { RulingId, State }
 import ./texts { RemarkText }
 

@@ -3,7 +3,7 @@ import icons { Icon }
 import locale
 import widgets/toasts
 import ../../share/shifts { Shift }
-import ../../src/ruling { Status }
+import ../../share/statuses { Status }
 import ../../src/stylebook { Deadline }
 
 // A time in the coming week, in the reader's own zone, such as "Mon 10:00 PM".

@@ -1,7 +1,7 @@
 // The fields that every new ruling has, and what will come of posting it.
 import ../../share/limits { quorum }
+import ../../share/outlook { Outlook, returning_at }
 import ../../src/schedule { Stint }
-import ../../src/terms { Outlook }
 import ./layout { Field }
 import ./parts { day_and_time, what_follows }
 
@@ -54,13 +54,9 @@ view ExpiryField(stints: List<Stint>, outlook: List<Outlook>) {
 
   <p class="alert consequence">
     "Unless {quorum} editors from other shifts ratify it by {day_and_time(at)}, "
-    "it lapses and {what_follows(wording_at(outlook, at))}."
+    "it lapses and {what_follows(returning_at(outlook, at))}."
   </p>
   if stints.first() is some(next) and at <= next.starts_at {
     <p class="alert warning">"That leaves the {next.shift.label} shift no time to ratify it."</p>
   }
-}
-
-fn wording_at(outlook: [Outlook], at: Moment) -> Text? {
-  outlook.first_where(step => not (step.until is some(until) and until <= at))?.wording
 }

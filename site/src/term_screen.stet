@@ -1,8 +1,9 @@
 // One term's wording, its forecast, and every ruling that there has been on it.
 import icons { Icon }
+import ../../share/outlook { Outlook }
 import ../../src/account
 import ../../src/stylebook { Entry }
-import ../../src/terms { Outlook, TermDetail }
+import ../../src/terms { TermDetail }
 import ./correct_term { CorrectTermButton }
 import ./layout { Shell }
 import ./parts { CopyButton, Countdown, StatusBadge, day_and_time }

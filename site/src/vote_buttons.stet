@@ -3,8 +3,8 @@ import calls
 import icons { Icon }
 import widgets/dialog
 import widgets/toasts
+import ../../share/statuses { Status }
 import ../../src/cards { Card, MyVote }
-import ../../src/ruling { Status }
 import ../../src/voting
 
 pub view VoteButtons(card: Card, vote: MyVote) {

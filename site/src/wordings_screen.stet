@@ -3,8 +3,8 @@ import fields
 import icons { Icon }
 import extra/data_table { Query, column }
 import ../../share/kinds { Kind }
+import ../../share/statuses { Status }
 import ../../src/account
-import ../../src/ruling { Status }
 import ../../src/stylebook { Entry }
 import ./layout { Shell }
 import ./parts { CopyButton, Countdown, StatusBadge, day_and_time, what_follows }
