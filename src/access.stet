@@ -18,6 +18,14 @@ pub fn as_editor(db: State, user_id: Str) -> Editor {
     else fail calls.forbidden("Only editors can do that. A desk chief can put you on a shift.")
 }
 
+// Whether a ruling is open to someone's vote, for claims.
+pub spec fn may_vote(db: State, user_id: Str, saved: Ruling, now: Moment) -> Bool {
+  db.roster.row(user_id) is some(shift)
+    and saved.posting.is_outsider(user_id, shift)
+    and saved.ratified_at is none
+    and now < saved.posting.expires_at
+}
+
 pub fn term(db: State, id: Str) -> Term {
   db.terms.get(id) else fail calls.not_found("There's no such term.")
 }

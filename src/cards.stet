@@ -1,9 +1,9 @@
 // A ruling as the page shows it, with its votes and its place among the term's other rulings.
 import ../share/shifts { Shift }
 import ../share/statuses { Status }
-import ./access { Editor }
+import ./access { Editor, may_vote }
 import ./account { name_of }
-import ./history { Period, forecast }
+import ./history { Period, forecast, in_force, is_forecast, is_undecided, stays_out, wording_at }
 import ./ruling { Ruling, Stance, support_needed }
 import ./state { RemarkKind, RulingId, State }
 import ./stylebook { Deadline, Lapse, next_lapse }
@@ -47,11 +47,24 @@ pub data Card {
 
 // A term's rulings, newest first.
 pub fn cards_of(db: State, user_id: Str, term_id: Str, now: Moment) -> List<Card> {
+  spec all = db.history_of(term_id)
+  claim result.size == all.size
+  claim every i, card in result {
+    card.id == RulingId { term_id, number: all.size - i }
+      and is_true_card(card, db, user_id, all, now)
+  }
+
   rulings = db.history_of(term_id)
   periods = forecast(rulings, now)
   reader = access.find_editor(db, user_id)
   var cards = List<Card>()
   for position, saved in reverse rulings {
+    invariant cards.size == rulings.size - position
+    invariant every i, card in cards {
+      card.id == RulingId { term_id, number: rulings.size - i }
+        and is_true_card(card, db, user_id, rulings, now)
+    }
+
     (id, posting) = (RulingId { term_id, number: position + 1 }, saved.posting)
     cards.push(Card {
       id,
@@ -75,11 +88,56 @@ pub fn cards_of(db: State, user_id: Str, term_id: Str, now: Moment) -> List<Card
   cards
 }
 
+// The card says what's true of the ruling that it names, and offers a vote just if one is allowed.
+pub spec fn is_true_card(
+  card: Card,
+  db: State,
+  user_id: Str,
+  rulings: [Ruling],
+  now: Moment,
+) -> Bool {
+  saved = rulings.get(card.id.number - 1) else return false
+  card.wording == saved.posting.wording
+    and card.deadline.at == saved.posting.expires_at
+    and card.status == saved.status(now)
+    and is_true_standing(card.standing, rulings, card.id.number - 1, now)
+    and (card.my_vote is not none) == may_vote(db, user_id, saved, now)
+    and if card.my_vote is some(vote) {
+      vote.ballot.id == card.id and vote.stance == saved.votes.get(user_id)?.stance
+    }
+}
+
+spec fn is_true_standing(
+  standing: Standing,
+  rulings: [Ruling],
+  position: Size,
+  now: Moment,
+) -> Bool {
+  saved = rulings.get(position) else return false
+  match standing {
+    :in_force(none) => in_force(rulings, now) == position and saved.ratified_at is not none
+    :in_force(some(due)) => in_force(rulings, now) == position
+      and saved.ratified_at is none
+      and due.deadline.at == saved.posting.expires_at
+      and due.returning == wording_at(rulings, due.deadline.at)
+    :returns(at) =>
+      now < at and in_force(rulings, at) == position and stays_out(rulings, position, now, at)
+    :covered => stays_out(rulings, position, now, none) and is_undecided(rulings, position, now)
+    :over => stays_out(rulings, position, now, none) and not is_undecided(rulings, position, now)
+  }
+}
+
 fn standing_of(rulings: [Ruling], position: Size, periods: [Period], now: Moment) -> Standing {
-  if periods.first_where(period => period.position == position) is some(own) {
-    return if own.from == now { :in_force(next_lapse(rulings, now)) } else { :returns(own.from) }
+  proved require position < rulings.size and is_forecast(periods, rulings, now)
+  claim is_true_standing(result, rulings, position, now)
+
+  if periods.find_where(period => period.position == position) is some(turn) {
+    proof history.waits_its_turn(rulings, position, periods, now, turn)
+    from = periods[turn].from
+    return if from == now { :in_force(next_lapse(rulings, now)) } else { :returns(from) }
   }
 
+  proof history.waits_its_turn(rulings, position, periods, now, periods.size)
   is_replaced = rulings[position + 1..].any(newer => newer.status(now) is :ratified)
   if is_replaced or rulings[position].status(now) is :lapsed { :over } else { :covered }
 }

@@ -18,6 +18,13 @@ spec fn stands(ruling: Ruling, now: Moment) -> Bool {
   ruling.ratified_at is not none or now < ruling.posting.expires_at
 }
 
+// Ratifying this ruling would matter: it's still provisional, and no newer one has been ratified.
+pub spec fn is_undecided(history: [Ruling], position: Int, now: Moment) -> Bool {
+  history.get(position) is some(ruling)
+    and now < ruling.posting.expires_at
+    and every i in position..history.size { history[i].ratified_at is none }
+}
+
 pub fn wording_at(history: [Ruling], time: Moment) -> Text? {
   claim match in_force(history, time) {
     some(position) => result == history[position].posting.wording
@@ -32,13 +39,7 @@ pub data Period { position: Size?, from: Moment, until: Moment? }
 
 // What will be in force from now on, if nobody posts or ratifies anything.
 pub fn forecast(history: [Ruling], now: Moment) -> List<Period> {
-  // The periods cover all the time to come, and each is right for every instant in it.
-  claim result.first()?.from == now and result.last() is some(last) and last.until is none
-  claim every i in 1..result.size { result[i - 1].until == result[i].from }
-  claim every period in result { comes_true(history, period) }
-  claim every period in result {
-    now <= period.from and not (period.until is some(end) and end <= period.from)
-  }
+  claim is_forecast(result, history, now)
 
   var periods = List<Period>(), from = now
   loop {
@@ -46,6 +47,20 @@ pub fn forecast(history: [Ruling], now: Moment) -> List<Period> {
     periods.push(period)
     from = period.until else return periods
   }
+}
+
+// The periods cover all the time to come, none is empty, and each is right for every instant in it.
+// The last has a ratified ruling, or none.
+pub spec fn is_forecast(periods: [Period], history: [Ruling], now: Moment) -> Bool {
+  periods.first()?.from == now
+    and (periods.last() is some(last) and last.until is none)
+    and not (periods.last()?.position is some(final) and history.get(final)?.ratified_at is none)
+    and (every i in 1..periods.size { periods[i - 1].until == periods[i].from })
+    and every period in periods {
+      now <= period.from
+        and not (period.until is some(end) and end <= period.from)
+        and comes_true(history, period)
+    }
 }
 
 pub fn period_from(history: [Ruling], from: Moment) -> Period {
@@ -65,6 +80,30 @@ spec fn comes_true(history: [Ruling], period: Period) -> Bool {
       in_force(history, time) == period.position
     }
   }
+}
+
+// The ruling isn't in force at any time in this stretch.
+pub spec fn stays_out(history: [Ruling], position: Size, from: Moment, until: Moment?) -> Bool {
+  every time: Moment {
+    if from <= time and not (until is some(end) and end <= time) {
+      in_force(history, time) != position
+    }
+  }
+}
+
+// A ruling that has none of the first `count` periods isn't in force before the next one begins.
+pub proof fn waits_its_turn(
+  history: [Ruling],
+  position: Size,
+  periods: [Period],
+  now: Moment,
+  count: Size,
+) {
+  require count <= periods.size and is_forecast(periods, history, now)
+  require every i in 0..count { periods[i].position != position }
+  claim stays_out(history, position, now, periods.get(count)?.from)
+
+  if count > 0 { waits_its_turn(history, position, periods, now, count - 1) }
 }
 
 // Once a wording is ratified, reporters never go back to an older one, or to none at all.
