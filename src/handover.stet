@@ -1,10 +1,12 @@
 // What a shift finds when it comes on: the rulings that will lapse unless someone acts.
 import server/backend { Now, User }
 import ../share/outlook { Outlook }
-import ./access
-import ./cards { Card, cards_of }
+import ./access { may_vote }
+import ./cards { Card, cards_of, is_true_card }
+import ./history { is_undecided }
+import ./ruling { Ruling }
 import ./schedule { Stint }
-import ./state { State }
+import ./state { RulingId, State }
 import ./terms { outlook_of }
 
 pub data OpenRuling { term: Text, card: Card, awaits_me: Bool }
@@ -12,17 +14,132 @@ pub data OpenRuling { term: Text, card: Card, awaits_me: Bool }
 // The soonest to lapse comes first. One that can never be in force again isn't worth a vote, so
 // it's left out.
 export query open_rulings(user: User, db: State, now: Now) -> List<OpenRuling> {
+  // No ruling lapses unseen, and none is listed that's already settled.
+  claim if db.is_valid() {
+    succeeds and every id: RulingId { is_listed(result, id) == needs_deciding(db, id, now) }
+  }
+
+  claim if succeeds and db.is_valid() {
+    every open in result { is_true_item(open, db, user.id, now) }
+  }
+
+  claim if succeeds {
+    every i in 1..result.size { result[i - 1].card.deadline.at <= result[i].card.deadline.at }
+  }
+
   var found = List<OpenRuling>()
-  for term_id in db.terms_open_after(now) {
-    term = access.term(db, term_id).name
-    for card in cards_of(db, user.id, term_id, now) {
-      if card.status is not :provisional or card.standing is :over { continue }
-      awaits_me = card.my_vote is some(vote) and vote.stance is none
-      found.push(OpenRuling { term, card, awaits_me })
+  term_ids = db.terms_open_after(now)
+  for done, term_id in term_ids {
+    invariant if db.is_valid() {
+      every id: RulingId {
+        is_listed(found, id) == (term_ids[..done].has(id.term_id) and needs_deciding(db, id, now))
+      }
     }
+
+    found.append(open_rulings_of(db, user.id, term_id, now))
   }
 
   found.sorted_by(open => open.card.deadline.at)
+}
+
+fn open_rulings_of(db: State, user_id: Str, term_id: Str, now: Moment) -> List<OpenRuling> {
+  claim succeeds == (db.terms.row(term_id) is not none)
+  claim if succeeds and db.is_valid() {
+    every id: RulingId {
+      if id.term_id == term_id and needs_deciding(db, id, now) { is_listed(result, id) }
+    }
+  }
+
+  claim if succeeds and db.is_valid() {
+    every open in result {
+      open.card.id.term_id == term_id
+        and needs_deciding(db, open.card.id, now)
+        and is_true_item(open, db, user_id, now)
+    }
+  }
+
+  term = access.term(db, term_id).name
+  term_cards = cards_of(db, user_id, term_id, now)
+  spec rulings = db.history_of(term_id)
+  prove every id: RulingId {
+    if db.is_valid() and id.term_id == term_id {
+      needs_deciding(db, id, now) == (id.number >= 1 and is_undecided(rulings, id.number - 1, now))
+    }
+  } by {
+    agrees_with_history(db, id, rulings, now)
+  }
+
+  prove every card in term_cards {
+    is_open(card) == is_undecided(rulings, card.id.number - 1, now)
+  }
+
+  prove if db.is_valid() {
+    every card in term_cards { is_open(card) == needs_deciding(db, card.id, now) }
+  }
+
+  prove if db.is_valid() {
+    every id: RulingId {
+      if id.term_id == term_id and needs_deciding(db, id, now) {
+        term_cards.get(term_cards.size - id.number)?.id == id
+      }
+    }
+  }
+
+  spec all = term_cards
+  var found = List<OpenRuling>()
+  for done, card in take term_cards {
+    invariant every i in 0..done {
+      if is_open(all[i]) { is_listed(found, all[i].id) }
+    }
+
+    invariant if db.is_valid() {
+      every open in found {
+        open.card.id.term_id == term_id
+          and needs_deciding(db, open.card.id, now)
+          and is_true_item(open, db, user_id, now)
+      }
+    }
+
+    if not is_open(card) { continue }
+    awaits_me = card.my_vote is some(vote) and vote.stance is none
+    found.push(OpenRuling { term, card, awaits_me })
+  }
+
+  found
+}
+
+fn is_open(card: Card) -> Bool { card.status is :provisional and card.standing is not :over }
+
+// The ruling hasn't expired, and neither it nor a newer one on its term has been ratified.
+spec fn needs_deciding(db: State, id: RulingId, now: Moment) -> Bool {
+  db.rulings.row((id.term_id, id.number)) is some(saved)
+    and now < saved.posting.expires_at
+    and every number: Int {
+      if number >= id.number { db.rulings.row((id.term_id, number))?.ratified_at is none }
+    }
+}
+
+proof fn agrees_with_history(db: State, id: RulingId, rulings: [Ruling], now: Moment) {
+  require db.has_history(id.term_id, rulings)
+  claim needs_deciding(db, id, now)
+    == (id.number >= 1 and is_undecided(rulings, id.number - 1, now))
+
+  prove every number in 1..=rulings.size {
+    identical(db.rulings.row((id.term_id, number)), some(rulings[number - 1]))
+  }
+}
+
+spec fn is_listed(listed: [OpenRuling], id: RulingId) -> Bool {
+  any open in listed { open.card.id == id }
+}
+
+// A ruling awaits just the editors who may vote on it and haven't.
+spec fn is_true_item(open: OpenRuling, db: State, user_id: Str, now: Moment) -> Bool {
+  id = open.card.id
+  saved = db.rulings.row((id.term_id, id.number)) else return false
+  open.awaits_me == (may_vote(db, user_id, saved, now) and not saved.votes.has(user_id))
+    and open.term == db.terms.row(id.term_id)?.name
+    and is_true_card(open.card, db, user_id, db.history_of(id.term_id), now)
 }
 
 export query count_awaiting_me(user: User, db: State, now: Now) -> Int {

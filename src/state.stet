@@ -74,17 +74,16 @@ pub spec fn State.is_valid(self) -> Bool {
 
 pub proof fn new_state_is_valid() { claim State {}.is_valid() }
 
-pub fn State.history_of(self, term_id: Str) -> List<Ruling> {
-  // It has all of the term's rulings and no others, and ruling 1 comes first.
-  claim if @is_valid() {
-    every i in 0..result.size { identical(@rulings.row((term_id, i + 1)), some(result[i])) }
-  }
-
-  claim if @is_valid() {
-    every number: Int {
-      (@rulings.row((term_id, number)) is not none) == (1 <= number <= result.size)
+// `history` has all of the term's rulings and no others, in order from ruling 1.
+pub spec fn State.has_history(self, term_id: Str, history: [Ruling]) -> Bool {
+  (every i in 0..history.size { identical(@rulings.row((term_id, i + 1)), some(history[i])) })
+    and every number: Int {
+      (@rulings.row((term_id, number)) is not none) == (1 <= number <= history.size)
     }
-  }
+}
+
+pub fn State.history_of(self, term_id: Str) -> List<Ruling> {
+  claim if @is_valid() { @has_history(term_id, result) }
 
   rows = @rulings.all().under(term_id).to_list()
   spec keys = rows.map(row => row.0)
