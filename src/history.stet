@@ -43,6 +43,11 @@ pub fn forecast(history: [Ruling], now: Moment) -> List<Period> {
 
   var periods = List<Period>(), from = now
   loop {
+    invariant now <= from and (periods.first()?.from else from) == now
+    invariant if periods.last() is some(last) { last.until == from }
+    invariant every i in 1..periods.size { periods[i - 1].until == periods[i].from }
+    invariant every past in periods { is_true_period(past, history, now) }
+
     period = period_from(history, from)
     periods.push(period)
     from = period.until else return periods
@@ -56,11 +61,13 @@ pub spec fn is_forecast(periods: [Period], history: [Ruling], now: Moment) -> Bo
     and (periods.last() is some(last) and last.until is none)
     and not (periods.last()?.position is some(final) and history.get(final)?.ratified_at is none)
     and (every i in 1..periods.size { periods[i - 1].until == periods[i].from })
-    and every period in periods {
-      now <= period.from
-        and not (period.until is some(end) and end <= period.from)
-        and comes_true(history, period)
-    }
+    and every period in periods { is_true_period(period, history, now) }
+}
+
+spec fn is_true_period(period: Period, history: [Ruling], now: Moment) -> Bool {
+  now <= period.from
+    and not (period.until is some(end) and end <= period.from)
+    and comes_true(history, period)
 }
 
 pub fn period_from(history: [Ruling], from: Moment) -> Period {

@@ -105,7 +105,6 @@ pub fn next_lapse(rulings: [Ruling], now: Moment) -> Lapse? {
 fn other_wordings(rulings: [Ruling], current: Text?) -> List<Text> {
   var others = List<Text>()
   for position, earlier in reverse rulings {
-    invariant others.all_distinct(other => other)
     invariant every other in others {
       other != current and any saved in rulings { saved.posting.wording == other }
     }
