@@ -151,13 +151,53 @@ pub data DayAhead { from: Moment, stints: List<Stint>, tracks: List<Track> }
 
 // There's a track for each term whose wording is due to change, and the soonest comes first.
 export query day_ahead(_: User, db: State, now: Now) -> DayAhead {
-  var tracks = db.terms_open_after(now).map(term_id => Track {
-    term_id,
-    term: access.term(db, term_id).name,
-    outlook: outlook_of(db.history_of(term_id), now),
-  })
+  claim if db.is_valid() { succeeds }
+  claim if succeeds {
+    result.from <= now and every track in result.tracks {
+      track.term == db.terms.row(track.term_id)?.name
+        and track.outlook == outlook_of(db.history_of(track.term_id), now)
+    }
+  }
+
+  // No change comes without warning: a term has a track if any of its rulings needs deciding.
+  claim if succeeds and db.is_valid() {
+    every id: RulingId {
+      if needs_deciding(db, id, now) {
+        any track in result.tracks { track.term_id == id.term_id }
+      }
+    }
+  }
+
+  term_ids = db.terms_open_after(now)
+  var tracks = term_ids.map(term_id => track_of(db, term_id, now))
+  prove every id: RulingId {
+    if db.is_valid() and needs_deciding(db, id, now) {
+      term_ids.find(id.term_id) is some(i)
+        and tracks[i].term_id == id.term_id
+        and tracks[i].outlook.size > 1
+    }
+  }
 
   tracks.retain(track => track.outlook.size > 1)
   tracks.sort_by(track => track.outlook[0].until else now)
   DayAhead { from: now.round_down(1m), stints: db.schedule.stints(now), tracks }
+}
+
+fn track_of(db: State, term_id: Str, now: Moment) -> Track {
+  claim if succeeds and db.is_valid() {
+    every id: RulingId {
+      if id.term_id == term_id and needs_deciding(db, id, now) { result.outlook.size > 1 }
+    }
+  }
+
+  rulings = db.history_of(term_id)
+  prove every id: RulingId {
+    if db.is_valid() and id.term_id == term_id and needs_deciding(db, id, now) {
+      is_undecided(rulings, id.number - 1, now)
+    }
+  } by {
+    agrees_with_history(db, id, rulings, now)
+  }
+
+  Track { term_id, term: access.term(db, term_id).name, outlook: outlook_of(rulings, now) }
 }

@@ -1,7 +1,7 @@
 import test_tabs { BrowserTab, css }
 import server/scenarios
 import ./busy_desk { busy_desk }
-import ./desk { editor }
+import ./desk { editor, opening, replacing, wait_until }
 import ./main { play }
 
 with scenarios, test_tabs
@@ -24,6 +24,29 @@ test "the timeline draws each shift and each wording for as long as it lasts" {
     labels = ["Overnight", "explosion", "blast", "port incident", "No wording"]
     expect labels.map(label => width_of(tab, label))
       == ["33.33%", "8.33%", "20.83%", "70.83%", "37.5%"]
+  })
+}
+
+test "the timeline stops after 24 hours, and each bar says when its wording really ends" {
+  play(() => {
+    dana = editor("Dana", :day)
+    town = dana.send(opening("The town", "Varnik", 60))
+    dana.send(replacing(town, 1, "Varnek", 40))
+    dana.send(replacing(town, 2, "Warnek", 16))
+    _ = (dana.send(opening("The river", "Orla", 34)), dana.send(opening("The hill", "Tor", 22)))
+    wait_until(10)
+    tab = dana.open_tab("/handover")
+    labels: List<Text> = ["Warnek", "Varnek", "Tor", "No wording", "Orla"]
+    expect tab.texts(css(".wordings b")) == labels
+    expect labels.map(label => width_of(tab, label)) == ["25%", "75%", "50%", "50%", "100%"]
+    expect tab.texts(css(".wordings small")) == [
+      "until Mon 4:00 PM",
+      "until Tue 4:00 PM",
+      "until Mon 10:00 PM",
+      "from Mon 10:00 PM",
+      "until Tue 10:00 AM",
+    ]
+    expect tab.texts(css(".timeline .term small")) == ["Now “Warnek”", "Now “Tor”", "Now “Orla”"]
   })
 }
 

@@ -2,23 +2,19 @@
 import calls { Edit }
 import server/backend { Now, Staff, User }
 import ../share/kinds { Kind }
-import ../share/outlook { Outlook, covers, returning_at }
+import ../share/outlook { Outlook, bars_of, covers, is_in_order, returning_at }
 import ./access
 import ./cards { Card, cards_of }
-import ./history { forecast, in_force, wording_at }
+import ./history { forecast, in_force, is_undecided, wording_at }
 import ./ruling { Ruling }
 import ./state { State, Term }
 import ./stylebook { Entry }
 import ./texts { TermName, tidy }
 
 pub fn outlook_of(rulings: [Ruling], now: Moment) -> List<Outlook> {
-  // Only the last step has no end, and each of the others lasts for a while.
-  claim result.size > 0
-    and every i, step in result { (step.until is none) == (i == result.size - 1) }
-  claim every i, step in result {
-    if step.until is some(end) {
-      now < end and (i == 0 or (result[i - 1].until is some(start) and start < end))
-    }
+  claim is_in_order(result, now)
+  claim every position in 0..rulings.size {
+    if is_undecided(rulings, position, now) { result.size > 1 }
   }
 
   // If nobody acts, each step comes true at every instant in it.
@@ -56,6 +52,20 @@ pub proof fn replacement_form_comes_true(rulings: [Ruling], now: Moment) {
   spec expiry = added.posting.expires_at
   claim if added.ratified_at is none and now < expiry and outlook_of(earlier, now) returns shown {
     returning_at(shown, expiry) == wording_at(rulings, expiry)
+  }
+}
+
+// If nobody acts, each bar on the Handover timeline comes true for all of its length.
+pub proof fn timeline_comes_true(rulings: [Ruling], from: Moment, now: Moment, to: Moment) {
+  require from <= now < to
+  claim if outlook_of(rulings, now) returns shown and bars_of(shown, from, to) returns bars {
+    every bar in bars {
+      every time: Moment {
+        if now <= time and bar.starts_at <= time < bar.ends_at {
+          describes(bar.step, rulings, time)
+        }
+      }
+    }
   }
 }
 

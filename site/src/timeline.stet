@@ -1,5 +1,6 @@
 // A drawing of the next 24 hours, with the shifts along the top and each term's wordings below.
 import locale
+import ../../share/outlook { Bar, bars_of }
 import ../../src/handover { DayAhead, Track }
 import ./parts { day_and_time }
 
@@ -37,9 +38,8 @@ pub view Timeline(day: DayAhead) {
 
 view Wordings(track: Track, from: Moment) {
   <div class="bars wordings">
-    for i, step in track.outlook key i {
-      starts_at = track.outlook.get(i - 1)?.until else from
-      if starts_at >= from + span { continue }
+    for i, bar in bars_of(track.outlook, from, from + span) key i {
+      Bar { step, starts_at, ends_at } = bar
       wording = step.wording else "No wording"
       ending = if step.until is some(until) {
         "until {day_and_time(until)}"
@@ -48,7 +48,7 @@ view Wordings(track: Track, from: Moment) {
       }
       <div
         class="bar {step.status.name}"
-        style.width="{share(from, starts_at, step.until else (from + span))}%"
+        style.width="{share(from, starts_at, ends_at)}%"
         data-tip="{wording}, {ending}"
       >
         <b>{wording}</b>
