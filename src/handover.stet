@@ -1,4 +1,6 @@
 // What a shift finds when it comes on: the rulings that will lapse unless someone acts.
+part proofs/handover
+
 import server/backend { Now, User }
 import ../share/outlook { Outlook }
 import ./access { may_vote }
@@ -39,7 +41,8 @@ export query open_rulings(user: User, db: State, now: Now) -> List<OpenRuling> {
     found.append(open_rulings_of(db, user.id, term_id, now))
   }
 
-  found.sorted_by(open => open.card.deadline.at)
+  found.sort_by(open => open.card.deadline.at)
+  found
 }
 
 fn open_rulings_of(db: State, user_id: Str, term_id: Str, now: Moment) -> List<OpenRuling> {
@@ -60,52 +63,12 @@ fn open_rulings_of(db: State, user_id: Str, term_id: Str, now: Moment) -> List<O
 
   term = access.term(db, term_id).name
   term_cards = cards_of(db, user_id, term_id, now)
-  spec rulings = db.history_of(term_id)
-  prove every id: RulingId {
-    if db.is_valid() and id.term_id == term_id {
-      needs_deciding(db, id, now) == (id.number >= 1 and is_undecided(rulings, id.number - 1, now))
-    }
-  } by {
-    agrees_with_history(db, id, rulings, now)
-  }
-
-  prove every card in term_cards {
-    is_open(card) == is_undecided(rulings, card.id.number - 1, now)
-  }
-
-  prove if db.is_valid() {
-    every card in term_cards { is_open(card) == needs_deciding(db, card.id, now) }
-  }
-
-  prove if db.is_valid() {
-    every id: RulingId {
-      if id.term_id == term_id and needs_deciding(db, id, now) {
-        term_cards.get(term_cards.size - id.number)?.id == id
-      }
-    }
-  }
-
-  spec all = term_cards
-  var found = List<OpenRuling>()
-  for done, card in take term_cards {
-    invariant every i in 0..done {
-      if is_open(all[i]) { is_listed(found, all[i].id) }
-    }
-
-    invariant if db.is_valid() {
-      every open in found {
-        open.card.id.term_id == term_id
-          and needs_deciding(db, open.card.id, now)
-          and is_true_item(open, db, user_id, now)
-      }
-    }
-
-    if not is_open(card) { continue }
-    awaits_me = card.my_vote is some(vote) and vote.stance is none
-    found.push(OpenRuling { term, card, awaits_me })
-  }
-
-  found
+  proof open_cards_need_deciding(term_cards, db, user_id, term_id, db.history_of(term_id), now)
+  term_cards.into_filtered(is_open).map(card => OpenRuling {
+    term,
+    card,
+    awaits_me: card.my_vote is some(vote) and vote.stance is none,
+  })
 }
 
 fn is_open(card: Card) -> Bool { card.status is :provisional and card.standing is not :over }
@@ -117,16 +80,6 @@ spec fn needs_deciding(db: State, id: RulingId, now: Moment) -> Bool {
     and every number: Int {
       if number >= id.number { db.rulings.row((id.term_id, number))?.ratified_at is none }
     }
-}
-
-proof fn agrees_with_history(db: State, id: RulingId, rulings: [Ruling], now: Moment) {
-  require db.has_history(id.term_id, rulings)
-  claim needs_deciding(db, id, now)
-    == (id.number >= 1 and is_undecided(rulings, id.number - 1, now))
-
-  prove every number in 1..=rulings.size {
-    identical(db.rulings.row((id.term_id, number)), some(rulings[number - 1]))
-  }
 }
 
 spec fn is_listed(listed: [OpenRuling], id: RulingId) -> Bool {
@@ -191,13 +144,6 @@ fn track_of(db: State, term_id: Str, now: Moment) -> Track {
   }
 
   rulings = db.history_of(term_id)
-  prove every id: RulingId {
-    if db.is_valid() and id.term_id == term_id and needs_deciding(db, id, now) {
-      is_undecided(rulings, id.number - 1, now)
-    }
-  } by {
-    agrees_with_history(db, id, rulings, now)
-  }
-
+  proof agrees_with_history(db, term_id, rulings, now)
   Track { term_id, term: access.term(db, term_id).name, outlook: outlook_of(rulings, now) }
 }
