@@ -33,6 +33,10 @@ export mutation open_term(
   kind: Kind,
   proposal: Proposal,
 ) -> Text {
+  claim succeeds
+    == (may_post(old db, tx.user_id, proposal, tx.now) and (old db).term_named(name) is none)
+  claim if succeeds and (old db).is_valid() { is_newest(db, result, proposal) }
+
   author = access.as_editor(db, tx.user_id)
   if db.term_named(name) is not none {
     fail calls.invalid(
@@ -55,6 +59,12 @@ export mutation replace_wording(
   seen: Seen<RulingId>,
   proposal: Proposal,
 ) {
+  claim succeeds
+    == (may_post(old db, tx.user_id, proposal, tx.now)
+      and (old db).terms.row(seen.value.term_id) is not none
+      and seen.value.number == (old db).rulings.count_under(seen.value.term_id))
+  claim if succeeds and (old db).is_valid() { is_newest(db, seen.value.term_id, proposal) }
+
   author = access.as_editor(db, tx.user_id)
   term_id = seen.value.term_id
   _ = access.term(db, term_id)
@@ -78,9 +88,26 @@ fn post(edit db: State, author: Editor, term_id: Str, proposal: Proposal, now: M
     expires_at: proposal.expires_at,
   }
 
-  id = RulingId { term_id, number: db.rulings.count_under(term_id) + 1 }
+  id = RulingId { term_id, number: db.history_of(term_id).size + 1 }
   db.rulings.insert(id.key(), Ruling { posting })
   if proposal.grounds is some(grounds) { add_remark(edit db, author, id, :grounds, grounds, now) }
+}
+
+spec fn may_post(db: State, user_id: Str, proposal: Proposal, now: Moment) -> Bool {
+  db.roster.row(user_id) is not none and now < proposal.expires_at <= now + 168h
+}
+
+// No ruling on the term comes after the one that has this proposal, so it takes effect at once.
+spec fn is_newest(db: State, term_id: Str, proposal: Proposal) -> Bool {
+  any number: Int {
+    db.rulings.row((term_id, number)) is some(saved)
+      and saved.posting.wording == tidy(proposal.wording)
+      and saved.posting.guidance == tidy(proposal.guidance)
+      and saved.posting.expires_at == proposal.expires_at
+      and every later: Int {
+        if later > number { db.rulings.row((term_id, later)) is none }
+      }
+  }
 }
 
 fn check_expiry(expires_at: Moment, now: Moment) {

@@ -84,6 +84,7 @@ pub spec fn State.has_history(self, term_id: Str, history: [Ruling]) -> Bool {
 
 pub fn State.history_of(self, term_id: Str) -> List<Ruling> {
   claim if @is_valid() { @has_history(term_id, result) }
+  claim result.size == @rulings.count_under(term_id)
 
   rows = @rulings.all().under(term_id).to_list()
   spec keys = rows.map(row => row.0)

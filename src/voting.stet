@@ -2,7 +2,7 @@
 import calls { Seen }
 import server/backend { Tx }
 import ../share/statuses { Status }
-import ./access { Editor }
+import ./access { Editor, may_vote }
 import ./discussion { add_remark }
 import ./ruling { Ruling, Stance, VoteRefusal }
 import ./state { RulingId, State }
@@ -19,6 +19,12 @@ pub fn Ballot.new(id: RulingId, saved: Ruling) -> Ballot {
 
 // This and `take_back` return the ruling's status afterward, since either can ratify it.
 export mutation support(edit db: State, edit tx: Tx, seen: Seen<Ballot>) -> Status {
+  claim succeeds
+    == (is_open_to(old db, seen.value.id, tx.user_id, tx.now)
+      and (old db).rulings.row(seen.value.id.key()) is some(saved)
+      and seen.value == Ballot(seen.value.id, saved))
+  claim if succeeds { is_recorded(db, seen.value.id, tx.user_id, :support) }
+
   (voter, id) = (access.as_editor(db, tx.user_id), seen.value.id)
   current = Ballot(id, access.saved_ruling(db, id))
   voted = cast(edit db, voter, id, :support, tx.now)
@@ -33,13 +39,28 @@ export mutation support(edit db: State, edit tx: Tx, seen: Seen<Ballot>) -> Stat
 }
 
 export mutation object(edit db: State, edit tx: Tx, id: RulingId, reason: RemarkText) {
+  claim succeeds == is_open_to(old db, id, tx.user_id, tx.now)
+  claim if succeeds { is_recorded(db, id, tx.user_id, :object) }
+
   voter = access.as_editor(db, tx.user_id)
   _ = cast(edit db, voter, id, :object, tx.now)
   add_remark(edit db, voter, id, :objection, reason, tx.now)
 }
 
 export mutation take_back(edit db: State, edit tx: Tx, id: RulingId) -> Status {
+  claim succeeds == is_open_to(old db, id, tx.user_id, tx.now)
+  claim if succeeds { is_recorded(db, id, tx.user_id, none) }
+
   cast(edit db, access.as_editor(db, tx.user_id), id, none, tx.now).status(tx.now)
+}
+
+spec fn is_open_to(db: State, id: RulingId, user_id: Str, now: Moment) -> Bool {
+  db.rulings.row((id.term_id, id.number)) is some(saved) and may_vote(db, user_id, saved, now)
+}
+
+spec fn is_recorded(db: State, id: RulingId, user_id: Str, stance: Stance?) -> Bool {
+  db.rulings.row((id.term_id, id.number)) is some(saved)
+    and saved.votes.get(user_id)?.stance == stance
 }
 
 fn cast(edit db: State, voter: Editor, id: RulingId, stance: Stance?, now: Moment) -> Ruling {
