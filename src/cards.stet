@@ -5,7 +5,7 @@ import ./access { Editor, may_vote }
 import ./account { name_of }
 import ./history { Period, forecast, in_force, is_forecast, is_undecided, stays_out, wording_at }
 import ./ruling { Ruling, Stance, support_needed }
-import ./state { RemarkKind, RulingId, State }
+import ./state { Remark, RemarkKind, RulingId, State }
 import ./stylebook { Deadline, Lapse, next_lapse }
 import ./voting { Ballot }
 
@@ -66,6 +66,7 @@ pub fn cards_of(db: State, user_id: Str, term_id: Str, now: Moment) -> List<Card
     }
 
     (id, posting) = (RulingId { term_id, number: position + 1 }, saved.posting)
+    remarks = access.remarks_on(db, user_id, id)
     cards.push(Card {
       id,
       wording: posting.wording,
@@ -79,9 +80,9 @@ pub fn cards_of(db: State, user_id: Str, term_id: Str, now: Moment) -> List<Card
       supporters: voters(db, saved, :support),
       objectors: voters(db, saved, :object),
       support_needed: support_needed(saved.votes),
-      remarks: discussion_of(db, user_id, id),
+      remarks: discussion_of(db, remarks),
       is_for_editor: reader is not none,
-      my_vote: my_vote(reader, id, saved, now),
+      my_vote: my_vote(reader, id, saved, remarks, now),
     })
   }
 
@@ -142,12 +143,18 @@ fn standing_of(rulings: [Ruling], position: Size, periods: [Period], now: Moment
   if is_replaced or rulings[position].status(now) is :lapsed { :over } else { :covered }
 }
 
-fn my_vote(reader: Editor?, id: RulingId, saved: Ruling, now: Moment) -> MyVote? {
+fn my_vote(
+  reader: Editor?,
+  id: RulingId,
+  saved: Ruling,
+  remarks: [(Text, Remark)],
+  now: Moment,
+) -> MyVote? {
   voter = try reader
   supported = saved.with_vote(voter.id, voter.shift, :support, now) catch _ { return none }
   taken_back = saved.with_vote(voter.id, voter.shift, none, now) catch _ { return none }
   MyVote {
-    ballot: Ballot(id, saved),
+    ballot: Ballot(id, saved, remarks),
     stance: saved.votes.get(voter.id)?.stance,
     support_ratifies: supported.status(now) is :ratified,
     taking_back_ratifies: taken_back.status(now) is :ratified,
@@ -165,8 +172,8 @@ fn voters(db: State, saved: Ruling, stance: Stance) -> List<Byline> {
   found
 }
 
-fn discussion_of(db: State, user_id: Str, id: RulingId) -> List<ShownRemark> {
-  access.remarks_on(db, user_id, id).map(((author_id, remark)) => ShownRemark {
+fn discussion_of(db: State, remarks: [(Text, Remark)]) -> List<ShownRemark> {
+  remarks.map(((author_id, remark)) => ShownRemark {
     author: name_of(db, author_id),
     kind: remark.kind,
     text: remark.text,

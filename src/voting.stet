@@ -5,28 +5,32 @@ import ../share/statuses { Status }
 import ./access { Editor, may_vote }
 import ./discussion { add_remark }
 import ./ruling { Ruling, Stance, VoteRefusal }
-import ./state { RulingId, State }
+import ./state { Remark, RulingId, State }
 import ./texts { RemarkText }
 
 // What an editor knew when they chose to support a ruling. Ratification is final, so they're
 // stopped if an objection has come in that they haven't seen. More support doesn't stop them.
-pub data Ballot { id: RulingId, objector_ids: List<Text> = [] }
+// `reasons` counts the reasons that those editors have given, since one may come back with another.
+pub data Ballot { id: RulingId, objector_ids: List<Text> = [], reasons: Size = 0 }
 
-pub fn Ballot.new(id: RulingId, saved: Ruling) -> Ballot {
+pub fn Ballot.new(id: RulingId, saved: Ruling, remarks: [(Text, Remark)]) -> Ballot {
   objections = saved.votes.filter((_, vote) => vote.stance is :object)
-  Ballot { id, objector_ids: objections.keys().sorted() }
+  reasons =
+    remarks.count(((author_id, remark)) => remark.kind is :objection and objections.has(author_id))
+  Ballot { id, objector_ids: objections.keys().sorted(), reasons }
 }
 
 // This and `take_back` return the ruling's status afterward, since either can ratify it.
 export mutation support(edit db: State, edit tx: Tx, seen: Seen<Ballot>) -> Status {
+  spec asked = seen.value.id
   claim succeeds
-    == (is_open_to(old db, seen.value.id, tx.user_id, tx.now)
-      and (old db).rulings.row(seen.value.id.key()) is some(saved)
-      and seen.value == Ballot(seen.value.id, saved))
-  claim if succeeds { is_recorded(db, seen.value.id, tx.user_id, :support) }
+    == (is_open_to(old db, asked, tx.user_id, tx.now)
+      and (old db).rulings.row(asked.key()) is some(saved)
+      and seen.value == Ballot(asked, saved, access.remarks_on(old db, tx.user_id, asked)))
+  claim if succeeds { is_recorded(db, asked, tx.user_id, :support) }
 
   (voter, id) = (access.as_editor(db, tx.user_id), seen.value.id)
-  current = Ballot(id, access.saved_ruling(db, id))
+  current = Ballot(id, access.saved_ruling(db, id), access.remarks_on(db, voter.id, id))
   voted = cast(edit db, voter, id, :support, tx.now)
 
   // This comes last, so that nobody is asked to vote again on a ruling that has closed.

@@ -1,10 +1,11 @@
 import tasks
-import server/scenarios
+import server/scenarios { TestClient }
 import ./desk {
   editor, objecting, opening, replacing, reporter, supporting, wait_until, wording_of,
 }
 import ./main { play }
 import ./people { invited }
+import ./terms
 
 with scenarios
 
@@ -60,13 +61,44 @@ test "support is stopped by an objection that the editor hasn't seen" {
   })
 }
 
+fn ballot_of(voter: TestClient, term_id: Str) -> Seen<Ballot> {
+  card = voter.send(Server.terms.detail(term_id)).rulings[0]
+  Seen.of(card.my_vote?.ballot else panic("they may vote"))
+}
+
+test "support is stopped by a new objection from someone who had objected before" {
+  play(() => {
+    (dana, eve, omar) = (editor("Dana", :day), editor("Eve", :evening), editor("Omar", :overnight))
+    town = dana.send(opening("The town", "Varnek", 10))
+    id = RulingId { term_id: town, number: 1 }
+    _ = editor("Eli", :evening).send(supporting(town, 1))
+    omar.send(objecting(town, 1, "It looks odd."))
+    stale = ballot_of(eve, town)
+
+    if each(true, false) { _ = omar.send(Server.voting.take_back(id)) }
+    omar.send(objecting(town, 1, "That's a different town."))
+    expect eve.send(Server.voting.support(stale)) fails e
+      and e.message.contains("objections have changed")
+
+    // A comment doesn't stop her.
+    fresh = ballot_of(eve, town)
+    dana.send(Server.discussion.comment(id, "No, it's this one."))
+    expect eve.send(Server.voting.support(fresh)) is :ratified
+  })
+}
+
 test "an editor who objected can come round to supporting" {
   play(() => {
     town = editor("Dana", :day).send(opening("The town", "Varnek", 10))
     _ = editor("Omar", :overnight).send(supporting(town, 1))
     (eve, eve_id) = invited("Eve", :evening)
     eve.send(objecting(town, 1))
-    ballot = Ballot { id: RulingId { term_id: town, number: 1 }, objector_ids: [eve_id] }
+    ballot = Ballot {
+      id: RulingId { term_id: town, number: 1 },
+      objector_ids: [eve_id],
+      reasons: 1,
+    }
+
     expect eve.send(Server.voting.support(Seen.of(ballot))) is :ratified
   })
 }
