@@ -4,7 +4,7 @@ import calls
 import server/private_rows
 import ../share/shifts { Shift }
 import ./ruling { Ruling }
-import ./state { Remark, RulingId, State, Term }
+import ./state { Remark, RulingId, RulingKey, State, Term }
 
 // Only this module can make one, so code that takes an Editor can't skip the check.
 pub check Editor { pub readonly id: Text, pub readonly shift: Shift }
@@ -34,13 +34,22 @@ pub fn saved_ruling(db: State, id: RulingId) -> Ruling {
   db.rulings.get(id.key()) else fail calls.not_found("There's no such ruling.")
 }
 
-// The discussion of a ruling, with each author's id. This is the only way to read a remark.
-pub fn remarks_on(db: State, user_id: Str, id: RulingId) -> List<(Text, Remark)> {
+// Each ruling's remarks in order, with their authors' ids.
+pub type Discussions = Map<RulingKey, List<(Text, Remark)>>
+
+// This is the only way to read a remark. Call it once, and not in a loop, so that privacy.stet can
+// prove that the rest of a query doesn't depend on the saved discussion.
+pub fn remarks_on(db: State, user_id: Str, term_ids: [Text]) -> Discussions {
   claim if db.roster.row(user_id) is none { result.is_empty() }
 
-  if not db.roster.has(user_id) { return [] }
-  db.remarks.all().under(id.key()).values().filter_map(stored => {
-    remark = try stored.read(private_rows.read_as(stored.owner))
-    (copy stored.owner, copy remark)
-  })
+  var discussions: Discussions = Map()
+  if not db.roster.has(user_id) { return discussions }
+  for term_id in term_ids {
+    for ((_, number, _), stored) in db.remarks.all().under(term_id).to_list() {
+      remark = stored.read(private_rows.read_as(stored.owner)) else continue
+      discussions.get_or_insert((term_id, number), []).push((stored.owner, remark))
+    }
+  }
+
+  discussions
 }

@@ -1,7 +1,7 @@
 // A ruling as the page shows it, with its votes and its place among the term's other rulings.
 import ../share/shifts { Shift }
 import ../share/statuses { Status }
-import ./access { Editor, may_vote }
+import ./access { Discussions, Editor, may_vote }
 import ./account { name_of }
 import ./history { Period, forecast, in_force, is_forecast, is_undecided, stays_out, wording_at }
 import ./ruling { Ruling, Stance, support_needed }
@@ -46,7 +46,13 @@ pub data Card {
 }
 
 // A term's rulings, newest first.
-pub fn cards_of(db: State, user_id: Str, term_id: Str, now: Moment) -> List<Card> {
+pub fn cards_of(
+  db: State,
+  user_id: Str,
+  term_id: Str,
+  discussions: Discussions,
+  now: Moment,
+) -> List<Card> {
   spec all = db.history_of(term_id)
   claim result.size == all.size
   claim every i, card in result {
@@ -66,7 +72,7 @@ pub fn cards_of(db: State, user_id: Str, term_id: Str, now: Moment) -> List<Card
     }
 
     (id, posting) = (RulingId { term_id, number: position + 1 }, saved.posting)
-    remarks = access.remarks_on(db, user_id, id)
+    remarks = discussions.get(id.key()) else []
     cards.push(Card {
       id,
       wording: posting.wording,

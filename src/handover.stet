@@ -3,7 +3,7 @@ part proofs/handover
 
 import server/backend { Now, User }
 import ../share/outlook { Outlook }
-import ./access { may_vote }
+import ./access { Discussions, may_vote }
 import ./cards { Card, cards_of, is_true_card }
 import ./history { is_undecided }
 import ./ruling { Ruling }
@@ -29,8 +29,18 @@ export query open_rulings(user: User, db: State, now: Now) -> List<OpenRuling> {
     every i in 1..result.size { result[i - 1].card.deadline.at <= result[i].card.deadline.at }
   }
 
-  var found = List<OpenRuling>()
   term_ids = db.terms_open_after(now)
+  queue_of(db, user.id, term_ids, access.remarks_on(db, user.id, term_ids), now)
+}
+
+fn queue_of(
+  db: State,
+  user_id: Str,
+  term_ids: [Text],
+  discussions: Discussions,
+  now: Moment,
+) -> List<OpenRuling> {
+  var found = List<OpenRuling>()
   for done, term_id in term_ids {
     invariant if db.is_valid() {
       every id: RulingId {
@@ -38,14 +48,20 @@ export query open_rulings(user: User, db: State, now: Now) -> List<OpenRuling> {
       }
     }
 
-    found.append(open_rulings_of(db, user.id, term_id, now))
+    found.append(open_rulings_of(db, user_id, term_id, discussions, now))
   }
 
   found.sort_by(open => open.card.deadline.at)
   found
 }
 
-fn open_rulings_of(db: State, user_id: Str, term_id: Str, now: Moment) -> List<OpenRuling> {
+fn open_rulings_of(
+  db: State,
+  user_id: Str,
+  term_id: Str,
+  discussions: Discussions,
+  now: Moment,
+) -> List<OpenRuling> {
   claim succeeds == (db.terms.row(term_id) is not none)
   claim if succeeds and db.is_valid() {
     every id: RulingId {
@@ -62,7 +78,7 @@ fn open_rulings_of(db: State, user_id: Str, term_id: Str, now: Moment) -> List<O
   }
 
   term = access.term(db, term_id).name
-  term_cards = cards_of(db, user_id, term_id, now)
+  term_cards = cards_of(db, user_id, term_id, discussions, now)
   proof open_cards_need_deciding(term_cards, db, user_id, term_id, db.history_of(term_id), now)
   term_cards.into_filtered(is_open).map(card => OpenRuling {
     term,

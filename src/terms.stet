@@ -76,14 +76,14 @@ export query detail(user: User, db: State, now: Now, id: Text) -> TermDetail {
   claim if succeeds and db.terms.row(id) is some(term) {
     result.entry == Entry(id, term, db.history_of(id), now)
       and result.outlook == outlook_of(db.history_of(id), now)
-      and result.rulings == cards_of(db, user.id, id, now)
+      and result.rulings == cards_of(db, user.id, id, access.remarks_on(db, user.id, [id]), now)
   }
 
   rulings = db.history_of(id)
   TermDetail {
     entry: Entry(id, access.term(db, id), rulings, now),
     outlook: outlook_of(rulings, now),
-    rulings: cards_of(db, user.id, id, now),
+    rulings: cards_of(db, user.id, id, access.remarks_on(db, user.id, [id]), now),
   }
 }
 

@@ -20,17 +20,21 @@ pub fn Ballot.new(id: RulingId, saved: Ruling, remarks: [(Text, Remark)]) -> Bal
   Ballot { id, objector_ids: objections.keys().sorted(), reasons }
 }
 
+fn ballot_on(db: State, user_id: Str, id: RulingId) -> Ballot {
+  discussions = access.remarks_on(db, user_id, [id.term_id])
+  Ballot(id, access.saved_ruling(db, id), discussions.get(id.key()) else [])
+}
+
 // This and `take_back` return the ruling's status afterward, since either can ratify it.
 export mutation support(edit db: State, edit tx: Tx, seen: Seen<Ballot>) -> Status {
   spec asked = seen.value.id
   claim succeeds
     == (is_open_to(old db, asked, tx.user_id, tx.now)
-      and (old db).rulings.row(asked.key()) is some(saved)
-      and seen.value == Ballot(asked, saved, access.remarks_on(old db, tx.user_id, asked)))
+      and seen.value == ballot_on(old db, tx.user_id, asked))
   claim if succeeds { is_recorded(db, asked, tx.user_id, :support) }
 
   (voter, id) = (access.as_editor(db, tx.user_id), seen.value.id)
-  current = Ballot(id, access.saved_ruling(db, id), access.remarks_on(db, voter.id, id))
+  current = ballot_on(db, voter.id, id)
   voted = cast(edit db, voter, id, :support, tx.now)
 
   // This comes last, so that nobody is asked to vote again on a ruling that has closed.
