@@ -1,10 +1,14 @@
+import calls { Seen }
 import server/access_test { Customer }
-import server/scenarios { anonymous }
+import server/scenarios { Reply, TestClient, anonymous }
 import server/two_worlds
 import ./account { signed_in }
-import ./desk { editor, objecting, opening, replacing, reporter, supporting }
+import ./desk { editor, monday_at, objecting, opening, replacing, reporter, supporting }
 import ./main { play }
 import ./people { invited }
+import ./posting { Proposal }
+import ./texts { RemarkText }
+import ./discussion
 
 // The whole desk works on the same data, so this tests only what each kind of person is refused. It
 // finds each export by itself, including any that's added later.
@@ -28,18 +32,61 @@ test "only a chief can tell what someone's email address is" with scenarios {
   })
 }
 
-test "only editors can tell why someone objected" with scenarios {
+test "only editors can tell what's said in grounds, objections and comments" with scenarios {
   set_time_limit(5m)
   two_worlds.run(play, worlds => {
-    (dana, eve, rita) = (editor("Dana", :day), editor("Eve", :evening), reporter())
-    town = dana.send(opening("The town", "Varnek", 22))
+    Newsroom { eve, outsiders, town } = newsroom()
     _ = worlds.secretly_either(
       owner: eve,
-      outsiders: [rita, anonymous()],
-      () => eve.post_call(objecting(town, 1, "The mayor told me otherwise.")),
-      () => eve.post_call(objecting(town, 1, "My source is the harbor master.")),
+      outsiders: outsiders,
+      () => discuss(eve, town, "The mayor told me otherwise."),
+      () => discuss(eve, town, "My source is the harbor master."),
     )
   })
+}
+
+// Everyone sees Eve's rulings and her vote, so she makes those in both worlds.
+test "only editors can tell whether there are any grounds or comments" with scenarios {
+  set_time_limit(5m)
+  two_worlds.run(play, worlds => {
+    Newsroom { eve, outsiders, town } = newsroom()
+    eve.send(objecting(town, 1))
+    _ = worlds.secretly_either(
+      owner: eve,
+      outsiders: outsiders,
+      () => discuss(eve, town, "My source is the harbor master."),
+      () => post_twice(eve, town, grounds: none),
+    )
+
+    // A later term's id mustn't count the remarks either.
+    _ = eve.send(opening("The hill", "Tor", 22))
+  })
+}
+
+data Newsroom { eve: TestClient, outsiders: List<TestClient>, town: Text }
+
+// Dana posted the town's ruling and Omar objected to it, but both have since left their shifts.
+fn newsroom() -> Newsroom {
+  ((dana, dana_id), (omar, omar_id)) = (invited("Dana", :day), invited("Omar", :overnight))
+  (town, chief) = (dana.send(opening("The town", "Varnek", 22)), signed_in("chief"))
+  omar.send(objecting(town, 1))
+  for id in [dana_id, omar_id] { chief.send(Server.people.set_shift(id, none)) }
+  Newsroom { eve: editor("Eve", :evening), outsiders: [reporter(), dana, omar, anonymous()], town }
+}
+
+// Writes the secret in each kind of remark.
+fn discuss(author: TestClient, term_id: Str, secret: Str) -> Reply {
+  expect post_twice(author, term_id, grounds: secret).status() == 200
+  author.send(objecting(term_id, 1, secret))
+  author.post_call(Server.discussion.comment(RulingId { term_id, number: 1 }, secret))
+}
+
+fn post_twice(author: TestClient, term_id: Str, grounds: RemarkText?) -> Reply {
+  proposal = Proposal { wording: "Orla", grounds, expires_at: monday_at(20) }
+  _ = author.send(Server.posting.open_term("The river", :place, proposal))
+  author.post_call(
+    Server.posting.replace_wording(Seen.of(RulingId { term_id, number: 1 }), proposal)
+  )
 }
 
 // This is called twice, on one server.

@@ -1,6 +1,8 @@
 import server/scenarios { TestClient }
-import ./desk { editor, monday_at, objecting, reporter }
+import ./account { signed_in }
+import ./desk { editor, monday_at, objecting, opening, reporter }
 import ./main { play }
+import ./people { invited }
 import ./posting { Proposal }
 import ./terms
 
@@ -32,6 +34,17 @@ test "editors read the grounds, objections and comments in order, and a reporter
       "Eve, objection: The atlas differs.",
       "Dana, comment: It's old.",
     ]
+  })
+}
+
+test "an editor who leaves their shift loses the discussion, and a chief needs a shift to read it" {
+  play(() => {
+    ((eve, eve_id), chief) = (invited("Eve", :evening), signed_in("chief"))
+    town = editor("Dana", :day).send(opening("The town", "Varnek", 12))
+    eve.send(objecting(town, 1, "The atlas differs."))
+    expect discussion_for(eve, town) == ["Eve, objection: The atlas differs."]
+    chief.send(Server.people.set_shift(eve_id, none))
+    expect discussion_for(eve, town).is_empty() and discussion_for(chief, town).is_empty()
   })
 }
 
