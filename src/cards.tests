@@ -42,6 +42,9 @@ test "an editor objects, is answered, and takes the objection back" {
       5s,
       () => omar.texts(css(".remark p")) == ["The atlas has Varnik.", "It's from 1988."],
     )
+    bylines = omar.texts(css(".remark small"))
+    expect bylines[0].starts_with("Omar Haddad objected")
+    expect bylines[1].starts_with("Dana Okafor commented")
 
     wait(1s)
     omar.click("Take back my vote on Varnek")

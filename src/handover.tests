@@ -54,6 +54,7 @@ test "an editor's queue leaves out their own shift's rulings, and those that the
   play(() => {
     tab = busy_desk().eve.open_tab("/handover")
     expect tab.texts(css(".ruling h3")) == ["Varnek", "blast"]
+    expect tab.texts(css(".open .term")) == ["Harbor town", "Event at the port"]
     expect tab.is_visible("Waiting for your vote (2)") and tab.texts(css("nav .badge")) == ["2"]
     tab.click("All (5)")
     expect tab.texts(css(".ruling h3"))

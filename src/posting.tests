@@ -86,6 +86,31 @@ test "a new ruling is good until the next shift ends, and is posted once on a ba
   })
 }
 
+test "what's typed as guidance reaches a reporter, and what's typed as grounds doesn't"
+    with test_tabs {
+  play(() => {
+    dana = editor("Dana", :day)
+    town = dana.send(opening("The town", "Varnik", 12))
+    tab = dana.open_tab("/terms/{town}/replace")
+    if each(false, true) {
+      tab.visit("/post")
+      tab.type("Term", "The river")
+    }
+
+    tab.type("Wording", "Orla")
+    tab.type("Guidance for reporters (optional)", "Follow the atlas.")
+    tab.type("Grounds, which only editors see (optional)", "The mayor told me.")
+    tab.click("Post ruling")
+    expect tab.texts(css(".remark p")) == ["The mayor told me."]
+
+    rita = reporter().open_tab(tab.address())
+    expect rita.has_text(css(".current"), "Follow the atlas.")
+    expect rita.has_text(css(".in-force"), "Follow the atlas.")
+    for screen in ["/", "/handover", "/changes"] { rita.visit(screen) }
+    expect not rita.received_text().contains("mayor")
+  })
+}
+
 test "a shift that's about to end isn't the one that's asked to ratify" with test_tabs {
   play(() => {
     wait_until(21)

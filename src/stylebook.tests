@@ -17,10 +17,16 @@ test "a reporter sees one wording for each term, and what's about to lapse" {
     expect tab.texts(css("td .badge"))
       == ["Lapsed", "Ratified", "Provisional", "Provisional", "Provisional"]
     expect tab.texts(css(".avoid")) == ["Not: bombing · blast · port incident", "Not: Varnik"]
-    expect tab.is_visible("Lapses in 15h, then no wording is left")
+    expect tab.texts(css("td .badge + small")) == [
+      "Lapses in 2h, then “blast” returns",
+      "Lapses in 1h, then “Varnik” returns",
+      "Lapses in 15h, then no wording is left",
+    ]
 
     // "bombing" is newer than "blast", but will have expired first.
     expect tab.texts(css(".lapsing .wording")) == ["Varnek", "explosion"]
+    expect tab.texts(css(".lapsing a > :first-child"))
+      == ["Lapses in 1h · Mon 4:00 PM", "Lapses in 2h · Mon 5:00 PM"]
     expect tab.texts(css(".lapsing a > :last-child"))
       == ["Then “Varnik” returns", "Then “blast” returns"]
   })

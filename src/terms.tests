@@ -12,6 +12,7 @@ test "a term's screen shows what follows, and where each ruling stands" {
     tab = busy_desk().rita.open_tab("/")
     tab.click(css("td a", text: "Event at the port"))
     expect tab.texts(css(".current .wording")) == ["explosion"]
+    expect tab.has_text(css(".current"), "Lapses in 2h")
     expect tab.texts(css(".forecast span")) == ["explosion", "blast", "port incident"]
     expect tab.texts(css(".forecast small"))
       == ["until Mon 5:00 PM", "until Mon 10:00 PM", "from then on"]
@@ -28,6 +29,9 @@ test "a term's screen shows what follows, and where each ruling stands" {
       "Lapses in 7h · Mon 10:00 PM",
       "Mar 1, 2027, 10:00 AM",
     ]
+    expect tab.texts(css(".outcome .danger")) == ["Lapses in 2h", "Lapses in 1h"]
+    expect tab.texts(css(".ruling > .muted .name"))
+      == ["Eve Lindqvist Evening", "Dana Okafor Day", "Dana Okafor Day", "Dana Okafor Day"]
   })
 }
 
@@ -56,6 +60,18 @@ test "rulings that can never return say why" {
     expect tab.texts(css(".standing"))
       == ["In force.", "It wasn't ratified in time.", replaced, replaced]
     expect not tab.is_visible("If nobody acts")
+  })
+}
+
+test "a term's screen warns that no wording will be left, and then offers none" {
+  play(() => {
+    dana = editor("Dana", :day)
+    tab = dana.open_tab("/terms/{dana.send(opening("The town", "Varnek", 10))}")
+    expect tab.texts(css(".forecast span")) == ["Varnek", "No wording"]
+    expect tab.texts(css(".standing")) == ["In force. If it lapses, no wording is left."]
+    wait_until(10)
+    gone = "Every ruling on this term has lapsed, so no wording is in force. Ask the desk."
+    expect scenarios.becomes_true(5s, () => tab.texts(css(".current")) == [gone])
   })
 }
 
