@@ -127,6 +127,27 @@ test "of three editors who support at once, the second ratifies and the third is
   })
 }
 
+test "if an objection races the deciding vote, just one of them is accepted" {
+  play(() => {
+    town = editor("Dana", :day).send(opening("The town", "Varnek", 10))
+    (eve, omar) = (editor("Eve", :evening), editor("Omar", :overnight))
+    _ = editor("Eli", :evening).send(supporting(town, 1))
+    simulate(only: [], () => {
+      replies = tasks.map_index(2, i => {
+        if i == 0 { eve.post_call(supporting(town, 1)) } else { omar.post_call(objecting(town, 1)) }
+      })
+
+      card = eve.send(Server.terms.detail(town)).rulings[0]
+      expect replies.count(reply => reply.status() == 200) == 1
+      if card.status is :ratified {
+        expect card.objectors.is_empty() and replies[1].contains("already been ratified")
+      } else {
+        expect card.supporters.size == 1 and replies[0].contains("objections have changed")
+      }
+    })
+  })
+}
+
 test "the deciding vote is kept, and can be sent again, if the server crashes or its disk fails" {
   play(() => {
     town = editor("Dana", :day).send(opening("The town", "Varnek", 100))
