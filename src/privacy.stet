@@ -37,55 +37,64 @@ fn hides<T: Owned, E: Owned>(
   proof_only(identical(before, after))
 }
 
-pub fn by_me(edit db: State, take other: Remarks, user: User) -> Proved fails nothing {
+pub fn hidden_in_me(edit db: State, take other: Remarks, user: User) -> Proved fails nothing {
   claim result
 
   hides(edit db, other, user, it => account.me(user, it))
 }
 
-pub fn by_entries(edit db: State, take other: Remarks, user: User, now: Now) -> Proved
+pub fn hidden_in_entries(edit db: State, take other: Remarks, user: User, now: Now) -> Proved
     fails nothing {
   claim result
 
   hides(edit db, other, user, it => stylebook.entries(user, it, now))
 }
 
-pub fn by_detail(edit db: State, take other: Remarks, user: User, now: Now, id: Text) -> Proved
-    fails nothing {
+pub fn hidden_in_detail(
+  edit db: State,
+  take other: Remarks,
+  user: User,
+  now: Now,
+  id: Text,
+) -> Proved fails nothing {
   claim result
 
   hides(edit db, other, user, it => terms.detail(user, it, now, id))
 }
 
-pub fn by_open_rulings(edit db: State, take other: Remarks, user: User, now: Now) -> Proved
+pub fn hidden_in_open_rulings(edit db: State, take other: Remarks, user: User, now: Now) -> Proved
     fails nothing {
   claim result
 
   hides(edit db, other, user, it => handover.open_rulings(user, it, now))
 }
 
-pub fn by_count_awaiting_me(edit db: State, take other: Remarks, user: User, now: Now) -> Proved
-    fails nothing {
+pub fn hidden_in_count_awaiting_me(
+  edit db: State,
+  take other: Remarks,
+  user: User,
+  now: Now,
+) -> Proved fails nothing {
   claim result
 
   hides(edit db, other, user, it => handover.count_awaiting_me(user, it, now))
 }
 
-pub fn by_day_ahead(edit db: State, take other: Remarks, user: User, now: Now) -> Proved
+pub fn hidden_in_day_ahead(edit db: State, take other: Remarks, user: User, now: Now) -> Proved
     fails nothing {
   claim result
 
   hides(edit db, other, user, it => handover.day_ahead(user, it, now))
 }
 
-pub fn by_recent(edit db: State, take other: Remarks, user: User, now: Now) -> Proved
+pub fn hidden_in_recent(edit db: State, take other: Remarks, user: User, now: Now) -> Proved
     fails nothing {
   claim result
 
   hides(edit db, other, user, it => changes.recent(user, it, now))
 }
 
-pub fn by_later_stints(edit db: State, take other: Remarks, user: User, now: Now) -> Proved
+pub fn hidden_in_later_stints(edit db: State, take other: Remarks, user: User, now: Now) -> Proved
     fails nothing {
   claim result
 

@@ -247,6 +247,8 @@ pub State is saved_state.Stored {
       and (before.rulings.size() > 0 or after.has_valid_rulings())
 
     checks.guard_rule("a ruling has a term, and its number leaves no gap", are_in_place)
+
+    // For a start, the prover doesn't learn `are_in_place` from `have_passed`, so this names both.
     proved require if before.is_valid() and checks.have_passed() and are_in_place {
       after.is_valid()
     }
@@ -259,7 +261,7 @@ fn State.is_in_place(self, key: RulingKey) -> Bool {
 }
 
 fn State.has_valid_rulings(self) -> Bool {
-  claim if result { @is_valid() }
+  claim result == @is_valid()
 
   @rulings.all().keys().all(key => @is_in_place(key))
 }
