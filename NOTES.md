@@ -35,7 +35,7 @@ The brief leaves these open. Each line says what the app does until you decide o
 ## Other rules that a user would notice
 - "Newest" goes by when a ruling was posted, and not by when it was ratified.
 - A vote still counts after its editor changes shift or leaves.
-- Until the voting closes, an editor can change their vote or take it back. Taking back an objection ratifies the ruling if that breaks a tie.
+- Until the voting closes, an editor can change their vote or take it back, unless they've since joined the author's shift or are on none. Taking back an objection ratifies the ruling if that breaks a tie.
 - An objection needs a reason. Objections never end a ruling early: only a replacement does.
 - An editor who hasn't seen a ruling's latest objections is stopped once before supporting it, even if they come from someone who had objected before. So is one who hasn't seen a term's latest ruling, before replacing it.
 - A ruling that has been replaced can still be ratified until it expires, and is then what returns if the newer ones lapse. Once a newer one is ratified, it leaves the Handover queue.

@@ -26,15 +26,30 @@ Sign in at http://127.0.0.1:8080 as that first desk chief. On People, put yourse
 - No vote changes once a ruling has expired or been ratified, and an editor changes only their own.
 - Only a chief changes the roster, the hours or a term's name.
 
-It also proves these, of the functions that decide them:
-- A vote is accepted exactly when the ruling is still open and the editor is from outside its author's shift. The ruling is then ratified exactly when it has at least two supporters, and more support than objections.
-- Given a term's rulings in order, a reporter's entry has the wording of the newest that's ratified or unexpired. If nobody acts, that holds until the time shown, and what's said to return then does. Fetching the rulings in order is only tested.
-- Only one function can read the saved discussion, and it gives nothing to someone who isn't on a shift. That each query tells it who is really asking is only tested.
+It also proves what the server accepts:
+- A post is accepted exactly when it's from an editor, its expiry is in range, and its term is new or they've seen that term's latest ruling. It then becomes the term's newest ruling. Tidying its spaces, and telling whether two names are the same, are only tested.
+- A vote is accepted exactly when the ruling is still open and the editor is from outside its author's shift. Support also has to come with a current ballot. That a new objection makes a ballot stale is only tested.
+- The vote is saved as it was cast. The ruling is then ratified exactly when it has at least two supporters, and more support than objections.
 
-Everything else is only tested, by `stet test --scripts`: all that the page shows, the queue, the log, the copy check, the shift hours, and who may call what. The tests include stale screens, races, lost replies, crashes, a comparison with a plain model of the brief, and the built server with 3,000 terms. The page loads every term at once, and hasn't been timed at that size.
+And it proves what the server sends, starting from the saved rows. Whatever is about the future holds if nobody posts or ratifies a ruling first.
+- **A term's rulings** are fetched whole and in order. That rests on their being numbered with no gap, which the store checks at each save, and when a release first starts on saved data.
+- **Wordings** has one entry for each term, with the wording, status and guidance of the newest ruling that's ratified or unexpired. It holds until the time given, and what's said to return then does. The wordings to avoid are just the term's others, each listed once.
+- **A term's forecast** is right at every instant, in wording and status.
+- **A ruling's standing** is true. One that's said to return does so at that time and no sooner, and one that isn't never does. A vote is offered to exactly those who may cast it.
+- **The replacement form's** way of reading the forecast gives the wording that does return when the replacement lapses.
+- **Handover's queue** has exactly the rulings that haven't expired, where neither they nor a newer one has been ratified, soonest first. Each is marked as waiting for exactly the editors who may vote on it and haven't.
+- **Handover's timeline** has a track for each of those rulings' terms. The bars that the page cuts a track into leave no gap, and each is right for all of its length.
+- **The discussion** makes no difference to the replies or refusals that someone who isn't on a shift gets from the eight queries in src/privacy.stet, which are all but the chiefs' two. Only one function can read a remark's text. That mutations give nothing away is only tested, and nothing checks timing.
+
+These proofs take the store's word for how it finds and orders rows, and take the server's clock as right. They say nothing of a call that panics, and they stop before the page's markup.
+
+Everything else is only tested, by `stet test --scripts`: all that the page draws and sends, the minutes in a countdown, a card's guidance, names and tallies, which vote is called the deciding one, the count in the top bar, that Handover lists nothing twice, the order of tracks and of wordings to avoid, the log, the copy check, the shift hours, and who may call what.
+- src/model.tests plays random days with two terms, a changing roster and restarts. After each step it compares the entries, forecasts, cards, queue, tracks and log with a plain model of the brief.
+- src/access.tests varies grounds, objections and comments, and compares every reply to a reporter, two former editors and a visitor.
+- Other tests cover stale screens, races, lost replies, crashes, and the built server with 3,000 terms. The page loads every term at once, and hasn't been timed at that size.
 
 ## Reading the code
-Start with src/ruling.stet for ratification, src/history.stet for what's in force, src/state.stet for the saved data and its rules, and src/access.stet for who may do what. The page is in site/src/. src/busy_desk.tests sets up the desk that most page tests read back.
+Start with src/ruling.stet for ratification, src/history.stet for what's in force, src/state.stet for the saved data and its rules, and src/access.stet for who may do what. The page is in site/src/, and share/outlook.stet has its readings of a forecast. src/busy_desk.tests sets up the desk that most page tests read back.
 
 The page uses Stet's look, data table, dialogs, toasts, tabs, menus, tooltips, combobox, icons and relative times. It leaves out three parts that might seem to fit:
 - Relative times aren't used for countdowns, since they call 1h 59m "1 hour", and go by the device's clock.
