@@ -27,7 +27,7 @@ test "each link in the top bar leads to its own screen, and is then marked as cu
       ("People", "People"),
     ] {
       tab.click(css("nav a", text: link))
-      expect tab.texts(css("h1")) == [heading] and tab.texts(css("nav [aria-current]")) == [link]
+      expect tab.texts(css("h1")) == [heading] and tab.texts(css("header [aria-current]")) == [link]
     }
   })
 }

@@ -48,18 +48,18 @@ pub view Shell(children: view()) in Layout {
         <Icon name={icons.hourglass}/><span>{app_name}</span>
       </a>
       <nav>
-        <NavLink section=""><Icon name={icons.book_open}/>"Wordings"</NavLink>
-        <NavLink section="handover">
+        <NavLink to="/"><Icon name={icons.book_open}/>"Wordings"</NavLink>
+        <NavLink to="/handover">
           <Icon name={icons.vote}/>
           "Handover"
           if @awaiting > 0 {
             <span class="badge" data-tip="Waiting for your vote">{@awaiting}</span>
           }
         </NavLink>
-        <NavLink section="changes"><Icon name={icons.scroll_text}/>"Changes"</NavLink>
-        <NavLink section="check"><Icon name={icons.spell_check}/>"Check copy"</NavLink>
+        <NavLink to="/changes"><Icon name={icons.scroll_text}/>"Changes"</NavLink>
+        <NavLink to="/check"><Icon name={icons.spell_check}/>"Check copy"</NavLink>
         if @me.is_chief {
-          <NavLink section="people"><Icon name={icons.users}/>"People"</NavLink>
+          <NavLink to="/people"><Icon name={icons.users}/>"People"</NavLink>
         }
       </nav>
       <div class="row">
@@ -79,10 +79,10 @@ pub view Shell(children: view()) in Layout {
   <tooltips.Tooltips/>
 }
 
-view NavLink(section: Str, children: view()) {
-  live is_current = (router.segments().first() else "") == section
+view NavLink(to: Href, children: view()) {
+  live is_current = to.text() == "/{router.segments().first() else ""}"
 
-  <a href="/{section}" aria-current={if @is_current { "page" }}>
+  <a href={to} aria-current={if @is_current { "page" }}>
     children()
   </a>
 }
