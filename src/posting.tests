@@ -1,6 +1,8 @@
 import tasks
-import test_tabs { css }
+import test_tabs { BrowserTab, css, open_blank_tab }
+import time
 import server/scenarios { kill, start, wait }
+import ./account { sign_in_by_form, signed_in }
 import ./busy_desk { busy_desk }
 import ./desk { editor, opening, replacing, reporter, wait_until, wording_of }
 import ./main { play }
@@ -116,6 +118,35 @@ test "a shift that's about to end isn't the one that's asked to ratify" with tes
     wait_until(21)
     tab = editor("Dana", :day).open_tab("/post")
     expect tab.has_text(css(".consequence"), "by Tue 6:00 AM")
+  })
+}
+
+fn utc(text: Str) -> Moment { time.parse(text) else panic("that isn't a time") }
+
+// Opens Dana's form for a new ruling at a later date, on a device in another zone.
+fn form_at(now: Moment, zone: Str) -> BrowserTab {
+  _ = editor("Dana", :day)
+  kill()
+  wait(now - Clock.now())
+  start([])
+  tab = open_blank_tab()
+  tab.set_time_zone(zone)
+  tab.visit("/post")
+  sign_in_by_form(tab, "Dana", "a-password")
+  tab.type("Term", "The town")
+  tab.type("Wording", "Varnek")
+  tab
+}
+
+fn saved_expiry() -> Moment? {
+  signed_in("Dana").send(Server.stylebook.entries())[0].lapse?.deadline.at
+}
+
+// The shift ends at the second 1:00 of that night in New York.
+test "a ruling lasts to the end of the shift on the night that the clocks go back" with test_tabs {
+  play(() => {
+    form_at(utc("2027-11-06T21:00:00Z"), "America/New_York").click("Post ruling")
+    expect saved_expiry() == utc("2027-11-07T06:00:00Z")
   })
 }
 
