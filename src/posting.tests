@@ -1,11 +1,15 @@
+import calls { Edit }
 import tasks
 import test_tabs { BrowserTab, css, open_blank_tab }
 import time
+import zone
 import server/scenarios { kill, start, wait }
 import ./account { sign_in_by_form, signed_in }
 import ./busy_desk { busy_desk }
 import ./desk { editor, opening, replacing, reporter, wait_until, wording_of }
 import ./main { play }
+import ./hours
+import ./schedule { Schedule }
 import ./stylebook
 
 with scenarios
@@ -124,13 +128,13 @@ test "a shift that's about to end isn't the one that's asked to ratify" with tes
 fn utc(text: Str) -> Moment { time.parse(text) else panic("that isn't a time") }
 
 // Opens Dana's form for a new ruling at a later date, on a device in another zone.
-fn form_at(now: Moment, zone: Str) -> BrowserTab {
+fn form_at(now: Moment, zone_name: Str) -> BrowserTab {
   _ = editor("Dana", :day)
   kill()
   wait(now - Clock.now())
   start([])
   tab = open_blank_tab()
-  tab.set_time_zone(zone)
+  tab.set_time_zone(zone_name)
   tab.visit("/post")
   sign_in_by_form(tab, "Dana", "a-password")
   tab.type("Term", "The town")
@@ -147,6 +151,48 @@ test "a ruling lasts to the end of the shift on the night that the clocks go bac
   play(() => {
     form_at(utc("2027-11-06T21:00:00Z"), "America/New_York").click("Post ruling")
     expect saved_expiry() == utc("2027-11-07T06:00:00Z")
+  })
+}
+
+test "the end of a shift is saved as that very moment, however the editor's clocks change"
+    with test_tabs {
+  play(() => {
+    (zone_name, change) = each(
+      ("Europe/London", "2027-03-28T01:00:00Z"),
+      ("Europe/London", "2027-10-31T01:00:00Z"),
+      ("Australia/Lord_Howe", "2027-04-03T15:00:00Z"),
+    )
+
+    handover = utc(change) + each(-15m, 15m)
+    schedule = Schedule {
+      day: time_of(handover),
+      evening: time_of(handover + 8h),
+      overnight: time_of(handover + 16h),
+    }
+
+    _ = signed_in("chief").send(Server.hours.change(Edit.of(Schedule {}, schedule)))
+    tab = form_at(handover - 4h, zone_name)
+    if each(false, true) {
+      tab.click("End of the Evening shift")
+      tab.click("End of the Overnight shift")
+    }
+
+    tab.click("Post ruling")
+    expect saved_expiry() == handover
+  })
+}
+
+fn time_of(at: Moment) -> time.TimeOfDay {
+  time.TimeOfDay.parse(zone.format("%H:%M", at)) else panic("that's a time of day")
+}
+
+test "a typed expiry replaces the suggested one, and is read by the editor's clocks"
+    with test_tabs {
+  play(() => {
+    tab = form_at(utc("2027-11-06T21:00:00Z"), "America/New_York")
+    tab.type("Good until", "2027-11-07T03:30")
+    tab.click("Post ruling")
+    expect saved_expiry() == utc("2027-11-07T08:30:00Z")
   })
 }
 
