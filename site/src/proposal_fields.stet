@@ -33,7 +33,14 @@ view ExpiryField(stints: List<Stint>, outlook: List<Outlook>) {
     <div>
       <label>
         "Good until"
-        <input type="datetime-local" name="expires_at" value={edit @expires_at} required/>
+        // The form sends the moment itself, since the field's text means two when the clocks go back.
+        <input
+          type="datetime-local"
+          name="expires_at"
+          value={edit @expires_at}
+          form-value={if @expires_at is some(at) { "{at}" }}
+          required
+        />
       </label>
     </div>
     <div class="segmented">
