@@ -196,6 +196,20 @@ test "a typed expiry replaces the suggested one, and is read by the editor's clo
   })
 }
 
+test "a reload puts back what was typed, with or without an expiry" with test_tabs {
+  play(() => {
+    tab = editor("Dana", :day).open_tab("/post")
+    tab.type("Term", "The town")
+    tab.type("Wording", "Varnek")
+    hour = each(22, 17)
+    if hour != 22 { tab.type("Good until", "2027-03-01T{hour}:00") }
+    tab.reload()
+    expect tab.value("Term") == "The town" and tab.value("Wording") == "Varnek"
+    tab.click("Post ruling")
+    expect saved_expiry() == desk.monday_at(hour)
+  })
+}
+
 test "an expiry that has passed is explained, and what was typed stays" with test_tabs {
   play(() => {
     tab = editor("Dana", :day).open_tab("/post")

@@ -1,4 +1,5 @@
 // The fields that every new ruling has, and what will come of posting it.
+import locale
 import ../../share/limits { quorum }
 import ../../share/outlook { Outlook, returning_at }
 import ../../src/schedule { Stint }
@@ -33,12 +34,11 @@ view ExpiryField(stints: List<Stint>, outlook: List<Outlook>) {
     <div>
       <label>
         "Good until"
-        // The form sends the moment itself, since the field's text means two when the clocks go back.
         <input
           type="datetime-local"
           name="expires_at"
           value={edit @expires_at}
-          form-value={if @expires_at is some(at) { "{at}" }}
+          form-value={exact_text(@expires_at)}
           required
         />
       </label>
@@ -66,4 +66,11 @@ view ExpiryField(stints: List<Stint>, outlook: List<Outlook>) {
   if stints.first() is some(next) and at <= next.starts_at {
     <p class="alert warning">"That leaves the {next.shift.label} shift no time to ratify it."</p>
   }
+}
+
+// Just after the clocks go back, a field's text names two moments, and a form reads it as the first.
+// At any other time this is none, since a field that has a form-value isn't put back after a reload.
+fn exact_text(expires_at: Moment?) -> Text? {
+  at = try expires_at
+  if locale.utc_offset(at - 2h) == locale.utc_offset(at) { none } else { "{at}" }
 }
