@@ -2,7 +2,7 @@ import test_tabs { css }
 import server/scenarios
 import ./account { signed_in }
 import ./busy_desk { busy_desk }
-import ./desk { editor, opening, reporter, supporting, wait_until }
+import ./desk { editor, opening, replacing, reporter, supporting, wait_until }
 import ./main { play }
 
 with scenarios, test_tabs
@@ -72,6 +72,16 @@ test "a term's screen warns that no wording will be left, and then offers none" 
     wait_until(10)
     gone = "Every ruling on this term has lapsed, so no wording is in force. Ask the desk."
     expect scenarios.becomes_true(5s, () => tab.texts(css(".current")) == [gone])
+  })
+}
+
+test "a wording that returns next Monday isn't said to return on this one" {
+  play(() => {
+    busy = busy_desk()
+    busy.dana.send(replacing(busy.town, 2, "Warnek", 7 * 24 + 14))
+    tab = busy.rita.open_tab("/terms/{busy.town}")
+    expect tab.texts(css(".forecast small")) == ["until Mon Mar 8, 2:00 PM", "from then on"]
+    expect tab.is_visible("Returns Mon Mar 8, 2:00 PM, unless a newer ruling is ratified.")
   })
 }
 
