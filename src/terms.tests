@@ -85,6 +85,30 @@ test "a wording that returns next Monday isn't said to return on this one" {
   })
 }
 
+// The expiries run from tonight to next Monday morning, which is as far off as one can be.
+test "no screen gives two days the same name" {
+  play(() => {
+    dana = editor("Dana", :day)
+    town = dana.send(opening("The town", "Day 7", 7 * 24 + 8))
+    for day in reverse 0..7 {
+      dana.send(replacing(town, 7 - day, "Day {day}", day * 24 + 20))
+    }
+
+    tab = dana.open_tab("/terms/{town}")
+    for times in [css(".forecast small", showing: "until"), css(".outcome")] {
+      expect days_in(tab.texts(times)).size == 8
+    }
+
+    tab.visit("/handover?show_all=true")
+    expect days_in(tab.texts(css(".outcome"))).size == 8
+  })
+}
+
+// From "Lapses in 11h · Mon 8:00 PM", this takes "Mon".
+fn days_in(times: [Text]) -> Set<Text> {
+  Set.of(times.map(time => { Text((time.cut_text(" · ").1 else time).cut_text(" 8:00").0) }))
+}
+
 test "a link to a term that doesn't exist says so" {
   play(() => {
     expect reporter().open_tab("/terms/nothing").is_visible("There's no such term.")
