@@ -6,9 +6,14 @@ import ../../share/shifts { Shift }
 import ../../share/statuses { Status }
 import ../../src/stylebook { Deadline }
 
-// A time in the coming week, in the reader's own zone, such as "Mon 10:00 PM".
+// This needn't follow the clock, since falling behind only makes more times show their date.
+var opened_at = Clock.now()
+
+// A time in the coming week, in the reader's own zone, such as "Mon 10:00 PM". Late in that week it
+// has its date too, or next Monday would read as today.
 pub fn day_and_time(at: Moment) -> Text {
-  "{locale.moment_date(at, :short_weekday)} {locale.moment_time(at)}"
+  date: Text = if at < @opened_at + 24h * 5 { "" } else { " {locale.moment_date(at, :month_and_day)}," }
+  "{locale.moment_date(at, :short_weekday)}{date} {locale.moment_time(at)}"
 }
 
 pub view StatusBadge(status: Status) {
