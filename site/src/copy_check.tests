@@ -36,6 +36,13 @@ test "a line break or a curly apostrophe doesn't hide a wording" {
   expect flagged("Workers’\nHall, Dockers’ Hall", [entry]) == ["Workers’ Hall"]
 }
 
+test "an old wording is found across extra spaces, and after a word that ends as it starts" {
+  entries = [ruled("Kyiv Oblast", ["Kiev region"]), ruled("Ossining", ["Sing Sing"])]
+  expect flagged("in the Kiev \nregion", entries) == ["Kiev region"]
+  expect flagged("in the Kiev  region", entries) == ["Kiev region"]
+  expect flagged("closing Sing Sing", entries) == ["Sing Sing"]
+}
+
 test "the problems in any story are in order, and don't overlap" (picks: List<u8>) {
   pieces = ["é", "e", "e\u{301}", "İ", "ß", "'", "’", " ", "\n"]
   story = picks.map(pick => Text(pieces[Int(pick) % pieces.size])).join("")
