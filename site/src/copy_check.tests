@@ -43,6 +43,46 @@ test "an old wording is found across extra spaces, and after a word that ends as
   expect flagged("closing Sing Sing", entries) == ["Sing Sing"]
 }
 
+type Word = sing | closing | gas | blast
+
+table Gap     | text: Str {
+  space       | " "
+  spaces      | "   "
+  tab         | "\t"
+  no_break    | "\u{a0}"
+  line        | "\n"
+  padded_line | " \r\n  "
+  paragraph   | "\n \n"
+  comma       | ", "
+}
+
+fn Gap.is_within_phrase(self) -> Bool { self is not (:paragraph | :comma) }
+
+// This reads the story as a list of words, and never looks at its text.
+test "just the old wordings are found, however a story is laid out" (words: List<(Word, Gap)>) {
+  var story = "", expected = List<Span>(), last_start = 0
+  for i, (word, gap) in words {
+    start = story.size
+    story.add(word.name)
+    previous = if words.get(i - 1) is some((it, joint)) and joint.is_within_phrase() {
+      some(it)
+    } else {
+      none
+    }
+
+    if word is :blast and previous != :gas { expected.push(Span { start, end: story.size }) }
+    if word is :sing and previous == :sing and last_start >= (expected.last()?.end else 0) {
+      expected.push(Span { start: last_start, end: story.size })
+    }
+
+    last_start = start
+    story.add(gap.text)
+  }
+
+  entries = [ruled("Ossining", ["sing sing"]), ruled("gas blast", ["blast"])]
+  expect problems_in(story, entries).map(problem => problem.span) == expected
+}
+
 test "the problems in any story are in order, and don't overlap" (picks: List<u8>) {
   pieces = ["é", "e", "e\u{301}", "İ", "ß", "'", "’", " ", "\n"]
   story = picks.map(pick => Text(pieces[Int(pick) % pieces.size])).join("")
