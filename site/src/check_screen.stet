@@ -51,7 +51,7 @@ view MarkedStory(story: Str, problems: List<Mention>) {
   <div class="card proof">
     for i, problem in problems key i {
       {story[(problems.get(i - 1)?.span.end else 0)..problem.span.start]}
-      <mark>{problem.text}</mark>
+      <mark>{story[problem.span.start..problem.span.end]}</mark>
     }
     {story[(problems.last()?.span.end else 0)..]}
   </div>
