@@ -94,3 +94,13 @@ test "a wording returns with its own guidance, and one that was posted twice is 
     expect tab.is_visible("Follow the council.") and tab.texts(css(".avoid")) == ["Not: Varnik"]
   })
 }
+
+test "a wording that's pasted and later typed isn't listed as one to avoid" {
+  play(() => {
+    dana = editor("Dana", :day)
+    director = dana.send(opening("The director", "Mars\u{30c}i\u{301}k", 12))
+    dana.send(replacing(director, 1, "Maršík\u{200e}", 12))
+    dana.send(replacing(director, 2, "Maršík", 12))
+    expect dana.open_tab("/").texts(css(".avoid")).is_empty()
+  })
+}

@@ -43,6 +43,17 @@ test "an old wording is found across extra spaces, and after a word that ends as
   expect flagged("closing Sing Sing", entries) == ["Sing Sing"]
 }
 
+test "the wording in force isn't flagged for a difference that nobody can see" {
+  expect flagged("Mars\u{30c}i\u{301}k", [ruled("Maršík", [])]).is_empty()
+  expect flagged("Kyiv", [ruled("Kyiv\u{200e}", [])]).is_empty()
+  expect flagged("al\u{2011}Qaeda", [ruled("al-Qaeda", [])]).is_empty()
+}
+
+test "the wording in force isn't flagged in a dateline's capitals" {
+  expect flagged("GIESSEN, Giessen", [ruled("Gießen", [])]) == ["Giessen"]
+  expect flagged("IŞIK, ISIK", [ruled("Işık", [])]) == ["ISIK"]
+}
+
 type Word = sing | closing | gas | blast
 
 table Gap     | text: Str {
