@@ -1,5 +1,6 @@
 // The one current wording for each term, which is what reporters look up.
 import server/backend { Now, User }
+import ../share/appearance { appearance }
 import ../share/kinds { Kind }
 import ../share/limits { warning_time }
 import ../share/statuses { Status }
@@ -82,6 +83,11 @@ pub fn Entry.new(id: Str, term: Term, rulings: [Ruling], now: Moment) -> Entry {
   }
 
   claim result.avoid.all_distinct(wording => wording)
+
+  // Nor are they told to avoid one that looks just like it.
+  claim if result.wording is some(current) {
+    every wording in result.avoid { appearance(wording) != appearance(current) }
+  }
 
   current = in_force(rulings, now).map(position => rulings[position])
   Entry {

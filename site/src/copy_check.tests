@@ -54,6 +54,30 @@ test "the wording in force isn't flagged in a dateline's capitals" {
   expect flagged("IŞIK, ISIK", [ruled("Işık", [])]) == ["ISIK"]
 }
 
+type Source = typed | decomposed | typeset | from_the_web
+
+// Each of these looks the same on the screen.
+fn Source.write(self, text: Str) -> Text {
+  match self {
+    :typed => text
+    :decomposed => unicode.nfd(text)
+    :typeset => text.replace(" ", "\u{a0}").replace("-", "\u{2011}").replace("r", "r\u{ad}")
+    :from_the_web => "\u{200e}{text.replace(" ", "\u{200b} ")}\u{200e}"
+  }
+}
+
+test "what's flagged depends on how the words look, and not on where they were copied from" {
+  (of_ruling, of_story) = (each(Source.all), each(Source.all))
+  entry = ruled(of_ruling.write("Groß-Gérau Port"), [of_ruling.write("groß-gérau port")])
+  for right in ["Groß-Gérau Port", "Groß-Gérau port", "GROSS-GÉRAU PORT"] {
+    expect flagged("At {of_story.write(right)}.", [entry]).is_empty()
+  }
+
+  for wrong in ["groß-gérau port", "Groß-Gerau Port", "Gross-Gérau Port", "GROSS-GERAU PORT"] {
+    expect flagged("At {of_story.write(wrong)}.", [entry]).size == 1
+  }
+}
+
 type Word = sing | closing | gas | blast
 
 table Gap     | text: Str {
