@@ -74,20 +74,18 @@ pub fn Entry.new(id: Str, term: Term, rulings: [Ruling], now: Moment) -> Entry {
   }
 
   // Each other wording is listed once, and nobody is told to avoid the one that's in force.
+  // Wordings that look the same count as one.
   claim every saved in rulings {
-    result.avoid.has(saved.posting.wording) == (saved.posting.wording != result.wording)
+    looks_like(saved.posting.wording, result.wording)
+      or any wording in result.avoid { looks_like(saved.posting.wording, wording) }
   }
 
   claim every wording in result.avoid {
-    any saved in rulings { saved.posting.wording == wording }
+    not looks_like(wording, result.wording)
+      and any saved in rulings { saved.posting.wording == wording }
   }
 
-  claim result.avoid.all_distinct(wording => wording)
-
-  // Nor are they told to avoid one that looks just like it.
-  claim if result.wording is some(current) {
-    every wording in result.avoid { appearance(wording) != appearance(current) }
-  }
+  claim result.avoid.all_distinct(wording => appearance(wording))
 
   current = in_force(rulings, now).map(position => rulings[position])
   Entry {
@@ -107,20 +105,30 @@ pub fn next_lapse(rulings: [Ruling], now: Moment) -> Lapse? {
   Lapse { deadline: Deadline(at, now), returning: wording_at(rulings, at) }
 }
 
+spec fn looks_like(wording: Str, other: Text?) -> Bool {
+  other is some(text) and appearance(wording) == appearance(text)
+}
+
 // The newest comes first.
 fn other_wordings(rulings: [Ruling], current: Text?) -> List<Text> {
-  var others = List<Text>()
+  var others = List<Text>(), seen = Set<Text>()
+  if current is some(wording) { _ = seen.add(appearance(wording)) }
   for position, earlier in reverse rulings {
-    invariant every other in others {
-      other != current and any saved in rulings { saved.posting.wording == other }
+    invariant every look: Text {
+      seen.has(look)
+        == ((current is some(text) and appearance(text) == look)
+          or any other in others { appearance(other) == look })
     }
 
-    invariant every saved in rulings[position..] {
-      saved.posting.wording == current or others.has(saved.posting.wording)
+    invariant every other in others {
+      not looks_like(other, current) and any saved in rulings { saved.posting.wording == other }
     }
+
+    invariant every saved in rulings[position..] { seen.has(appearance(saved.posting.wording)) }
+    invariant others.all_distinct(other => appearance(other))
 
     wording = earlier.posting.wording
-    if wording != current and not others.has(wording) { others.push(wording) }
+    if seen.add(appearance(wording)) { others.push(wording) }
   }
 
   others

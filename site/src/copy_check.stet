@@ -1,6 +1,7 @@
 // Finds the wordings in a story that aren't in force.
 import text_search { Span }
 import unicode
+import ../../share/appearance { appearance }
 import ../../src/stylebook { Entry }
 import ./word_search { Searchable }
 
@@ -40,15 +41,17 @@ fn wordings_of(entry: Entry) -> List<Text> {
   if entry.wording is some(current) { entry.avoid + [current] } else { entry.avoid }
 }
 
-// A story may have either kind of apostrophe, whichever the ruling has.
-fn straightened(text: Str) -> Text { text.replace("’", "'") }
-
 // Accents have to match. Capitals may differ, as in a headline, unless the desk has dropped exactly
 // that form.
 fn is_correct(mention: Mention) -> Bool {
-  current = mention.entry.wording else return false
-  text = straightened(mention.text)
-  text == straightened(current)
-    or (text_search.equals_no_case(text, straightened(current))
-      and not mention.entry.avoid.any(dropped => straightened(dropped) == text))
+  current = spelling_of(mention.entry.wording else return false)
+  text = spelling_of(mention.text)
+
+  // In capitals, Gießen has one more letter, and Işık's two kinds of i become one.
+  is_recased = text_search.equals_no_case(text, current) or text == unicode.upper(current)
+  text == current
+    or (is_recased and not mention.entry.avoid.any(dropped => spelling_of(dropped) == text))
 }
+
+// A story may have either kind of apostrophe, whichever the ruling has.
+fn spelling_of(text: Str) -> Text { appearance(text).replace("’", "'") }

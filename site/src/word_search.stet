@@ -24,7 +24,7 @@ pub fn Searchable.new(story: Str) -> Searchable {
 
 // These may overlap.
 pub fn Searchable.find_all(self, wording: Str) -> List<Span> {
-  wanted = text_search.fold(wording).words().list().join(" ")
+  wanted = fold(wording).words().list().join(" ")
   var spans = List<Span>(), from = 0
   while not wanted.is_empty() and @folded.bytes[from..].find_bytes(wanted) is some(offset) {
     at = from + offset
@@ -61,8 +61,12 @@ fn kind_of(char: Char) -> PieceKind {
 // A wording may run across any gap but a blank line.
 fn fold_piece(piece: Str) -> Text {
   var rest = piece
-  if not (rest.next_char() is some(first) and first.is_space()) { return text_search.fold(piece) }
+  if not (rest.next_char() is some(first) and first.is_space()) { return fold(piece) }
   if piece.bytes.count(byte => byte == '\n') < 2 { " " } else { "\n" }
+}
+
+fn fold(text: Str) -> Text {
+  text_search.fold(unicode.split_where(text, unicode.is_default_ignorable).join(""))
 }
 
 fn is_whole(story: Str, start: Size, end: Size) -> Bool {
