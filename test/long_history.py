@@ -42,5 +42,10 @@ def quickly(export, **arguments):
 
 
 with signed_in():
-    post_rulings()
+    town = post_rulings()
+    assert len(quickly("stylebook/entries")[0]["avoid"]) == RULINGS - 1
+    assert len(quickly("terms/detail", id=town)["rulings"]) == RULINGS
+    assert len(quickly("handover/open_rulings")) == 1
+    assert len(quickly("handover/day_ahead")["tracks"]) == 1
+    assert quickly("handover/count_awaiting_me") == 0
     assert len(quickly("changes/recent")) == 2 * RULINGS - 1
