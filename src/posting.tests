@@ -210,6 +210,18 @@ test "a reload puts back what was typed, with or without an expiry" with test_ta
   })
 }
 
+test "a pasted invisible character isn't taken for a wording" with test_tabs {
+  play(() => {
+    dana = editor("Dana", :day)
+    town = dana.send(opening("The town", "Varnek", 12))
+    tab = dana.open_tab("/terms/{town}/replace")
+    tab.type("Wording", "\u{200e}")
+    tab.click("Post ruling")
+    expect wording_of(dana, town) == "Varnek"
+    expect tab.is_visible("Enter a wording of up to 160 characters.")
+  })
+}
+
 test "an expiry that has passed is explained, and what was typed stays" with test_tabs {
   play(() => {
     tab = editor("Dana", :day).open_tab("/post")
