@@ -8,6 +8,12 @@ pub fn appearance(text: Str) -> Text {
   unicode.nfc(spaced).replace("\u{2010}", "-").replace("\u{2011}", "-")
 }
 
+pub fn is_visible(text: Str) -> Bool {
+  not unicode
+    .trim_where(text, char => char.is_space() or unicode.is_default_ignorable(char))
+    .is_empty()
+}
+
 // The two joiners aren't drawn themselves, but they change the letters beside them, as in Persian.
 fn is_unseen(char: Char) -> Bool {
   unicode.is_default_ignorable(char) and char is not ('\u{200c}' | '\u{200d}')

@@ -1,6 +1,7 @@
 // Signing in, and a user's own account.
 import calls { Edit }
 import server/backend { Password, Session, Tx, User }
+import ../share/appearance { is_visible }
 import ../share/shifts { Shift }
 import ./roles
 import ./state { database, State }
@@ -8,6 +9,10 @@ import ./state { database, State }
 pub type UserName = state.UserName
 
 pub fn name_of(db: State, user_id: Str) -> Text { db.names.get(user_id) else "" }
+
+pub fn check_name(name: Str) {
+  if not is_visible(name) { fail calls.invalid("Enter a name.") }
+}
 
 pub data Me { name: Text, shift: Shift?, is_chief: Bool }
 
@@ -21,6 +26,7 @@ export query me(user: User, db: State) -> Me {
 
 export mutation rename(edit db: State, edit tx: Tx, name: Edit<UserName>) -> UserName {
   chosen = name.over(db.names.get(tx.user_id) else panic("every account has a name"))
+  check_name(chosen)
   db.names.put(tx.user_id, chosen)
   chosen
 }

@@ -3,10 +3,10 @@ import server/backend { Tx }
 import server/private_rows { Private }
 import ./access { Editor }
 import ./state { Remark, RemarkKind, RulingId, State }
-import ./texts { RemarkText }
+import ./texts { NewRemark }
 
 // Any editor may comment at any time, which is how the author's shift answers an objection.
-export mutation comment(edit db: State, edit tx: Tx, id: RulingId, text: RemarkText) {
+export mutation comment(edit db: State, edit tx: Tx, id: RulingId, text: NewRemark) {
   author = access.as_editor(db, tx.user_id)
   _ = access.saved_ruling(db, id)
   add_remark(edit db, author, id, :comment, text, tx.now)
@@ -17,7 +17,7 @@ pub fn add_remark(
   author: Editor,
   id: RulingId,
   kind: RemarkKind,
-  text: RemarkText,
+  text: NewRemark,
   now: Moment,
 ) {
   key = (id.term_id, id.number, db.remarks.count_under(id.key()) + 1)

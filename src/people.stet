@@ -61,6 +61,7 @@ export mutation invite(
   email: Text,
   shift: Shift?,
 ) -> After<Invitation, ()> {
+  account.check_name(name)
   account_mail.check_can_send()
   After(Invitation { name, email, shift })
 }

@@ -8,13 +8,13 @@ import ./discussion { add_remark }
 import ./ruling { Posting, Ruling }
 import ./schedule { Stint }
 import ./state { RulingId, State, Term }
-import ./texts { Guidance, RemarkText, TermName, Wording, tidy }
+import ./texts { Guidance, NewRemark, NewTermName, NewWording, tidy }
 
 // Reporters see the `guidance`, and only editors see the `grounds`.
 pub data Proposal {
-  wording: Wording,
+  wording: NewWording,
   guidance: Guidance = "",
-  grounds: RemarkText? = none,
+  grounds: NewRemark? = none,
   expires_at: Moment,
 }
 
@@ -29,7 +29,7 @@ export query later_stints(user: User, db: State, now: Now) -> List<Stint> {
 export mutation open_term(
   edit db: State,
   edit tx: Tx,
-  name: TermName,
+  name: NewTermName,
   kind: Kind,
   proposal: Proposal,
 ) -> Text {

@@ -1,6 +1,7 @@
 // One term: what's in force, what follows, and how it came to that.
 import calls { Edit }
 import server/backend { Now, Staff, User }
+import ../share/appearance { is_visible }
 import ../share/kinds { Kind }
 import ../share/outlook { Outlook, bars_of, covers, is_in_order, returning_at }
 import ./access
@@ -93,6 +94,7 @@ pub data Heading { name: TermName, kind: Kind }
 export mutation correct(_: Staff, edit db: State, id: Text, change: Edit<Heading>) -> Heading {
   saved = access.term(db, id)
   typed = change.over(Heading { name: saved.name, kind: saved.kind })
+  if not is_visible(typed.name) { fail calls.invalid("Give the term a name.") }
   if db.term_named(typed.name) is some(other) and other != id {
     fail calls.invalid("Another term already has that name.")
   }

@@ -6,7 +6,7 @@ import ./access { Editor, may_vote }
 import ./discussion { add_remark }
 import ./ruling { Ruling, Stance, VoteRefusal }
 import ./state { Remark, RulingId, State }
-import ./texts { RemarkText }
+import ./texts { NewRemark }
 
 // What an editor knew when they chose to support a ruling. Ratification is final, so they're
 // stopped if an objection has come in that they haven't seen. More support doesn't stop them.
@@ -46,7 +46,7 @@ export mutation support(edit db: State, edit tx: Tx, seen: Seen<Ballot>) -> Stat
   voted.status(tx.now)
 }
 
-export mutation object(edit db: State, edit tx: Tx, id: RulingId, reason: RemarkText) {
+export mutation object(edit db: State, edit tx: Tx, id: RulingId, reason: NewRemark) {
   claim succeeds == is_open_to(old db, id, tx.user_id, tx.now)
   claim if succeeds { is_recorded(db, id, tx.user_id, :object) }
 
