@@ -12,7 +12,12 @@ var opened_at = Clock.now()
 // A time in the coming week, in the reader's own zone, such as "Mon 10:00 PM". Late in that week it
 // has its date too, or next Monday would read as today.
 pub fn day_and_time(at: Moment) -> Text {
-  date: Text = if at < @opened_at + 24h * 5 { "" } else { " {locale.moment_date(at, :month_and_day)}," }
+  date: Text = if at < @opened_at + 24h * 5 {
+    ""
+  } else {
+    " {locale.moment_date(at, :month_and_day)},"
+  }
+
   "{locale.moment_date(at, :short_weekday)}{date} {locale.moment_time(at)}"
 }
 

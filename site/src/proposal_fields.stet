@@ -68,8 +68,9 @@ view ExpiryField(stints: List<Stint>, outlook: List<Outlook>) {
   }
 }
 
-// Just after the clocks go back, a field's text names two moments, and a form reads it as the first.
-// At any other time this is none, since a field that has a form-value isn't put back after a reload.
+// Just after the clocks go back, a field's text names two moments, and a form reads it as the
+// first. At any other time this is none, since a field that has a form-value isn't put back after a
+// reload.
 fn exact_text(expires_at: Moment?) -> Text? {
   at = try expires_at
   if locale.utc_offset(at - 2h) == locale.utc_offset(at) { none } else { "{at}" }
