@@ -111,6 +111,11 @@ spec fn looks_like(wording: Str, other: Text?) -> Bool {
 
 // The newest comes first.
 fn other_wordings(rulings: [Ruling], current: Text?) -> List<Text> {
+  claim every saved in rulings {
+    looks_like(saved.posting.wording, current)
+      or any wording in result { looks_like(saved.posting.wording, wording) }
+  }
+
   var others = List<Text>(), seen = Set<Text>()
   if current is some(wording) { _ = seen.add(appearance(wording)) }
   for position, earlier in reverse rulings {
