@@ -8,7 +8,13 @@ The brief leaves these open. Each line says what the app does until you decide o
 3. **Does "a later shift" mean whoever is on duty?** No. It means an editor who belongs to another shift, at any hour before the expiry.
 4. **How far off may an expiry be?** Seven days. With no limit, one editor could settle a wording for years with nobody's agreement.
 5. **Can an author withdraw a ruling?** No, since the brief says that the newest unexpired one is in force. They post a replacement.
-6. **Are desk chiefs trusted?** Yes. The app counts accounts, so a chief who invited themselves under two more addresses could ratify their own ruling.
+6. **Are desk chiefs trusted?** Yes. The app counts accounts, so a chief who invited themselves under two more addresses could ratify their own ruling. One who steps onto another shift to post can also have it ratified by their usual colleagues.
+7. **Should every deciding vote be stopped if its screen is behind?** No, only support that hasn't seen an objection. Taking back an objection can ratify a ruling past another that the editor hasn't seen, and a screen that's behind doesn't ask "Ratify?" first. The alternative is to stop any vote that turns out to decide, and ask again.
+8. **Do objections follow a wording that's posted again?** No. An author who faces three can post it again, and two supporters can ratify it before the objectors look. Posting it again each week also keeps it in force with no support. The alternative is to carry the objections over.
+9. **Is a lapse final if the server's clock is set back?** No. Nothing is saved at a lapse, so the ruling is in force again until the clock catches up, and can be ratified. Keep the clock synchronized. The alternative is to save each lapse.
+10. **Can two terms be about one thing?** Yes, if their names differ even by the kind of apostrophe, though the form offers the existing term. Terms can't be merged, and Check copy lets a wording through if any term has it in force. The alternative is to ignore punctuation in names, and let a chief retire a term.
+11. **Can two people have the same name?** Yes, so an editor can post or vote under a colleague's, and only a chief's list tells them apart. The alternative is to refuse a name that's taken.
+12. **Does guidance keep its line breaks?** No. It's saved as one paragraph, so a list runs together. The alternative is to keep them, as the discussion does.
 
 ## Rules that always hold
 
@@ -40,9 +46,11 @@ The brief leaves these open. Each line says what the app does until you decide o
 - An editor who hasn't seen a ruling's latest objections is stopped once before supporting it, even if they come from someone who had objected before. So is one who hasn't seen a term's latest ruling, before replacing it.
 - A ruling that has been replaced can still be ratified until it expires, and is then what returns if the newer ones lapse. Once a newer one is ratified, it leaves the Handover queue.
 - Anyone on a shift can post the same wording again, which starts a new ruling with no votes.
-- "About to lapse" means within two hours, by the server's clock. Times are shown in the reader's own zone.
+- "About to lapse" means within two hours, by the server's clock. Times are shown in the reader's own zone, with the date too if they're five days off or more.
 - The suggested expiry is the end of the next turn of a shift other than the author's, skipping one that ends within two hours. Shifts start at 06:00, 14:00 and 22:00 UTC until a chief changes that.
 - Two terms can't have names that differ only in case or spacing. A term is never removed.
 - Any editor can comment on any ruling, even a closed one. Nothing in a discussion can be edited or removed.
-- Check copy matches whole words. Accents count, and capitals count only if the desk has dropped exactly that form.
+- A name, a wording or a remark has to have something visible in it.
+- Wordings that look the same count as one, even if they were pasted with different spaces, hyphens or hidden characters.
+- Check copy matches whole words, across any spacing but a blank line. Accents count, and capitals count only if the desk has dropped exactly that form.
 - Everyone can change their own name, which then shows on their earlier rulings and votes too.

@@ -26,14 +26,14 @@ Sign in at http://127.0.0.1:8080 as that first desk chief. On People, put yourse
 - No vote changes once a ruling has expired or been ratified, and an editor changes only their own.
 - Only a chief changes the roster, the hours or a term's name.
 
-It also proves what the server accepts:
+It also proves what the server accepts, of text that isn't blank or too long:
 - A post is accepted exactly when it's from an editor, its expiry is in range, and its term is new or they've seen that term's latest ruling. It then becomes the term's newest ruling. Tidying its spaces, and telling whether two names are the same, are only tested.
 - A vote is accepted exactly when the ruling is still open and the editor is from outside its author's shift. Support also has to come with a current ballot. That a new objection makes a ballot stale is only tested.
 - The vote is saved as it was cast. The ruling is then ratified exactly when it has at least two supporters, and more support than objections.
 
 And it proves what the server sends, starting from the saved rows. Whatever is about the future holds if nobody posts or ratifies a ruling first.
 - **A term's rulings** are fetched whole and in order. That rests on their being numbered with no gap, which the store checks at each save, and when a release first starts on saved data.
-- **Wordings** has one entry for each term, with the wording, status and guidance of the newest ruling that's ratified or unexpired. It holds until the time given, and what's said to return then does. The wordings to avoid are just the term's others, each listed once.
+- **Wordings** has one entry for each term, with the wording, status and guidance of the newest ruling that's ratified or unexpired. It holds until the time given, and what's said to return then does. The wordings to avoid are just the term's others, each listed once, and none looks like the one in force. Telling whether two look alike is only tested.
 - **A term's forecast** is right at every instant, in wording and status.
 - **A ruling's standing** is true. One that's said to return does so at that time and no sooner, and one that isn't never does. A vote is offered to exactly those who may cast it.
 - **The replacement form's** way of reading the forecast gives the wording that does return when the replacement lapses.
@@ -41,12 +41,14 @@ And it proves what the server sends, starting from the saved rows. Whatever is a
 - **Handover's timeline** has a track for each of those rulings' terms. The bars that the page cuts a track into leave no gap, and each is right for all of its length.
 - **The discussion** makes no difference to the replies or refusals that someone who isn't on a shift gets from the eight queries in src/privacy.stet, which are all but the chiefs' two. Only one function can read a remark's text. That mutations give nothing away is only tested, and nothing checks timing.
 
-These proofs take the store's word for how it finds and orders rows, and take the server's clock as right. They say nothing of a call that panics, and they stop before the page's markup.
+These proofs take the store's word for how it finds and orders rows, and take the server's clock as right: if it's set back, a lapsed ruling comes back. They say nothing of a call that panics, and they stop before the page's markup.
 
 Everything else is only tested, by `stet test --scripts`: all that the page draws and sends, the minutes in a countdown, a card's guidance, names and tallies, which vote is called the deciding one, the count in the top bar, that Handover lists nothing twice, the order of tracks and of wordings to avoid, the log, the copy check, the shift hours, and who may call what.
 - src/model.tests plays random days with two terms, a changing roster and restarts. After each step it compares the entries, forecasts, cards, queue, tracks and log with a plain model of the brief.
 - src/access.tests varies grounds, objections and comments, and compares every reply to a reporter, two former editors and a visitor.
-- Other tests cover stale screens, races, lost replies, crashes, and the built server with 3,000 terms. The page loads every term at once, and hasn't been timed at that size.
+- Other tests cover stale screens, races, lost replies, crashes, clock changes, and the built server with 3,000 terms, or 3,000 rulings on one.
+
+The page loads every term at once. With 3,000, timed by hand, Wordings opens in 0.3 s, and Check copy takes 0.1 s for 800 words. Handover draws every open ruling, which takes 1 s for 100, 4 s for 1,000 and about 15 s for 6,000.
 
 ## Reading the code
 Start with src/ruling.stet for ratification, src/history.stet for what's in force, src/state.stet for the saved data and its rules, and src/access.stet for who may do what. The page is in site/src/, and share/outlook.stet has its readings of a forecast. src/busy_desk.tests sets up the desk that most page tests read back.
