@@ -11,10 +11,14 @@ import ./voting
 
 with scenarios, test_tabs
 
-// This tab hears nothing of other people's votes until it sends one of its own.
+// From its next load, the tab hears nothing of other people's votes until it sends one of its own.
+fn stop_following(tab: BrowserTab) {
+  tab.set_network(:lost_request(test_server.every_time), only: "/_calls/live")
+}
+
 fn screen_that_falls_behind(voter: TestClient, term_id: Str) -> BrowserTab {
   tab = voter.open_tab("/terms/{term_id}")
-  tab.set_network(:lost_request(test_server.every_time), only: "/_calls/live")
+  stop_following(tab)
   tab.reload()
   tab
 }
@@ -80,6 +84,21 @@ test "support from a screen that's behind doesn't ratify without asking" {
   })
 }
 
+test "agreeing to ratify doesn't cover an objection that came in behind the question" {
+  play(() => {
+    (dana, eve, omar) = (editor("Dana", :day), editor("Eve", :evening), editor("Omar", :overnight))
+    port = dana.send(opening("The port", "blast", 22))
+    for objector in [eve, omar] { objector.send(objecting(port, 1)) }
+    for name in ["Ed", "Eli"] { support_newest(editor(name, :evening), port) }
+    tab = eve.open_tab("/terms/{port}")
+    tab.click(each("Take back my vote on blast", "Support blast"))
+    omar.send(objecting(port, 1, "Police say it was a gas leak."))
+    wait(3s)
+    tab.click("Ratify")
+    expect result_of(dana, port) == "provisional, for: Ed Eli, against: Eve Omar"
+  })
+}
+
 test "taking back an objection isn't stopped if it ratifies nothing" {
   play(() => {
     (dana, eve, omar) = (editor("Dana", :day), editor("Eve", :evening), editor("Omar", :overnight))
@@ -95,5 +114,117 @@ test "taking back an objection isn't stopped if it ratifies nothing" {
     wait(3s)
     tab.click("Take back my vote on cordon")
     expect result_of(dana, area) == "provisional, for: , against: Omar"
+  })
+}
+
+// ## Any votes, in any order
+
+type Colleague = Int where 0 <= it < 4
+type Mind = undecided | in_favor | against
+type Button = support | take_back
+
+data ColleaguesVote { who: Colleague, mind: Mind }
+
+// Some votes come in before Eve presses a button, and one may while she's being asked "Ratify?".
+data Turn { before: [ColleaguesVote; 2], button: Button, while_asked: ColleaguesVote? }
+
+// Eve is the last of the voters. `reasons` has each one's latest.
+data Poll {
+  term_id: Text,
+  voters: List<TestClient>,
+  minds: List<Mind> = List.filled(5, Mind.undecided),
+  reasons: List<Text> = List.filled(5, ""),
+}
+
+const eve_at = 4
+
+fn Poll.would_ratify(self, who: Size, mind: Mind) -> Bool {
+  var minds = copy @minds
+  minds[who] = mind
+  support = minds.count(it => it is :in_favor)
+  support >= 2 and support > minds.count(it => it is :against)
+}
+
+// Colleagues leave the deciding vote to Eve.
+fn Poll.vote(edit self, who: Size, mind: Mind) {
+  if @would_ratify(who, mind) { return }
+  @minds[who] = mind
+  match mind {
+    :in_favor => support_newest(@voters[who], @term_id)
+    :undecided => _ = @voters[who].send(Server.voting.take_back(card_on(@voters[who], @term_id).id))
+    :against => {
+      @reasons[who] = "Reason {card_on(@voters[who], @term_id).remarks.size}."
+      @voters[who].send(objecting(@term_id, 1, @reasons[who]))
+    }
+  }
+}
+
+fn Poll.current_objections(self) -> List<Text> {
+  List
+    .filled_by(@minds.size, who => who)
+    .filter(who => @minds[who] is :against)
+    .map(who => @reasons[who])
+}
+
+// Returns whether the ruling is now ratified.
+fn Poll.take_turn(edit self, tab: BrowserTab, turn: Turn) -> Bool {
+  for vote in turn.before { @vote(vote.who, vote.mind) }
+  wait(3s)
+
+  supports = turn.button is :support and tab.is_visible("Support Varnek")
+  if not supports and not tab.is_visible("Take back my vote on Varnek") { return false }
+  shown = tab.texts(css(".remark p"))
+  tab.click(if supports { "Support Varnek" } else { "Take back my vote on Varnek" })
+  was_asked = tab.is_visible("Ratify “Varnek”?")
+  if was_asked {
+    if turn.while_asked is some(vote) { @vote(vote.who, vote.mind) }
+    wait(3s)
+    tab.click("Ratify")
+  }
+
+  mind = if supports { Mind.in_favor } else { :undecided }
+  card = card_on(@voters[eve_at], @term_id)
+  if card.status is :ratified {
+    expect was_asked and @current_objections().all(reason => shown.has(reason))
+    return true
+  }
+
+  // A deciding vote that was stopped has left no trace, and nothing else stops a taking back.
+  saved = match card.my_vote?.stance {
+    some(:support) => Mind.in_favor
+    some(:object) => :against
+    none => :undecided
+  }
+
+  if @would_ratify(eve_at, mind) {
+    expect saved == @minds[eve_at]
+  } else if not supports {
+    expect saved is :undecided
+  }
+
+  @minds[eve_at] = saved
+  false
+}
+
+test "an editor ratifies only when asked, and with every current objection on their screen" (
+  stories: [[Turn; 5]; 4],
+) {
+  set_time_limit(5m)
+  play(() => {
+    dana = editor("Dana", :day)
+    voters = ["Ed", "Eli", "Edna", "Emil", "Eve"].map(name => editor(name, :evening))
+    tab = voters[eve_at].open_tab("/")
+    for i, turns in stories {
+      var poll = Poll { term_id: dana.send(opening("Town {i}", "Varnek", 22)), voters }
+      poll.vote(0, :in_favor)
+      poll.vote(eve_at, :against)
+
+      // Her screen keeps up for the first two rulings, and falls behind for the rest.
+      if i == 2 { stop_following(tab) }
+      tab.visit("/terms/{poll.term_id}")
+      for turn in turns {
+        if poll.take_turn(tab, turn) { break }
+      }
+    }
   })
 }
