@@ -36,9 +36,14 @@ pub fn replacing(
   Server.posting.replace_wording(Seen.of(RulingId { term_id, number: latest }), proposal)
 }
 
-// This is from an editor who has seen no objections.
+// This is from an editor who has seen no objections, and agrees to ratify if theirs is the deciding
+// vote.
 pub fn supporting(term_id: Str, number: Int) -> ExportCall<Status> {
-  Server.voting.support(Seen.of(Ballot { id: RulingId { term_id, number } }))
+  supporting_with(Ballot { id: RulingId { term_id, number } })
+}
+
+pub fn supporting_with(ballot: Ballot) -> ExportCall<Status> {
+  Server.voting.support(Seen.of(ballot), agreed_to: ballot)
 }
 
 pub fn objecting(term_id: Str, number: Int, reason: Str = "I disagree.") -> ExportCall<()> {

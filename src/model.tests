@@ -31,6 +31,7 @@ type Step =
   | post(Who, Subject, Word, Hours)
   | support(Who, Subject, Age)
   | vote(Who, Subject, Age, Mind)
+  | vote_unasked(Who, Subject, Age, Mind)
   | everyone_votes(Subject, Age, [Mind; 7])
   | move(Who, Shift?)
   | next_hour
@@ -106,6 +107,7 @@ fn Day.take_step(edit self, step: Step) {
     :post(who, subject, word, hours) => @post(who, subject, word, hours)
     :support(who, subject, age) => @vote(who, subject, age, :in_favor)
     :vote(who, subject, age, mind) => @vote(who, subject, age, mind)
+    :vote_unasked(who, subject, age, mind) => @vote(who, subject, age, mind, agrees: false)
     :everyone_votes(subject, age, minds) => for who, mind in minds {
       @vote(who, subject, age, mind)
     }
@@ -151,17 +153,23 @@ fn send_post(author: TestClient, subject: Subject, known: PlainTerm?, proposal: 
   term.id
 }
 
-fn Day.vote(edit self, who: Who, subject: Subject, age: Age, mind: Mind) {
+fn Day.vote(edit self, who: Who, subject: Subject, age: Age, mind: Mind, agrees: Bool = true) {
   found = @terms.find_where(term => term.name == subject.name) else 0
   position = max(0, @terms[found].rulings.size - 1 - age)
   is_allowed = @may_vote(who, @terms[found].rulings[position])
   id = RulingId { term_id: @terms[found].id, number: position + 1 }
-  send_vote(@people[who].client, id, mind) catch refusal {
-    expect refusal.kind is :forbidden and not is_allowed
+  is_unawares = not agrees and @terms[found].rulings[position].with_mind(who, mind).is_ratified()
+  send_vote(@people[who].client, id, mind, agrees) catch refusal {
+    expect if is_allowed {
+      refusal.kind is :invalid and is_unawares
+    } else {
+      refusal.kind is :forbidden
+    }
+
     return
   }
 
-  expect is_allowed
+  expect is_allowed and not is_unawares
   (term, is_current) = (@terms[found].name, @terms[found].current(@hour) == position)
   edit plain = @terms[found].rulings[position]
   plain.minds[who] = mind
@@ -172,13 +180,14 @@ fn Day.vote(edit self, who: Who, subject: Subject, age: Age, mind: Mind) {
   }
 }
 
-fn send_vote(voter: TestClient, id: RulingId, mind: Mind) {
+fn send_vote(voter: TestClient, id: RulingId, mind: Mind, agrees: Bool) {
   card = voter.send(Server.terms.detail(id.term_id)).rulings.first_where(it => it.id == id)
   ballot = card?.my_vote?.ballot else Ballot { id }
+  agreed_to = if agrees { some(ballot) } else { none }
   match mind {
-    :in_favor => _ = voter.send(Server.voting.support(Seen.of(ballot)))
+    :in_favor => _ = voter.send(Server.voting.support(Seen.of(ballot), agreed_to))
     :against => voter.send(objecting(id.term_id, id.number, "Not {id.number}."))
-    :undecided => _ = voter.send(Server.voting.take_back(id))
+    :undecided => _ = voter.send(Server.voting.take_back(id, agreed_to))
   }
 }
 

@@ -1,10 +1,9 @@
 // Nobody ratifies a ruling unawares, however far behind their screen is.
-import calls { Seen }
 import test_server
 import test_tabs { BrowserTab, css }
 import server/scenarios { TestClient, wait }
 import ./cards { Card }
-import ./desk { editor, objecting, opening, supporting }
+import ./desk { editor, objecting, opening, supporting, supporting_with }
 import ./main { play }
 import ./terms
 import ./voting
@@ -30,7 +29,7 @@ fn card_on(reader: TestClient, term_id: Str) -> Card {
 // This is from an editor whose screen is up to date.
 fn support_newest(voter: TestClient, term_id: Str) {
   ballot = card_on(voter, term_id).my_vote?.ballot else panic("they may vote")
-  _ = voter.send(Server.voting.support(Seen.of(ballot)))
+  _ = voter.send(supporting_with(ballot))
 }
 
 // Returns the ruling's status, its supporters and its objectors.
@@ -54,7 +53,7 @@ test "taking back an objection doesn't ratify past one that the editor hasn't se
 
     tab.click("Take back my vote on blast")
     expect result_of(dana, port) == "provisional, for: Ed Ola, against: Eve Omar"
-    expect tab.has_text(css("body"), "The objections have changed since you looked.")
+    expect tab.has_text(css("body"), "Yours has become the deciding vote")
     expect tab.is_visible("Police say it was a gas leak.")
 
     wait(1s)
@@ -84,6 +83,23 @@ test "support from a screen that's behind doesn't ratify without asking" {
   })
 }
 
+test "support that has missed both an objection and a supporter is stopped only once" {
+  play(() => {
+    (dana, eve, omar) = (editor("Dana", :day), editor("Eve", :evening), editor("Omar", :overnight))
+    town = dana.send(opening("The town", "Varnek", 22))
+    tab = screen_that_falls_behind(eve, town)
+    _ = editor("Ed", :evening).send(supporting(town, 1))
+    omar.send(objecting(town, 1))
+    tab.click("Support Varnek")
+    expect result_of(dana, town) == "provisional, for: Ed, against: Omar"
+
+    wait(1s)
+    tab.click("Support Varnek")
+    tab.click("Ratify")
+    expect result_of(dana, town) == "ratified, for: Ed Eve, against: Omar"
+  })
+}
+
 test "agreeing to ratify doesn't cover an objection that came in behind the question" {
   play(() => {
     (dana, eve, omar) = (editor("Dana", :day), editor("Eve", :evening), editor("Omar", :overnight))
@@ -96,6 +112,7 @@ test "agreeing to ratify doesn't cover an objection that came in behind the ques
     wait(3s)
     tab.click("Ratify")
     expect result_of(dana, port) == "provisional, for: Ed Eli, against: Eve Omar"
+    expect tab.has_text(css("body"), "changed since")
   })
 }
 
@@ -151,7 +168,8 @@ fn Poll.vote(edit self, who: Size, mind: Mind) {
   @minds[who] = mind
   match mind {
     :in_favor => support_newest(@voters[who], @term_id)
-    :undecided => _ = @voters[who].send(Server.voting.take_back(card_on(@voters[who], @term_id).id))
+    :undecided =>
+      _ = @voters[who].send(Server.voting.take_back(card_on(@voters[who], @term_id).id, none))
     :against => {
       @reasons[who] = "Reason {card_on(@voters[who], @term_id).remarks.size}."
       @voters[who].send(objecting(@term_id, 1, @reasons[who]))

@@ -1,7 +1,8 @@
 import tasks
 import server/scenarios { TestClient }
 import ./desk {
-  editor, objecting, opening, replacing, reporter, supporting, wait_until, wording_of,
+  editor, objecting, opening, replacing, reporter, supporting, supporting_with, wait_until,
+  wording_of,
 }
 import ./main { play }
 import ./people { invited }
@@ -56,14 +57,14 @@ test "support is stopped by an objection that the editor hasn't seen" {
     expect eve.send(supporting(town, 1)) fails e and e.message.contains("objections have changed")
 
     // If Eve's vote had been saved, Omar's would now be the second.
-    _ = omar.send(Server.voting.take_back(RulingId { term_id: town, number: 1 }))
+    _ = omar.send(Server.voting.take_back(RulingId { term_id: town, number: 1 }, none))
     expect omar.send(supporting(town, 1)) is :provisional
   })
 }
 
-fn ballot_of(voter: TestClient, term_id: Str) -> Seen<Ballot> {
+fn ballot_of(voter: TestClient, term_id: Str) -> Ballot {
   card = voter.send(Server.terms.detail(term_id)).rulings[0]
-  Seen.of(card.my_vote?.ballot else panic("they may vote"))
+  card.my_vote?.ballot else panic("they may vote")
 }
 
 test "support is stopped by a new objection from someone who had objected before" {
@@ -75,15 +76,15 @@ test "support is stopped by a new objection from someone who had objected before
     omar.send(objecting(town, 1, "It looks odd."))
     stale = ballot_of(eve, town)
 
-    if each(true, false) { _ = omar.send(Server.voting.take_back(id)) }
+    if each(true, false) { _ = omar.send(Server.voting.take_back(id, none)) }
     omar.send(objecting(town, 1, "That's a different town."))
-    expect eve.send(Server.voting.support(stale)) fails e
+    expect eve.send(supporting_with(stale)) fails e
       and e.message.contains("objections have changed")
 
     // A comment doesn't stop her.
     fresh = ballot_of(eve, town)
     dana.send(Server.discussion.comment(id, "No, it's this one."))
-    expect eve.send(Server.voting.support(fresh)) is :ratified
+    expect eve.send(supporting_with(fresh)) is :ratified
   })
 }
 
@@ -99,7 +100,7 @@ test "an editor who objected can come round to supporting" {
       reasons: 1,
     }
 
-    expect eve.send(Server.voting.support(Seen.of(ballot))) is :ratified
+    expect eve.send(supporting_with(ballot)) is :ratified
   })
 }
 
@@ -124,6 +125,30 @@ test "of three editors who support at once, the second ratifies and the third is
       expect replies.count(reply => reply.status() == 200) == 2
       expect replies.count(reply => reply.contains("already been ratified")) == 1
     })
+  })
+}
+
+test "of three editors who support at once without being asked, only the first is recorded" {
+  play(() => {
+    town = editor("Dana", :day).send(opening("The town", "Varnek", 10))
+    voters = ["Eve", "Eli", "Edna"].map(name => editor(name, :evening))
+    unasked = Server.voting.support(Seen.of(ballot_of(voters[0], town)), agreed_to: none)
+    simulate(only: [], () => {
+      replies = tasks.map_index(3, i => voters[i].post_call(unasked))
+      expect replies.count(reply => reply.contains("the deciding vote")) == 2
+      expect voters[0].send(Server.terms.detail(town)).rulings[0].supporters.size == 1
+    })
+  })
+}
+
+test "an editor who wasn't asked is told that a ruling has lapsed, and not to vote again" {
+  play(() => {
+    (dana, eve, omar) = (editor("Dana", :day), editor("Eve", :evening), editor("Omar", :overnight))
+    town = dana.send(opening("The town", "Varnek", 10))
+    unasked = Server.voting.support(Seen.of(ballot_of(eve, town)), agreed_to: none)
+    _ = omar.send(supporting(town, 1))
+    wait_until(10)
+    expect eve.send(unasked) fails e and e.message.starts_with("Too late")
   })
 }
 

@@ -5,11 +5,16 @@ import widgets/dialog
 import widgets/toasts
 import ../../share/statuses { Status }
 import ../../src/cards { Card, MyVote }
-import ../../src/voting
+import ../../src/voting { Ballot }
 
 pub view VoteButtons(card: Card, vote: MyVote) {
   live decision = calls.deciding_on(vote.ballot)
   var is_objecting = false
+
+  // Call this before asking, since an objection may be drawn behind the question.
+  fn ballot_if(ratifies: Bool) -> Ballot? {
+    if ratifies { vote.ballot } else { none }
+  }
 
   if @is_objecting {
     <ObjectionForm card={card} on.close={@is_objecting = false}/>
@@ -22,8 +27,9 @@ pub view VoteButtons(card: Card, vote: MyVote) {
         class="primary"
         aria-label="Support {card.wording}"
         on.click={
-          if vote.support_ratifies and not await confirm_ratifying(card.wording) { return }
-          announce(card.wording, await Server.voting.support(@decision.seen))
+          agreed_to = ballot_if(vote.support_ratifies)
+          if agreed_to is not none and not await confirm_ratifying(card.wording) { return }
+          announce(card.wording, await Server.voting.support(@decision.seen, agreed_to))
         }
       >
         <Icon name={icons.check}/>
@@ -40,8 +46,9 @@ pub view VoteButtons(card: Card, vote: MyVote) {
         class="ghost"
         aria-label="Take back my vote on {card.wording}"
         on.click={
-          if vote.taking_back_ratifies and not await confirm_ratifying(card.wording) { return }
-          announce(card.wording, await Server.voting.take_back(card.id))
+          agreed_to = ballot_if(vote.taking_back_ratifies)
+          if agreed_to is not none and not await confirm_ratifying(card.wording) { return }
+          announce(card.wording, await Server.voting.take_back(card.id, agreed_to))
         }
       >
         if stance is :support { "Take back my support" } else { "Take back my objection" }
