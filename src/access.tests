@@ -45,6 +45,20 @@ test "only editors can tell what's said in grounds, objections and comments" wit
   })
 }
 
+test "only editors can tell why someone objected before" with scenarios {
+  set_time_limit(5m)
+  two_worlds.run(play, worlds => {
+    Newsroom { eve, outsiders, town } = newsroom()
+    eve.send(replacing(town, 1, "Varnek", 22))
+    _ = worlds.secretly_either(
+      owner: eve,
+      outsiders: outsiders,
+      () => eve.post_call(objecting(town, 1, "The mayor told me otherwise.")),
+      () => eve.post_call(objecting(town, 1, "My source is the harbor master.")),
+    )
+  })
+}
+
 // Everyone sees Eve's rulings and her vote, so she makes those in both worlds.
 test "only editors can tell whether there are any grounds or comments" with scenarios {
   set_time_limit(5m)

@@ -13,6 +13,9 @@ pub data Byline { name: Text, shift: Shift }
 
 pub data ShownRemark { author: Text, kind: RemarkKind, text: Text, at: Moment }
 
+// Only editors are given the reason.
+pub data EarlierObjector { person: Byline, reason: Text? }
+
 pub type Standing =
   | in_force(lapse: Lapse?)
   | returns(at: Moment)  // It comes back then, unless a newer ruling is ratified.
@@ -39,6 +42,7 @@ pub data Card {
   standing: Standing,
   supporters: List<Byline>,
   objectors: List<Byline>,
+  objected_before: List<EarlierObjector>,
   support_needed: Int,
   remarks: List<ShownRemark>,
   is_for_editor: Bool,
@@ -85,6 +89,7 @@ pub fn cards_of(
       standing: standing_of(rulings, position, periods, now),
       supporters: voters(db, saved, :support),
       objectors: voters(db, saved, :object),
+      objected_before: [],
       support_needed: support_needed(saved.votes),
       remarks: discussion_of(db, remarks),
       is_for_editor: reader is not none,

@@ -159,7 +159,8 @@ fn Day.vote(edit self, who: Who, subject: Subject, age: Age, mind: Mind, agrees:
   is_allowed = @may_vote(who, @terms[found].rulings[position])
   id = RulingId { term_id: @terms[found].id, number: position + 1 }
   is_unawares = not agrees and @terms[found].rulings[position].with_mind(who, mind).is_ratified()
-  send_vote(@people[who].client, id, mind, agrees) catch refusal {
+  reason: Text = "Reason {@terms[found].rulings[position].reasons.size} on {id.number}."
+  send_vote(@people[who].client, id, mind, reason, agrees) catch refusal {
     expect if is_allowed {
       refusal.kind is :invalid and is_unawares
     } else {
@@ -173,20 +174,20 @@ fn Day.vote(edit self, who: Who, subject: Subject, age: Age, mind: Mind, agrees:
   (term, is_current) = (@terms[found].name, @terms[found].current(@hour) == position)
   edit plain = @terms[found].rulings[position]
   plain.minds[who] = mind
-  if mind is :against { plain.reasons.push("editor{who}: Not {id.number}.") }
+  if mind is :against { plain.reasons.push("editor{who}: {reason}") }
   if plain.is_ratified() {
     event = if is_current { Event.ratified } else { :ratified_in_reserve }
     @log.push(Line { hour: @hour, term, wording: plain.wording, event })
   }
 }
 
-fn send_vote(voter: TestClient, id: RulingId, mind: Mind, agrees: Bool) {
+fn send_vote(voter: TestClient, id: RulingId, mind: Mind, reason: Str, agrees: Bool) {
   card = voter.send(Server.terms.detail(id.term_id)).rulings.first_where(it => it.id == id)
   ballot = card?.my_vote?.ballot else Ballot { id }
   agreed_to = if agrees { some(ballot) } else { none }
   match mind {
     :in_favor => _ = voter.send(Server.voting.support(Seen.of(ballot), agreed_to))
-    :against => voter.send(objecting(id.term_id, id.number, "Not {id.number}."))
+    :against => voter.send(objecting(id.term_id, id.number, reason))
     :undecided => _ = voter.send(Server.voting.take_back(id, agreed_to))
   }
 }
@@ -267,6 +268,23 @@ fn PlainTerm.is_worth_ratifying(self, position: Size, hour: Int) -> Bool {
   @rulings[position].status(hour) is :provisional and tried.current(hour + 4) == position
 }
 
+// Each line has an editor's name, and their reason if it's to be shown.
+fn PlainTerm.objected_before(self, position: Size, hour: Int, shows_reasons: Bool) -> List<Text> {
+  var lines = List<Text>()
+  if @rulings[position].status(hour) is not :provisional { return lines }
+  for who in 0..7 {
+    newest = @rulings[..position + 1].find_last_where(plain => {
+      plain.wording == @rulings[position].wording and plain.minds[who] is not :undecided
+    }) else continue
+
+    if newest == position or @rulings[newest].minds[who] is not :against { continue }
+    latest = @rulings[newest].reasons.last_where(line => line.starts_with("editor{who}:"))
+    lines.push(if shows_reasons { latest else panic("they gave one") } else { "editor{who}" })
+  }
+
+  lines
+}
+
 // ## Comparing them
 
 fn Day.compare_terms(self, who: Who) {
@@ -294,6 +312,16 @@ fn Day.compare_card(self, who: Who, term: PlainTerm, position: Size, card: Card)
   remarks = card.remarks.map(remark => "{remark.author}: {remark.text}")
   expect card.is_for_editor == is_editor
   expect if is_editor { remarks == plain.reasons } else { remarks.is_empty() }
+
+  earlier = card.objected_before.map(objector => {
+    if objector.reason is some(reason) {
+      "{objector.person.name}: {reason}"
+    } else {
+      objector.person.name
+    }
+  })
+
+  expect earlier.sorted() == term.objected_before(position, @hour, is_editor)
 
   expect (card.my_vote is not none) == @may_vote(who, plain)
   vote = card.my_vote else return
