@@ -9,7 +9,6 @@ The brief leaves these open. Each line says what the app does until you decide o
 4. **How far off may an expiry be?** Seven days. With no limit, one editor could settle a wording for years with nobody's agreement.
 5. **Can an author withdraw a ruling?** No, since the brief says that the newest unexpired one is in force. They post a replacement.
 6. **Are desk chiefs trusted?** Yes. The app counts accounts, so a chief who invited themselves under two more addresses could ratify their own ruling. One who steps onto another shift to post can also have it ratified by their usual colleagues.
-8. **Do objections follow a wording that's posted again?** No. An author who faces three can post it again, and two supporters can ratify it before the objectors look. Posting it again each week also keeps it in force with no support. The alternative is to carry the objections over.
 9. **Is a lapse final if the server's clock is set back?** No. Nothing is saved at a lapse, so the ruling is in force again until the clock catches up, and can be ratified. Keep the clock synchronized. The alternative is to save each lapse.
 10. **Can two terms be about one thing?** Yes, if their names differ even by the kind of apostrophe, though the form offers the existing term. Terms can't be merged, and Check copy lets a wording through if any term has it in force. The alternative is to ignore punctuation in names, and let a chief retire a term.
 11. **Can two people have the same name?** Yes, so an editor can post or vote under a colleague's, and only a chief's list tells them apart. The alternative is to refuse a name that's taken.
@@ -21,7 +20,7 @@ The brief leaves these open. Each line says what the app does until you decide o
 - A **visitor** sees only the sign-in form. Nobody joins without an invitation.
 - A **reporter** sees every term, ruling and vote, and changes none of them.
 - An **editor** is anyone who is on a shift: Day, Evening or Overnight. Editors post rulings, vote on them and discuss them.
-- Only editors can read the discussion, which includes the reasons for objections, since it may name sources.
+- Only editors can read the discussion, which includes the reasons for objections wherever they're shown, since it may name sources.
 - Only a **desk chief** invites people, puts them on shifts, sets the handover times and corrects a term's name. A chief has no extra say in a ruling, and is an editor only while on a shift.
 
 ### Wordings
@@ -33,6 +32,7 @@ The brief leaves these open. Each line says what the app does until you decide o
 ### Ratifying
 - A ruling is ratified when at least two editors from outside its author's shift support it, and it has more support than objections.
 - No ruling is ratified by an editor who hadn't agreed to "Ratify?" with its current objections on their screen.
+- Only a ruling's own votes count toward ratifying it.
 - An editor has one vote on a ruling, and nobody else can cast it or change it.
 - Nobody votes on a ruling from their own shift. Whoever was on that shift when it was posted, including its author, can't get round this by moving to another.
 - A vote that arrives at or after the expiry is refused, so a lapsed ruling never comes back.
@@ -47,6 +47,7 @@ The brief leaves these open. Each line says what the app does until you decide o
 - A vote or a taking back that turns out to decide a ruling isn't recorded unless its editor has agreed to that. They're told why, and can vote again. A taking back that ratifies nothing is never stopped.
 - A ruling that has been replaced can still be ratified until it expires, and is then what returns if the newer ones lapse. Once a newer one is ratified, it leaves the Handover queue.
 - Anyone on a shift can post the same wording again, which starts a new ruling with no votes.
+- A provisional ruling lists under "Objected before" each editor whose newest vote on that wording and term, up to and including this ruling, is an objection on an earlier one. Editors also see the latest reason given there, and "Ratify?" says how many are listed. They stop nobody.
 - "About to lapse" means within two hours, by the server's clock. Times are shown in the reader's own zone, with the date too if they're five days off or more.
 - The suggested expiry is the end of the next turn of a shift other than the author's, skipping one that ends within two hours. Shifts start at 06:00, 14:00 and 22:00 UTC until a chief changes that.
 - Two terms can't have names that differ only in case or spacing. A term is never removed.

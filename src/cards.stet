@@ -4,6 +4,7 @@ import ../share/statuses { Status }
 import ./access { Discussions, Editor, may_vote }
 import ./account { name_of }
 import ./history { Period, forecast, in_force, is_forecast, is_undecided, stays_out, wording_at }
+import ./reposts { VotedOn, earlier_objections }
 import ./ruling { Ruling, Stance, support_needed }
 import ./state { Remark, RemarkKind, RulingId, State }
 import ./stylebook { Deadline, Lapse, next_lapse }
@@ -66,6 +67,7 @@ pub fn cards_of(
 
   rulings = db.history_of(term_id)
   periods = forecast(rulings, now)
+  objected_on = earlier_objections(rulings)
   reader = access.find_editor(db, user_id)
   var cards = List<Card>()
   for position, saved in reverse rulings {
@@ -89,7 +91,11 @@ pub fn cards_of(
       standing: standing_of(rulings, position, periods, now),
       supporters: voters(db, saved, :support),
       objectors: voters(db, saved, :object),
-      objected_before: [],
+      objected_before: if saved.status(now) is :provisional {
+        earlier_objectors(db, term_id, rulings, objected_on[position], discussions)
+      } else {
+        []
+      },
       support_needed: support_needed(saved.votes),
       remarks: discussion_of(db, remarks),
       is_for_editor: reader is not none,
@@ -112,6 +118,7 @@ pub spec fn is_true_card(
   card.wording == saved.posting.wording
     and card.deadline.at == saved.posting.expires_at
     and card.status == saved.status(now)
+    and card.support_needed == support_needed(saved.votes)
     and is_true_standing(card.standing, rulings, card.id.number - 1, now)
     and (card.my_vote is not none) == may_vote(db, user_id, saved, now)
     and if card.my_vote is some(vote) {
@@ -181,6 +188,28 @@ fn voters(db: State, saved: Ruling, stance: Stance) -> List<Byline> {
   }
 
   found
+}
+
+fn earlier_objectors(
+  db: State,
+  term_id: Str,
+  rulings: [Ruling],
+  objected_on: VotedOn,
+  discussions: Discussions,
+) -> List<EarlierObjector> {
+  objected_on.map((editor_id, position) => {
+    remarks = discussions.get((term_id, position + 1)) else []
+    latest = remarks.last_where(
+      ((author_id, remark)) => author_id == editor_id and remark.kind is :objection
+    )
+    EarlierObjector {
+      person: Byline {
+        name: name_of(db, editor_id),
+        shift: rulings[position].votes[editor_id].shift,
+      },
+      reason: latest?.1.text,
+    }
+  })
 }
 
 fn discussion_of(db: State, remarks: [(Text, Remark)]) -> List<ShownRemark> {

@@ -12,6 +12,7 @@
 .votes:not(:has(dt)) { display: none }
 .votes dt { margin: 0; color: var(--muted-foreground); font-weight: normal }
 .votes dd { display: flex; flex-wrap: wrap; align-items: baseline; gap: .25rem .75rem; margin: 0 }
+.reason { flex-basis: 100%; margin: 0 0 .25rem; white-space: pre-wrap }
 .pips i { display: inline-block; width: .7rem; height: .7rem; margin-inline-end: .2rem; border: 1.5px solid var(--success); border-radius: 50% }
 .pips .filled { background: var(--success) }
 

@@ -1,7 +1,7 @@
 // A ruling, with where it stands and who has voted on it.
 import locale
 import widgets/relative_time { RelativeTime }
-import ../../src/cards { Byline, Card }
+import ../../src/cards { Byline, Card, EarlierObjector }
 import ./parts { Countdown, ShiftBadge, StatusBadge, day_and_time, what_follows }
 import ./remarks { Discussion }
 import ./vote_buttons { VoteButtons }
@@ -55,6 +55,7 @@ view Votes(card: Card) {
   <dl class="votes">
     <Voters label="Support" people={card.supporters}/>
     <Voters label="Object" people={card.objectors}/>
+    <ObjectedBefore objectors={card.objected_before}/>
     if card.status is :provisional {
       <dt>"To ratify"</dt>
       <dd>
@@ -76,6 +77,17 @@ view Voters(label: Str, people: List<Byline>) {
   <dt>{label}</dt>
   <dd>
     for i, person in people key i { <Name person={person}/> }
+  </dd>
+}
+
+view ObjectedBefore(objectors: List<EarlierObjector>) {
+  if objectors.is_empty() { return }
+  <dt>"Objected before"</dt>
+  <dd class="objected-before">
+    for i, objector in objectors key i {
+      <Name person={objector.person}/>
+      if objector.reason is some(reason) { <p class="reason">{reason}</p> }
+    }
   </dd>
 }
 

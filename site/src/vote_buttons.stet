@@ -28,7 +28,7 @@ pub view VoteButtons(card: Card, vote: MyVote) {
         aria-label="Support {card.wording}"
         on.click={
           agreed_to = ballot_if(vote.support_ratifies)
-          if agreed_to is not none and not await confirm_ratifying(card.wording) { return }
+          if agreed_to is not none and not await confirm_ratifying(card) { return }
           announce(card.wording, await Server.voting.support(@decision.seen, agreed_to))
         }
       >
@@ -47,7 +47,7 @@ pub view VoteButtons(card: Card, vote: MyVote) {
         aria-label="Take back my vote on {card.wording}"
         on.click={
           agreed_to = ballot_if(vote.taking_back_ratifies)
-          if agreed_to is not none and not await confirm_ratifying(card.wording) { return }
+          if agreed_to is not none and not await confirm_ratifying(card) { return }
           announce(card.wording, await Server.voting.take_back(card.id, agreed_to))
         }
       >
@@ -57,12 +57,14 @@ pub view VoteButtons(card: Card, vote: MyVote) {
   </div>
 }
 
-fn confirm_ratifying(wording: Text) -> Bool {
-  await dialog.confirm(
-    "Ratify “{wording}”?",
-    detail: "Yours is the deciding vote. The ruling will no longer lapse, and voting will close.",
-    accept: "Ratify",
-  )
+fn confirm_ratifying(card: Card) -> Bool {
+  var detail = "Yours is the deciding vote. The ruling will no longer lapse, and voting will close."
+  count = card.objected_before.size
+  if count > 0 {
+    detail.add(" {count.with_noun("editor", "editors")} objected to this wording before.")
+  }
+
+  await dialog.confirm("Ratify “{card.wording}”?", detail: detail, accept: "Ratify")
 }
 
 fn announce(wording: Str, status: Status) {
