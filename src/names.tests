@@ -42,3 +42,49 @@ test "the form offers a term whatever kind of quote or dash is typed" with test_
     expect tab.is_visible("Replace the wording for ‘A’ \"B\" C–D-E")
   })
 }
+
+// ## Every pair of marks
+
+// The marks in a group are one character, and no others are.
+const mark_groups: List<List<Text>> = [
+  ["'", "‘", "’"],
+  ["\"", "“", "”"],
+  ["-", "\u{2010}", "\u{2011}", "–", "—"],
+  [" ", "  ", "\u{a0}"],
+  ["", "\u{200b}"],
+  ["."],
+]
+
+data Pair { first: Text, second: Text, is_one_name: Bool }
+
+// A number keeps each pair's names apart from every other's.
+fn pairs_of_names() -> List<Pair> {
+  var pairs = List<Pair>()
+  for group in mark_groups {
+    for mark in group {
+      for other in mark_groups.flat_map(marks => marks) {
+        (first, second) = ("É{mark}b{mark}{pairs.size}", "e\u{301}{other}B{mark}{pairs.size}")
+        pairs.push(Pair { first, second, is_one_name: group.has(other) })
+      }
+    }
+  }
+
+  pairs
+}
+
+test "a term's name is refused exactly when another term has it, by posting or correcting" {
+  play(() => {
+    (dana, chief) = (editor("Dana", :day), signed_in("chief"))
+    is_correction = each(false, true)
+    for i, Pair { first, second, is_one_name } in pairs_of_names() {
+      _ = dana.send(opening(first, "A wording", 22))
+      reply = if is_correction {
+        chief.post_call(correcting(dana.send(opening("{i}", "A wording", 22)), "{i}", second))
+      } else {
+        dana.post_call(opening(second, "A wording", 22))
+      }
+
+      expect (second, reply.status()) == (second, if is_one_name { 400 } else { 200 })
+    }
+  })
+}
