@@ -10,7 +10,6 @@ The brief leaves these open. Each line says what the app does until you decide o
 5. **Can an author withdraw a ruling?** No, since the brief says that the newest unexpired one is in force. They post a replacement.
 6. **Are desk chiefs trusted?** Yes. The app counts accounts, so a chief who invited themselves under two more addresses could ratify their own ruling. One who steps onto another shift to post can also have it ratified by their usual colleagues.
 9. **Is a lapse final if the server's clock is set back?** No. Nothing is saved at a lapse, so the ruling is in force again until the clock catches up, and can be ratified. Keep the clock synchronized. The alternative is to save each lapse.
-10. **Can two terms be about one thing?** Yes, if their names differ even by the kind of apostrophe, though the form offers the existing term. Terms can't be merged, and Check copy lets a wording through if any term has it in force. The alternative is to ignore punctuation in names, and let a chief retire a term.
 11. **Can two people have the same name?** Yes, so an editor can post or vote under a colleague's, and only a chief's list tells them apart. The alternative is to refuse a name that's taken.
 12. **Does guidance keep its line breaks?** No. It's saved as one paragraph, so a list runs together. The alternative is to keep them, as the discussion does.
 
@@ -50,7 +49,8 @@ The brief leaves these open. Each line says what the app does until you decide o
 - A provisional ruling lists under "Objected before" each editor whose newest vote on that wording and term, up to and including this ruling, is an objection on an earlier one. Editors also see the latest reason given there, and "Ratify?" says how many are listed. They stop nobody.
 - "About to lapse" means within two hours, by the server's clock. Times are shown in the reader's own zone, with the date too if they're five days off or more.
 - The suggested expiry is the end of the next turn of a shift other than the author's, skipping one that ends within two hours. Shifts start at 06:00, 14:00 and 22:00 UTC until a chief changes that.
-- Two terms can't have names that differ only in case or spacing. A term is never removed.
+- A term can't be given a name that differs from another's only in case, spacing or the kind of quote or dash: ' ‘ ’ are one character, as are " “ ”, and as are hyphens and en and em dashes. Names are shown as typed. A term is never removed or merged.
+- Two terms that were saved with such names both keep working. A chief can correct either, but not to the other's very spelling.
 - Any editor can comment on any ruling, even a closed one. Nothing in a discussion can be edited or removed.
 - A name, a wording or a remark has to have something visible in it.
 - Wordings that look the same count as one, even if they were pasted with different spaces, hyphens or hidden characters.

@@ -34,11 +34,11 @@ export mutation open_term(
   proposal: Proposal,
 ) -> Text {
   claim succeeds
-    == (may_post(old db, tx.user_id, proposal, tx.now) and (old db).term_named(name) is none)
+    == (may_post(old db, tx.user_id, proposal, tx.now) and not (old db).has_term_named(tidy(name)))
   claim if succeeds and (old db).is_valid() { is_newest(db, result, proposal) }
 
   author = access.as_editor(db, tx.user_id)
-  if db.term_named(name) is not none {
+  if db.has_term_named(tidy(name)) {
     fail calls.invalid(
       "That term already has a ruling. Open it to propose a replacement.",
       field: "name",

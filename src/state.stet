@@ -9,7 +9,7 @@ import ../share/shifts { Shift }
 import ./roles { Role }
 import ./ruling { Ruling, Votes }
 import ./schedule { Schedule }
-import ./texts { RemarkText, TermName, name_key }
+import ./texts { RemarkText, TermName, name_key, spelling_key }
 
 pub type UserName = Text
   where not it.is_blank() and it.char_count() <= 100, "Enter a name of up to 100 characters."
@@ -17,10 +17,15 @@ pub type UserName = Text
 // Something that the desk has to find words for.
 pub data Term { name: TermName, kind: Kind }
 
-pub data TermIndexes { name: store.Index<Text> }
+// `name` can't be unique, since an earlier release let in terms that differ only by a quote or a
+// dash. `State.rules` stops any more.
+pub data TermIndexes { name: store.Index<Text>, spelling: store.Index<Text> }
 
 pub TermIndexes is store.Indexes<Text, Term> {
-  fn add_keys(edit self, _id: Text, term: Term) { @name.add_unique(name_key(term.name)) }
+  fn add_keys(edit self, _id: Text, term: Term) {
+    @name.add(name_key(term.name))
+    @spelling.add_unique(spelling_key(term.name))
+  }
 }
 
 // Each term's rulings are numbered from 1, in the order that they were posted.
@@ -56,9 +61,8 @@ pub type State {
 
 pub State is store.Tables
 
-pub fn State.term_named(self, name: Str) -> Text? {
-  (id, _) = try @terms.find(it => it.name, name_key(name))
-  id
+pub fn State.has_term_named(self, name: Str) -> Bool {
+  @terms.count_by(it => it.name, name_key(name)) > 0
 }
 
 // Each term's rulings are numbered from 1 with no gap, and the term exists. `State.invariants`
@@ -201,6 +205,15 @@ pub State is saved_state.Stored {
 
     kept_terms = tx.keeps_rule("a term is never removed, and only a chief renames it", same_terms)
     proved require kept_terms
+
+    are_distinct = terms.all_new_values(
+      before.terms,
+      term => name_key(term.name),
+      key => terms.count_by(it => it.name, key) == 1,
+    )
+
+    kept_term_names = tx.keeps_rule("a term isn't given another's name", are_distinct)
+    proved require kept_term_names
 
     are_fair = rulings.all_changes(before.rulings, (key, old_ruling, new_ruling) => {
       (none, some(added)) = (old_ruling, new_ruling) else return true

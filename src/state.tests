@@ -52,6 +52,20 @@ test "a term is never removed, and only a chief renames it" {
   expect not is_allowed("eve", role: :chief, db => db.terms.remove("town"))
 }
 
+test "a term isn't given another's name, though two that share one can still be corrected" {
+  var before = sample_desk()
+  before.terms.put("straight", Term { name: "Dockers' union", kind: :group })
+  before.terms.put("curly", Term { name: "Dockers’ union", kind: :group })
+  taken = Term { name: "DOCKERS‘ UNION", kind: :other }
+  expect not is_allowed(
+    "eve",
+    role: :chief,
+    before: before,
+    db => db.terms.put(each("town", "new"), taken),
+  )
+  expect is_allowed("eve", role: :chief, before: before, db => db.terms.put("curly", taken))
+}
+
 test "an editor posts a ruling in their own name, to expire soon" {
   fair = provisional("Varnik", 8)
   expect is_allowed("dana", db => db.rulings.put(second, fair))

@@ -10,7 +10,7 @@ import ./history { forecast, in_force, is_undecided, wording_at }
 import ./ruling { Ruling }
 import ./state { State, Term }
 import ./stylebook { Entry }
-import ./texts { TermName, tidy }
+import ./texts { TermName, name_key, spelling_key, tidy }
 
 pub fn outlook_of(rulings: [Ruling], now: Moment) -> List<Outlook> {
   claim is_in_order(result, now)
@@ -95,11 +95,15 @@ export mutation correct(_: Staff, edit db: State, id: Text, change: Edit<Heading
   saved = access.term(db, id)
   typed = change.over(Heading { name: saved.name, kind: saved.kind })
   if not is_visible(typed.name) { fail calls.invalid("Give the term a name.") }
-  if db.term_named(typed.name) is some(other) and other != id {
-    fail calls.invalid("Another term already has that name.")
-  }
-
   name = tidy(typed.name)
+  if is_taken(db, name, saved) { fail calls.invalid("Another term already has that name.") }
   db.terms.put(id, Term { name, kind: typed.kind })
   Heading { name, kind: typed.kind }
+}
+
+// Two terms that already share a name may each keep it, so long as they aren't spelled the same.
+fn is_taken(db: State, name: Str, saved: Term) -> Bool {
+  if name_key(name) != name_key(saved.name) { return db.has_term_named(name) }
+  spelling = spelling_key(name)
+  spelling != spelling_key(saved.name) and db.terms.count_by(it => it.spelling, spelling) > 0
 }

@@ -32,7 +32,22 @@ pub fn tidy(text: Str) -> Text {
   spaced.split(' ').list().filter(word => not word.is_empty()).join(" ")
 }
 
-// Two names have the same key if they differ only in case, spacing or invisible characters.
+// Two names count as one if they have the same key. A phone or a word processor may swap one kind of
+// quote or dash for another, so this ignores the kind.
 pub fn name_key(name: Str) -> Text {
+  var key = ""
+  for char in spelling_key(name).chars { key.push_char(plain_mark(char)) }
+  key
+}
+
+table plain_mark(char: Char) -> Char {
+  '‘' or '’' => '\''
+  '“' or '”' => '"'
+  '\u{2010}' or '\u{2011}' or '–' or '—' => '-'
+  else => char
+}
+
+// This is the same for two names that differ only in case, spacing or invisible characters.
+pub fn spelling_key(name: Str) -> Text {
   unicode.name_key(tidy(unicode.split_where(name, unicode.is_default_ignorable).join("")))
 }
