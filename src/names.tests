@@ -1,11 +1,12 @@
 // One name means one thing: a term's, or a person's.
 import calls { Edit, ExportCall }
 import test_tabs { css }
-import server/scenarios
+import server/scenarios { becomes_true, checkpoint, consistently, kill, start }
 import ./account { signed_in }
 import ./desk { editor, opening }
 import ./main { play }
 import ./terms { Heading }
+import ./people
 import ./stylebook
 
 with scenarios
@@ -40,6 +41,45 @@ test "the form offers a term whatever kind of quote or dash is typed" with test_
     tab = dana.open_tab("/post")
     tab.type("Term", each("'a' “b” c-d—e", "’A‘ ”B\" C\u{2010}D\u{2011}E"))
     expect tab.is_visible("Replace the wording for ‘A’ \"B\" C–D-E")
+  })
+}
+
+test "nobody takes a colleague's name, by renaming or by invitation" with test_tabs {
+  play(() => {
+    (eve, ed, chief) = (editor("Eve", :evening), editor("Ed", :evening), signed_in("chief"))
+    _ = editor("Omar", :overnight)
+    tab = ed.open_tab("/account")
+    tab.type("Your name", "eve")
+    tab.click("Change name")
+    expect ed.send(Server.account.me()).name == "Ed"
+    expect tab.is_visible("Someone on the desk already has that name.")
+
+    (office, since) = (chief.open_tab("/people"), checkpoint())
+    office.type("Their name", "OMAR")
+    office.type("Their email", "new@example.com")
+    office.click("Invite")
+    expect office.is_visible("Someone on the desk already has that name.")
+    expect consistently(20s, () => since.outgoing_calls("MAIL").is_empty())
+
+    // The address is still free, and mail does go out.
+    office.type("Their name", "Omar B.")
+    office.click("Invite")
+    expect becomes_true(20s, () => since.outgoing_calls("MAIL new@example.com").size == 1)
+
+    expect eve.send(Server.account.rename(Edit.of("Eve", "EVE"))) == "EVE"
+    expect ed.send(Server.account.rename(Edit.of("Ed", "Eve B."))) == "Eve B."
+  })
+}
+
+test "a second chief is added at start-up while the first has the same name" {
+  play(() => {
+    _ = signed_in("chief")
+    kill()
+    start(["ADMIN_EMAIL=second@example.com"])
+    second = signed_in("second")
+    expect second.send(Server.people.list()).map(person => person.name)
+      == ["Desk chief", "Desk chief"]
+    expect second.send(Server.account.rename(Edit.of("Desk chief", "Desk Chief"))) == "Desk Chief"
   })
 }
 
