@@ -1,12 +1,13 @@
 // One name means one thing: a term's, or a person's.
 import calls { Edit, ExportCall }
+import tasks
 import test_tabs { css }
 import server/scenarios { becomes_true, checkpoint, consistently, kill, start }
 import ./account { signed_in }
 import ./desk { editor, opening }
 import ./main { play }
 import ./terms { Heading }
-import ./people
+import ./people { invited }
 import ./stylebook
 
 with scenarios
@@ -126,5 +127,60 @@ test "a term's name is refused exactly when another term has it, by posting or c
 
       expect (second, reply.status()) == (second, if is_one_name { 400 } else { 200 })
     }
+  })
+}
+
+test "a person's name is refused exactly when another account has it" {
+  play(() => {
+    (eve, ed, chief) = (editor("Eve", :evening), editor("Ed", :evening), signed_in("chief"))
+    var eves = "Eve", eds = "Ed"
+    for Pair { first, second, is_one_name } in pairs_of_names() {
+      eves = eve.send(Server.account.rename(Edit.of(eves, first)))
+      status = ed.post_call(Server.account.rename(Edit.of(eds, second))).status()
+      expect (second, status) == (second, if is_one_name { 400 } else { 200 })
+      if not is_one_name { eds = second }
+    }
+
+    expect chief.send(Server.people.list()).map(person => person.name).has(eds)
+  })
+}
+
+test "an invited or disabled account holds its name, until it's withdrawn or invited under another" {
+  play(() => {
+    ((_, omar_id), chief) = (invited("Omar"), signed_in("chief"))
+    chief.send(Server.people.set_disabled(omar_id, true))
+    chief.send(Server.people.invite("Ola", "ola@example.com", none))
+    for name in ["omar", "ola"] {
+      expect chief.send(Server.account.rename(Edit.of("Desk chief", name))) fails e
+        and e.kind is :invalid
+      expect chief.send(Server.people.invite(name, "new@example.com", none)) fails e
+        and e.kind is :invalid
+    }
+
+    expect chief.send(Server.people.invite("Omar", "ola@example.com", none)) fails e
+      and e.kind is :invalid
+    chief.send(Server.people.invite(each("Ola", "OLA"), "ola@example.com", none))
+    if each(true, false) {
+      ola = chief.send(Server.people.list()).first_where(person => person.is_invited)
+      chief.send(Server.people.withdraw(ola?.id else panic("she's invited")))
+    } else {
+      chief.send(Server.people.invite("Olga", "ola@example.com", none))
+    }
+
+    chief.send(Server.people.invite("Ola", "new@example.com", none))
+  })
+}
+
+test "of three editors who take one name at once, just one gets it" {
+  play(() => {
+    names = ["Eve", "Ed", "Eli"]
+    editors = names.map(name => editor(name, :evening))
+    simulate(only: [], () => {
+      replies = tasks.map_index(
+        3,
+        i => editors[i].post_call(Server.account.rename(Edit.of(names[i], "Sam"))),
+      )
+      expect replies.map(reply => reply.status()).sorted() == [200, 400, 400]
+    })
   })
 }

@@ -22,7 +22,7 @@ pub fn add_first_chief() {
     "ADMIN_PASSWORD",
     database,
     Role.chief.rank(),
-    (draft, chief) => { draft.state.names.insert(chief.id, "Desk chief") },
+    (draft, chief) => { draft.state.names.insert(chief.id, state.start_up_name) },
   )
 }
 

@@ -14,6 +14,16 @@ import ./texts { RemarkText, TermName, name_key, spelling_key }
 pub type UserName = Text
   where not it.is_blank() and it.char_count() <= 100, "Enter a name of up to 100 characters."
 
+// Each chief who is added at start-up has this name, until they choose their own.
+pub const start_up_name: UserName = "Desk chief"
+
+// This can't be unique, because of those chiefs, and since an earlier release let people share one.
+pub data NameIndexes { name: store.Index<Text> }
+
+pub NameIndexes is store.Indexes<Text, UserName> {
+  fn add_keys(edit self, _id: Text, name: UserName) { @name.add(name_key(name)) }
+}
+
 // Something that the desk has to find words for.
 pub data Term { name: TermName, kind: Kind }
 
@@ -47,7 +57,7 @@ pub data Remark { kind: RemarkKind, text: RemarkText, at: Moment }
 
 pub type State {
   // By user id. Others are shown these, and not email addresses.
-  pub names: store.Table<Text, UserName> = store.Table(),
+  pub names: store.Table<Text, UserName, store.InMemory, NameIndexes> = store.Table(),
 
   // Each editor's shift, by user id. Anyone who isn't here is a reporter.
   pub roster: store.Table<Text, Shift> = store.Table(),
@@ -191,6 +201,16 @@ pub State is saved_state.Stored {
     only_own_name = names.all_changes(before.names, (id, _, _) => id == tx.user_id)
     kept_names = tx.keeps_rule("only a chief sets someone else's name", is_chief or only_own_name)
     proved require kept_names
+
+    are_unshared = names.all_changes(before.names, (_, old_name, new_name) => {
+      key = name_key(new_name else return true)
+      is_unchanged = old_name is some(name) and name_key(name) == key
+      is_chief_from_start_up = old_name is none and new_name == start_up_name
+      is_unchanged or is_chief_from_start_up or names.count_by(it => it.name, key) == 1
+    })
+
+    kept_own_names = tx.keeps_rule("nobody is given another account's name", are_unshared)
+    proved require kept_own_names
 
     same_roster = roster.all_changes(before.roster, (_, _, _) => false)
     kept_roster = tx.keeps_rule("only a chief puts people on shifts", is_chief or same_roster)

@@ -35,6 +35,22 @@ test "only a chief sets someone else's name" {
   expect is_allowed("eve", role: :chief, db => db.names.put("dana", "Dana"))
 }
 
+test "nobody is given another account's name, though two who share one can keep it" {
+  var before = sample_desk()
+  for (id, name) in [("dana", "Dana"), ("eve", "Eve O'Neil"), ("dev", "Eve O'Neil")] {
+    before.names.put(id, name)
+  }
+
+  taken: UserName = "EVE O’NEIL"
+  expect not is_allowed(
+    "dana",
+    role: :chief,
+    before: before,
+    db => db.names.put(each("dana", "omar"), taken),
+  )
+  expect is_allowed("dev", before: before, db => db.names.put("dev", taken))
+}
+
 test "only a chief puts people on shifts" {
   expect not is_allowed(each("dana", "eve"), db => db.roster.put("dana", :overnight))
   expect is_allowed("eve", role: :chief, db => db.roster.put("dana", :overnight))

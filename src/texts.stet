@@ -32,8 +32,8 @@ pub fn tidy(text: Str) -> Text {
   spaced.split(' ').list().filter(word => not word.is_empty()).join(" ")
 }
 
-// Two names count as one if they have the same key. A phone or a word processor may swap one kind of
-// quote or dash for another, so this ignores the kind.
+// Two names count as one if they have the same key. A phone or a word processor may swap one kind
+// of quote or dash for another, so this ignores the kind.
 pub fn name_key(name: Str) -> Text {
   var key = ""
   for char in spelling_key(name).chars { key.push_char(plain_mark(char)) }
@@ -41,10 +41,10 @@ pub fn name_key(name: Str) -> Text {
 }
 
 table plain_mark(char: Char) -> Char {
-  '‘' or '’' => '\''
-  '“' or '”' => '"'
+  '‘' or '’'                             => '\''
+  '“' or '”'                             => '"'
   '\u{2010}' or '\u{2011}' or '–' or '—' => '-'
-  else => char
+  else                                   => char
 }
 
 // This is the same for two names that differ only in case, spacing or invisible characters.
