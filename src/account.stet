@@ -5,6 +5,7 @@ import ../share/appearance { is_visible }
 import ../share/shifts { Shift }
 import ./roles
 import ./state { database, State }
+import ./texts { name_key }
 
 pub type UserName = state.UserName
 
@@ -12,6 +13,17 @@ pub fn name_of(db: State, user_id: Str) -> Text { db.names.get(user_id) else "" 
 
 pub fn check_name(name: Str) {
   if not is_visible(name) { fail calls.invalid("Enter a name.") }
+}
+
+// Anyone may keep the name that they have, even if it's shared.
+pub fn set_name(edit db: State, user_id: Str, name: UserName) {
+  key = name_key(name)
+  is_own = db.names.get(user_id) is some(current) and name_key(current) == key
+  if not is_own and db.names.count_by(it => it.name, key) > 0 {
+    fail calls.invalid("Someone on the desk already has that name.")
+  }
+
+  db.names.put(user_id, name)
 }
 
 pub data Me { name: Text, shift: Shift?, is_chief: Bool }
@@ -27,7 +39,7 @@ export query me(user: User, db: State) -> Me {
 export mutation rename(edit db: State, edit tx: Tx, name: Edit<UserName>) -> UserName {
   chosen = name.over(db.names.get(tx.user_id) else panic("every account has a name"))
   check_name(chosen)
-  db.names.put(tx.user_id, chosen)
+  set_name(edit db, tx.user_id, chosen)
   chosen
 }
 

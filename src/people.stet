@@ -71,7 +71,7 @@ data Invitation { name: UserName, email: Text, shift: Shift? }
 Invitation is backend.Change {
   fn save(self, staff: Staff, edit db: State, edit tx: Tx) {
     member = password_reset.invite(edit tx, @email, members.as_staff(staff), database)
-    db.names.put(member.id, @name)
+    account.set_name(edit db, member.id, @name)
     assign(edit db, member.id, @shift)
   }
 }

@@ -38,7 +38,8 @@ test "a name, a wording or a remark is accepted just if there's something to see
       expect status_with(text, eve, Server.discussion.comment(first, "TEXT")) == status
       expect status_with(text, eve, Server.account.rename(Edit.of("Eve", "TEXT"))) == status
       expect status_with(text, chief, Server.terms.correct(town, correction)) == status
-      expect status_with(text, chief, Server.people.invite("TEXT", "a@example.com", none)) == status
+      expect status_with(text, chief, Server.people.invite("TEXT TEXT", "a@example.com", none))
+        == status
     }
   })
 }

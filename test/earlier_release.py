@@ -52,3 +52,7 @@ with signed_in():
     call("terms/correct", id=curly, change=correction("Dockers’ Union"))
     for term_id in terms.values():
         replace_and_ratify(term_id)
+
+    assert call("account/rename", name={"was": "Eve", "now": "EVE"}) == "EVE"
+    assert call("account/rename", name={"was": "EVE", "now": "Ed"}) == "Ed"
+    assert is_refused("account/rename", name={"was": "Ed", "now": "Eve"})

@@ -20,7 +20,8 @@ def proposal(number, seconds):
 def post_rulings():
     """Returns the term's id, once all its rulings but the first have lapsed."""
     for number in range(1, CREW):
-        call("people/invite", name="An editor", email=f"editor{number}@example.com", shift="day")
+        name = f"editor{number}"
+        call("people/invite", name=name, email=f"{name}@example.com", shift="day")
     term_id = call("posting/open_term", name="The town", kind="place", proposal=proposal(0, 3600))
     for number in range(1, RULINGS):
         seen = {"term_id": term_id, "number": number}
