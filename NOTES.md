@@ -10,7 +10,6 @@ The brief leaves these open. Each line says what the app does until you decide o
 5. **Can an author withdraw a ruling?** No, since the brief says that the newest unexpired one is in force. They post a replacement.
 6. **Are desk chiefs trusted?** Yes. The app counts accounts, so a chief who invited themselves under two more addresses could ratify their own ruling. One who steps onto another shift to post can also have it ratified by their usual colleagues.
 9. **Is a lapse final if the server's clock is set back?** No. Nothing is saved at a lapse, so the ruling is in force again until the clock catches up, and can be ratified. Keep the clock synchronized. The alternative is to save each lapse.
-12. **Does guidance keep its line breaks?** No. It's saved as one paragraph, so a list runs together. The alternative is to keep them, as the discussion does.
 
 ## Rules that always hold
 
@@ -52,6 +51,7 @@ The brief leaves these open. Each line says what the app does until you decide o
 - Two terms that were saved with such names both keep working. A chief can correct either, but not to the other's very spelling.
 - Any editor can comment on any ruling, even a closed one. Nothing in a discussion can be edited or removed.
 - A name, a wording or a remark has to have something visible in it.
+- Guidance keeps its line breaks wherever it's shown. The spaces within a line are tidied, and a line that shows nothing is dropped. Its limit of 500 characters counts what was typed.
 - Wordings that look the same count as one, even if they were pasted with different spaces, hyphens or hidden characters.
 - Check copy matches whole words, across any spacing but a blank line. Accents count, and capitals count only if the desk has dropped exactly that form.
 - Everyone can change their own name, which then shows on their earlier rulings and votes too.

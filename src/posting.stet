@@ -8,7 +8,7 @@ import ./discussion { add_remark }
 import ./ruling { Posting, Ruling }
 import ./schedule { Stint }
 import ./state { RulingId, State, Term }
-import ./texts { Guidance, NewRemark, NewTermName, NewWording, tidy }
+import ./texts { Guidance, NewRemark, NewTermName, NewWording, tidy, tidy_lines }
 
 // Reporters see the `guidance`, and only editors see the `grounds`.
 pub data Proposal {
@@ -80,7 +80,7 @@ fn post(edit db: State, author: Editor, term_id: Str, proposal: Proposal, now: M
   check_expiry(proposal.expires_at, now)
   posting = Posting {
     wording: tidy(proposal.wording),
-    guidance: tidy(proposal.guidance),
+    guidance: tidy_lines(proposal.guidance),
     author_id: author.id,
     shift: author.shift,
     crew: db.crew_of(author.shift),
@@ -102,7 +102,7 @@ spec fn is_newest(db: State, term_id: Str, proposal: Proposal) -> Bool {
   any number: Int {
     db.rulings.row((term_id, number)) is some(saved)
       and saved.posting.wording == tidy(proposal.wording)
-      and saved.posting.guidance == tidy(proposal.guidance)
+      and saved.posting.guidance == tidy_lines(proposal.guidance)
       and saved.posting.expires_at == proposal.expires_at
       and every later: Int {
         if later > number { db.rulings.row((term_id, later)) is none }

@@ -32,6 +32,17 @@ pub fn tidy(text: Str) -> Text {
   spaced.split(' ').list().filter(word => not word.is_empty()).join(" ")
 }
 
+// Tidies each line, and drops those that show nothing.
+pub fn tidy_lines(text: Str) -> Text {
+  unicode.split_where(text, is_line_break).map(tidy).filter(line => is_visible(line)).join("\n")
+}
+
+expect tidy_lines("One\n \u{200b}\nTwo") == "One\nTwo"
+
+fn is_line_break(char: Char) -> Bool {
+  char is '\n' | '\r' | '\u{b}' | '\u{c}' | '\u{85}' | '\u{2028}' | '\u{2029}'
+}
+
 // Two names count as one if they have the same key. A phone or a word processor may swap one kind
 // of quote or dash for another, so this ignores the kind.
 pub fn name_key(name: Str) -> Text {

@@ -43,6 +43,13 @@ pub fn what_follows(returning: Text?) -> Text {
   if returning is some(wording) { "“{wording}” returns" } else { "no wording is left" }
 }
 
+pub view GuidanceLines(guidance: Str) {
+  for i, line in guidance.lines() key i {
+    if i > 0 { <br/> }
+    <span class="guidance-line">{line}</span>
+  }
+}
+
 pub view CopyButton(wording: Str) {
   <button
     class="ghost icon small"

@@ -2,7 +2,7 @@
 import locale
 import widgets/relative_time { RelativeTime }
 import ../../src/cards { Byline, Card, EarlierObjector }
-import ./parts { Countdown, ShiftBadge, StatusBadge, day_and_time, what_follows }
+import ./parts { Countdown, GuidanceLines, ShiftBadge, StatusBadge, day_and_time, what_follows }
 import ./remarks { Discussion }
 import ./vote_buttons { VoteButtons }
 
@@ -23,7 +23,7 @@ pub view RulingCard(card: Card) {
       " posted this "
       <RelativeTime at={card.posted_at} is_past={true}/>
     </p>
-    if not card.guidance.is_empty() { <p>{card.guidance}</p> }
+    if not card.guidance.is_empty() { <p><GuidanceLines guidance={card.guidance}/></p> }
     <p class="standing">{describe_standing(card)}</p>
     <Votes card={card}/>
     if card.my_vote is some(vote) { <VoteButtons card={card} vote={vote}/> }

@@ -6,7 +6,7 @@ import ../../src/stylebook { Entry }
 import ../../src/terms { TermDetail }
 import ./correct_term { CorrectTermButton }
 import ./layout { Shell }
-import ./parts { CopyButton, Countdown, StatusBadge, day_and_time }
+import ./parts { CopyButton, Countdown, GuidanceLines, StatusBadge, day_and_time }
 import ./ruling_card { RulingCard }
 
 view TermScreen(id: Text) at "/terms/{id}" in Shell {
@@ -45,7 +45,7 @@ view CurrentWording(entry: Entry) {
   <div class="current">
     if entry.wording is some(wording) {
       <p><span class="wording">{wording}</span><CopyButton wording={wording}/></p>
-      if not entry.guidance.is_empty() { <p>{entry.guidance}</p> }
+      if not entry.guidance.is_empty() { <p><GuidanceLines guidance={entry.guidance}/></p> }
       <p class="row">
         <StatusBadge status={entry.status}/>
         if entry.lapse is some(lapse) { <Countdown deadline={lapse.deadline}/> }

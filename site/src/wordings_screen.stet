@@ -7,7 +7,7 @@ import ../../share/statuses { Status }
 import ../../src/account
 import ../../src/stylebook { Entry }
 import ./layout { Shell }
-import ./parts { CopyButton, Countdown, StatusBadge, day_and_time, what_follows }
+import ./parts { CopyButton, Countdown, GuidanceLines, StatusBadge, day_and_time, what_follows }
 
 view WordingsScreen() at "/" in Shell {
   live me = await Server.account.me()
@@ -118,7 +118,7 @@ view WordingCell(entry: Entry) {
   <div class="cell">
     if entry.wording is some(wording) {
       <p><span class="wording">{wording}</span><CopyButton wording={wording}/></p>
-      if not entry.guidance.is_empty() { <small>{entry.guidance}</small> }
+      if not entry.guidance.is_empty() { <small><GuidanceLines guidance={entry.guidance}/></small> }
       if not entry.avoid.is_empty() {
         <small class="avoid">"Not: {entry.avoid.join(" · ")}"</small>
       }
