@@ -1,5 +1,5 @@
 import test_tabs { BrowserTab, css }
-import server/scenarios
+import server/scenarios { TestClient }
 import ./busy_desk { busy_desk }
 import ./desk { editor, opening, replacing, wait_until }
 import ./main { play }
@@ -79,5 +79,40 @@ test "a quiet desk has nothing to hand over" {
   play(() => {
     tab = editor("Dana", :day).open_tab("/handover")
     expect tab.is_visible("Nothing is waiting to be ratified.") and tab.count(css(".badge")) == 0
+  })
+}
+
+// ## A big story
+
+// "Term 0" lapses first, but is posted last. Returns the terms' ids.
+fn open_terms(author: TestClient, count: Size) -> List<Text> {
+  List
+    .filled_by(count, i => count - 1 - i)
+    .map(n => author.send(opening("Term {n}", "Wording {n}", 12 + n)))
+}
+
+fn first_terms(count: Size) -> List<Text> { List.filled_by(count, n => "Term {n}") }
+
+test "the queue and the timeline each draw 50 at a time, and the counts cover them all" {
+  play(() => {
+    _ = open_terms(editor("Dana", :day), 120)
+    tab = editor("Eve", :evening).open_tab("/handover")
+    (queue, tracks) = (css(".open .term"), css(".timeline a"))
+    expect tab.count(queue) == 50 and tab.count(tracks) == 50
+    expect tab.texts(queue) == first_terms(50) and tab.texts(tracks) == first_terms(50)
+    expect tab.is_visible("70 more rulings") and tab.is_visible("70 more terms")
+    expect tab.is_visible("Waiting for your vote (120)") and tab.is_visible("All (120)")
+    expect tab.texts(css("nav .badge")) == ["120"]
+
+    tab.click("Show more rulings")
+    expect tab.texts(queue) == first_terms(100) and tab.is_visible("20 more rulings")
+    tab.click("Show more rulings")
+    expect tab.texts(queue) == first_terms(120) and not tab.is_visible("Show more rulings")
+    expect tab.count(tracks) == 50
+
+    tab.click("Show more terms")
+    expect tab.texts(tracks) == first_terms(100) and tab.is_visible("20 more terms")
+    tab.click("Show more terms")
+    expect tab.texts(tracks) == first_terms(120) and not tab.is_visible("Show more terms")
   })
 }
