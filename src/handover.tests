@@ -1,7 +1,7 @@
 import test_tabs { BrowserTab, css }
-import server/scenarios { TestClient }
+import server/scenarios { TestClient, wait }
 import ./busy_desk { busy_desk }
-import ./desk { editor, opening, replacing, wait_until }
+import ./desk { editor, objecting, opening, replacing, reporter, wait_until }
 import ./main { play }
 
 with scenarios, test_tabs
@@ -114,5 +114,40 @@ test "the queue and the timeline each draw 50 at a time, and the counts cover th
     expect tab.texts(tracks) == first_terms(100) and tab.is_visible("20 more terms")
     tab.click("Show more terms")
     expect tab.texts(tracks) == first_terms(120) and not tab.is_visible("Show more terms")
+  })
+}
+
+test "Handover has no more to draw as a story grows, whoever reads it and on whichever tab" {
+  play(() => {
+    (dana, eve) = (editor("Dana", :day), editor("Eve", :evening))
+    _ = open_terms(dana, 51)
+    tabs = [
+      eve.open_tab("/handover"),
+      eve.open_tab("/handover?show_all=true"),
+      reporter().open_tab("/handover"),
+    ]
+    before = tabs.map(tab => tab.count(css("main *")))
+    for n in 51..150 { _ = dana.send(opening("Term {n}", "Wording {n}", 12 + n)) }
+    wait(3s)
+    expect tabs.map(tab => tab.count(css("main *"))) == before
+    expect tabs.all(tab => tab.is_visible("100 more rulings") and tab.is_visible("100 more terms"))
+  })
+}
+
+test "a vote brings the next ruling into the queue, and what was shown stays shown" {
+  play(() => {
+    eve = editor("Eve", :evening)
+    ids = open_terms(editor("Dana", :day), 102)
+    tab = eve.open_tab("/handover")
+    tab.click("Show more rulings")
+    tab.click("Support Wording 0")
+    expect tab.texts(css(".open .term")) == first_terms(101)[1..]
+      and tab.is_visible("1 more ruling")
+    eve.send(objecting(ids[0], 1))
+    wait(3s)
+    expect tab.count(css(".open")) == 100 and not tab.is_visible("Show more rulings")
+
+    tab.click("All (102)")
+    expect tab.count(css(".open")) == 50 and tab.is_visible("52 more rulings")
   })
 }
