@@ -43,6 +43,7 @@ The brief leaves these open. Each line says what the app does until you decide o
 - An editor who hasn't seen a ruling's latest objections is stopped once before supporting it, even if they come from someone who had objected before. So is one who hasn't seen a term's latest ruling, before replacing it.
 - A vote or a taking back that turns out to decide a ruling isn't recorded unless its editor has agreed to that. They're told why, and can vote again. A taking back that ratifies nothing is never stopped.
 - A ruling that has been replaced can still be ratified until it expires, and is then what returns if the newer ones lapse. Once a newer one is ratified, it leaves the Handover queue.
+- Handover draws the first 50 of its queue and the first 50 tracks. Each says how many more there are, and has a button for the next 50. Changing tab starts the queue at 50 again. The counts on the tabs and in the top bar cover everything.
 - Anyone on a shift can post the same wording again, which starts a new ruling with no votes.
 - A provisional ruling lists under "Objected before" each editor whose newest vote on that wording and term, up to and including this ruling, is an objection on an earlier one. Editors also see the latest reason given there, and "Ratify?" says how many are listed. They stop nobody.
 - "About to lapse" means within two hours, by the server's clock. Times are shown in the reader's own zone, with the date too if they're five days off or more.

@@ -5,6 +5,7 @@ import ../../src/handover { OpenRuling }
 import ./layout { Shell }
 import ./parts { day_and_time }
 import ./ruling_card { RulingCard }
+import ./show_more { ShowMore, batch_size }
 import ./timeline { Timeline }
 
 view HandoverScreen(edit show_all: Bool = false) at "/handover" in Shell {
@@ -42,15 +43,17 @@ view HandoverScreen(edit show_all: Bool = false) at "/handover" in Shell {
         }
       </tabs.Tabs>
       <tabs.Panel id="queue">
-        <OpenRulings rulings={if @show_all { @open } else { @awaiting }}/>
+        <OpenRulings key={@show_all} rulings={if @show_all { @open } else { @awaiting }}/>
       </tabs.Panel>
     }
   </section>
 }
 
 view OpenRulings(rulings: List<OpenRuling>) {
+  var shown: Size = batch_size
+
   if rulings.is_empty() { <p class="empty">"Nothing is waiting for your vote."</p> }
-  for open in rulings key (open.card.id.term_id, open.card.id.number) {
+  for open in rulings[..min(@shown, rulings.size)] key (open.card.id.term_id, open.card.id.number) {
     term_id = open.card.id.term_id
     <div class="open">
       <div class="about">
@@ -62,4 +65,5 @@ view OpenRulings(rulings: List<OpenRuling>) {
       <RulingCard card={open.card}/>
     </div>
   }
+  <ShowMore shown={edit @shown} total={rulings.size} singular="ruling" plural="rulings"/>
 }

@@ -3,10 +3,13 @@ import locale
 import ../../share/outlook { Bar, bars_of }
 import ../../src/handover { DayAhead, Track }
 import ./parts { day_and_time }
+import ./show_more { ShowMore, batch_size }
 
 const span = 24h
 
 pub view Timeline(day: DayAhead) {
+  var shown: Size = batch_size
+
   <h2>"The next 24 hours, if nobody acts"</h2>
   <div class="timeline">
     <span class="muted">"On the desk"</span>
@@ -21,7 +24,7 @@ pub view Timeline(day: DayAhead) {
         </div>
       }
     </div>
-    for track in day.tracks {
+    for track in day.tracks[..min(@shown, day.tracks.size)] {
       <div class="term">
         <a href="/terms/{track.term_id}">{track.term}</a>
         <small class="muted">"Now “{track.outlook.first()?.wording else ""}”"</small>
@@ -34,6 +37,7 @@ pub view Timeline(day: DayAhead) {
       <span><i class="lapsed"></i>"No wording"</span>
     </p>
   </div>
+  <ShowMore shown={edit @shown} total={day.tracks.size} singular="term" plural="terms"/>
 }
 
 view Wordings(track: Track, from: Moment) {
