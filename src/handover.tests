@@ -75,6 +75,16 @@ test "ratifying a ruling clears it from the queue, along with the older ones tha
   })
 }
 
+test "an objection that's being typed stays when the tab is changed" {
+  play(() => {
+    tab = busy_desk().eve.open_tab("/handover")
+    tab.click("Object to Varnek")
+    tab.type("Why do you object?", "The atlas has")
+    tab.click("All (5)")
+    expect tab.value("Why do you object?") == "The atlas has"
+  })
+}
+
 test "a quiet desk has nothing to hand over" {
   play(() => {
     tab = editor("Dana", :day).open_tab("/handover")

@@ -13,6 +13,7 @@ view HandoverScreen(edit show_all: Bool = false) at "/handover" in Shell {
   live day = await Server.handover.day_ahead()
   live open = await Server.handover.open_rulings()
   live awaiting = @open.filter(ruling => ruling.awaits_me)
+  var shown: Size = batch_size
 
   <title>"Handover"</title>
   <header>
@@ -29,29 +30,30 @@ view HandoverScreen(edit show_all: Bool = false) at "/handover" in Shell {
     if @open.is_empty() {
       <p class="empty">"Nothing is waiting to be ratified."</p>
     } else if @me.shift is none {
-      <OpenRulings rulings={@open}/>
+      <OpenRulings rulings={@open} shown={edit @shown}/>
     } else {
       <tabs.Tabs
         id="queue"
         aria-label="Open rulings"
         items={[false, true]}
         selected={@show_all}
-        on.select={@show_all = value}
+        on.select={
+          @show_all = value
+          @shown = batch_size
+        }
       >
         view label(is_all) {
           if is_all { "All ({@open.size})" } else { "Waiting for your vote ({@awaiting.size})" }
         }
       </tabs.Tabs>
       <tabs.Panel id="queue">
-        <OpenRulings key={@show_all} rulings={if @show_all { @open } else { @awaiting }}/>
+        <OpenRulings rulings={if @show_all { @open } else { @awaiting }} shown={edit @shown}/>
       </tabs.Panel>
     }
   </section>
 }
 
-view OpenRulings(rulings: List<OpenRuling>) {
-  var shown: Size = batch_size
-
+view OpenRulings(rulings: List<OpenRuling>, edit shown: Size) {
   if rulings.is_empty() { <p class="empty">"Nothing is waiting for your vote."</p> }
   for open in rulings[..min(@shown, rulings.size)] key (open.card.id.term_id, open.card.id.number) {
     term_id = open.card.id.term_id
