@@ -1,15 +1,7 @@
 # Notes
 
 ## Open questions for the owner
-The brief leaves these open. Each line says what the app does until you decide otherwise.
-
-1. **Is ratification final?** Yes. It happens the moment a ruling has enough support, and voting then closes. An editor who still disagrees posts a replacement.
-2. **Do votes from the author's own shift count?** No, neither support nor objections, so they're refused. That shift can still discuss the ruling or replace it.
-3. **Does "a later shift" mean whoever is on duty?** No. It means an editor who belongs to another shift, at any hour before the expiry.
-4. **How far off may an expiry be?** Seven days. With no limit, one editor could settle a wording for years with nobody's agreement.
-5. **Can an author withdraw a ruling?** No, since the brief says that the newest unexpired one is in force. They post a replacement.
-6. **Are desk chiefs trusted?** Yes. The app counts accounts, so a chief who invited themselves under two more addresses could ratify their own ruling. One who steps onto another shift to post can also have it ratified by their usual colleagues.
-9. **Is a lapse final if the server's clock is set back?** No. Nothing is saved at a lapse, so the ruling is in force again until the clock catches up, and can be ratified. Keep the clock synchronized. The alternative is to save each lapse.
+None.
 
 ## Rules that always hold
 
@@ -22,21 +14,24 @@ The brief leaves these open. Each line says what the app does until you decide o
 
 ### Wordings
 - The wording in force is the newest ruling that is either ratified or still unexpired. A term never has two, and has none if all its rulings have lapsed.
-- A ruling takes effect the moment it's posted, in its author's own name, with an expiry that's still to come.
-- Nobody can reword a ruling, move its expiry or remove it.
+- A ruling takes effect the moment it's posted, in its author's own name, with an expiry in the next seven days.
+- Nobody can reword a ruling, move its expiry or remove it. Even its author can only post a replacement.
 - The wording that the app says would return is the one that does return, unless someone posts or ratifies a ruling first.
 
 ### Ratifying
-- A ruling is ratified when at least two editors from outside its author's shift support it, and it has more support than objections.
+- A ruling is ratified when at least two editors from outside its author's shift support it, and it has more support than objections. That takes effect at once, closes the voting, and is final.
 - No ruling is ratified by an editor who hadn't agreed to "Ratify?" with its current objections on their screen.
 - Only a ruling's own votes count toward ratifying it.
 - An editor has one vote on a ruling, and nobody else can cast it or change it.
-- Nobody votes on a ruling from their own shift. Whoever was on that shift when it was posted, including its author, can't get round this by moving to another.
+- Nobody votes on a ruling from their own shift, for or against. Whoever was on that shift when it was posted, including its author, can't get round this by moving to another.
 - A vote that arrives at or after the expiry is refused, so a lapsed ruling never comes back.
 - A ratified ruling never lapses.
 
 ## Other rules that a user would notice
 - "Newest" goes by when a ruling was posted, and not by when it was ratified.
+- "A later shift" means any shift but the author's. Its editors can vote at any hour before the expiry, on duty or not.
+- Desk chiefs are trusted. The app counts accounts, so a chief could invite themselves under other addresses, or step onto another shift to post.
+- The server's clock is trusted. Nothing is saved at a lapse, so if the clock is set back, a lapsed ruling is in force and open to votes until it catches up.
 - A vote still counts after its editor changes shift or leaves.
 - Until the voting closes, an editor can change their vote or take it back, unless they've since joined the author's shift or are on none. Taking back an objection ratifies the ruling if that breaks a tie.
 - An objection needs a reason. Objections never end a ruling early: only a replacement does.
