@@ -37,7 +37,7 @@ And it proves what the server sends, starting from the saved rows. Whatever is a
 - **Wordings** has one entry for each term, with the wording, status and guidance of the newest ruling that's ratified or unexpired. It holds until the time given, and what's said to return then does. The wordings to avoid are just the term's others, each listed once, and none looks like the one in force. Telling whether two look alike is only tested.
 - **A term's forecast** is right at every instant, in wording and status.
 - **A ruling's standing** is true. One that's said to return does so at that time and no sooner, and one that isn't never does. A vote is offered to exactly those who may cast it.
-- **Who objected before** is found exactly: each editor whose newest vote on that wording, up to and including this ruling, is an objection on an earlier one. Putting their names and reasons on the card is only tested.
+- **Who objected before** is found exactly: each editor whose newest vote on that wording, up to and including this ruling, is an objection on an earlier one. Telling whether two wordings look alike, and putting the names and reasons on the card, are only tested.
 - **The replacement form's** way of reading the forecast gives the wording that does return when the replacement lapses.
 - **Handover's queue** has exactly the rulings that haven't expired, where neither they nor a newer one has been ratified, soonest first. Each is marked as waiting for exactly the editors who may vote on it and haven't.
 - **Handover's timeline** has a track for each of those rulings' terms. The bars that the page cuts a track into leave no gap, and each is right for all of its length.

@@ -80,6 +80,8 @@ test "a second chief is added at start-up while the first has the same name" {
     second = signed_in("second")
     expect second.send(Server.people.list()).map(person => person.name)
       == ["Desk chief", "Desk chief"]
+    expect second.send(Server.people.invite("Desk chief", "new@example.com", none)) fails e
+      and e.kind is :invalid
     expect second.send(Server.account.rename(Edit.of("Desk chief", "Desk Chief"))) == "Desk Chief"
   })
 }
