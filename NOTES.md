@@ -1,7 +1,8 @@
 # Notes
 
 ## Open questions for the owner
-None.
+- Should a wrong form that's inside a longer wrong one, on another term, get advice too? For now it doesn't, since the two pieces could disagree. Two terms both give advice only for the very same words.
+- Should a wrong form be marked where it only shares some words with a wording in force, as "blast site" does in "gas blast site"? For now it is, since only a whole wording in force excuses what's inside it.
 
 ## Rules that always hold
 
@@ -17,6 +18,16 @@ None.
 - A ruling takes effect the moment it's posted, in its author's own name, with an expiry in the next seven days.
 - Nobody can reword a ruling, move its expiry or remove it. Even its author can only post a replacement.
 - The wording that the app says would return is the one that does return, unless someone posts or ratifies a ruling first.
+
+### What not to write
+- A ruling's "Don't write" list is part of it. Everyone sees it, nobody can change it, and it counts exactly while that ruling is in force.
+- A list has at most 20 spellings of up to 160 characters, none of them twice, and never its ruling's own wording.
+- A ruling is **live** if it hasn't lapsed and no newer one on its term has been ratified. A post is refused if its wording is on the list of another term's live ruling, or if its list has the wording of one. These are compared whole, as terms' names are, whatever the expiries.
+- So no ruling in force lists a wording that's in force on another term, whatever lapses, returns or is ratified, and even if two editors post at once.
+
+### Check copy
+- The story is never changed or sent anywhere.
+- A wording in force, written as the desk has it, is never marked, except within a longer wrong one.
 
 ### Ratifying
 - A ruling is ratified when at least two editors from outside its author's shift support it, and it has more support than objections. That takes effect at once, closes the voting, and is final.
@@ -40,7 +51,7 @@ None.
 - A ruling that has been replaced can still be ratified until it expires, and is then what returns if the newer ones lapse. Once a newer one is ratified, it leaves the Handover queue.
 - Handover draws the first 50 of its queue and the first 50 tracks. Each says how many more there are, and has a button for the next 50. Changing tab starts the queue at 50 again. The counts on the tabs and in the top bar cover everything.
 - Anyone on a shift can post the same wording again, which starts a new ruling with no votes.
-- A provisional ruling lists under "Objected before" each editor whose newest vote on that wording and term, up to and including this ruling, is an objection on an earlier one. Editors also see the latest reason given there, and "Ratify?" says how many are listed. They stop nobody.
+- A provisional ruling lists under "Objected before" each editor whose newest vote on that wording and term, up to and including this ruling, is an objection on an earlier one. Editors also see the latest reason given there, and "Ratify?" says how many are listed. They stop nobody, and the rulings' lists make no difference.
 - "About to lapse" means within two hours, by the server's clock. Times are shown in the reader's own zone, with the date too if they're five days off or more.
 - The suggested expiry is the end of the next turn of a shift other than the author's, skipping one that ends within two hours. Shifts start at 06:00, 14:00 and 22:00 UTC until a chief changes that.
 - A term can't be given a name that differs from another's only in case, spacing or the kind of quote or dash: ' ‘ ’ are one character, as are " “ ”, and as are hyphens and en and em dashes. Names are shown as typed. A term is never removed or merged.
@@ -49,6 +60,12 @@ None.
 - A name, a wording or a remark has to have something visible in it.
 - Guidance keeps its line breaks wherever it's shown. The spaces within a line are tidied, and a line that shows nothing is dropped. Its limit of 500 characters counts what was typed.
 - Wordings that look the same count as one, even if they were pasted with different spaces, hyphens or hidden characters.
-- Check copy matches whole words, across any spacing but a blank line. Accents count, and capitals count only if the desk has dropped exactly that form.
+- "Don't write" has a spelling on each line. Lines are tidied like wordings, and those that show nothing are dropped. Of those that look the same, taking ' and ’ as one, the first is kept. The limits count what's left. A list may have its own wording with other capitals or accents.
+- The replacement form starts with the list of the ruling in force, or of the newest if none is. It then stays as the editor has it, even if another ruling takes over.
+- A post that contradicts another term is told the spelling, as it was typed, and that term. Rulings on one term may disagree, and two terms may list the same spelling.
+- "Not:" has the list of the ruling in force, in order, and then the term's other wordings, newest first, leaving out any that the list has. The search, the terms that the form offers and Check copy treat them all alike.
+- Check copy matches whole words, across any spacing but a blank line. Accents count, and capitals count only if the desk has dropped or listed exactly that form. Where wrong forms overlap, the first is marked, and of two that start together, the longer.
+- Check copy counts its marks, and gives one piece of advice for each term, by first mention and then by name. That has each wrong form as the story has it, with how often it comes, and then the wording and its guidance, or that the term has lapsed. Words that are wrong under two terms get advice from both, and one mark.
+- "About to change" lists each wording in force that the story uses, even within a longer one, or is told to use, if it would change within two hours with nobody acting. It says when and what follows, soonest first and then by term name. A lapse that brings back a wording that looks the same isn't a change. Warnings aren't marked or counted.
 - Everyone can change their own name, which then shows on their earlier rulings and votes too.
 - Nobody can take, or be invited under, a name that another account has, even an invited or disabled one. Names are compared as terms' are. Two who already share a name can keep it and change its capitals, and every chief who is added at start-up is "Desk chief" until they choose a name.
