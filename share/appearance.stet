@@ -8,6 +8,9 @@ pub fn appearance(text: Str) -> Text {
   unicode.nfc(spaced).replace("\u{2010}", "-").replace("\u{2011}", "-")
 }
 
+// Two texts are the same spelling if they look the same, whichever kind of apostrophe each has.
+pub fn spelling_of(text: Str) -> Text { appearance(text).replace("’", "'") }
+
 pub fn is_visible(text: Str) -> Bool {
   not unicode
     .trim_where(text, char => char.is_space() or unicode.is_default_ignorable(char))

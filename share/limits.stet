@@ -7,6 +7,9 @@ pub const quorum = 2
 pub const max_provisional_days = 7
 pub const max_provisional_time = 24h * max_provisional_days
 
+// How many spellings a ruling may list under "Don't write".
+pub const max_spellings = 20
+
 // A wording is about to lapse once it has this long left.
 pub const warning_time = 2h
 

@@ -35,6 +35,7 @@ pub data Card {
   id: RulingId,
   wording: Text,
   guidance: Text,
+  dont_write: List<Text>,
   author: Byline,
   posted_at: Moment,
   deadline: Deadline,
@@ -83,6 +84,7 @@ pub fn cards_of(
       id,
       wording: posting.wording,
       guidance: posting.guidance,
+      dont_write: posting.dont_write,
       author: Byline { name: name_of(db, posting.author_id), shift: posting.shift },
       posted_at: posting.posted_at,
       deadline: Deadline(posting.expires_at, now),
@@ -116,6 +118,7 @@ pub spec fn is_true_card(
 ) -> Bool {
   saved = rulings.get(card.id.number - 1) else return false
   card.wording == saved.posting.wording
+    and card.dont_write == saved.posting.dont_write
     and card.deadline.at == saved.posting.expires_at
     and card.status == saved.status(now)
     and card.support_needed == support_needed(saved.votes)

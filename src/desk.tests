@@ -20,8 +20,9 @@ pub fn monday_at(hour: Int) -> Moment {
 
 pub fn wait_until(hour: Int) { scenarios.wait(monday_at(hour) - Clock.now()) }
 
-pub fn opening(term: Str, wording: Str, until: Int) -> ExportCall<Text> {
-  Server.posting.open_term(term, :place, Proposal { wording, expires_at: monday_at(until) })
+pub fn opening(term: Str, wording: Str, until: Int, guidance: Str = "", dont_write: Str = "") -> ExportCall<Text> {
+  proposal = Proposal { wording, dont_write, guidance, expires_at: monday_at(until) }
+  Server.posting.open_term(term, :place, proposal)
 }
 
 // `latest` is the number of the newest ruling that the editor has seen.
@@ -31,8 +32,9 @@ pub fn replacing(
   wording: Str,
   until: Int,
   guidance: Str = "",
+  dont_write: Str = "",
 ) -> ExportCall<()> {
-  proposal = Proposal { wording, guidance, expires_at: monday_at(until) }
+  proposal = Proposal { wording, dont_write, guidance, expires_at: monday_at(until) }
   Server.posting.replace_wording(Seen.of(RulingId { term_id, number: latest }), proposal)
 }
 

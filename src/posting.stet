@@ -7,12 +7,15 @@ import ./access { Editor }
 import ./discussion { add_remark }
 import ./ruling { Posting, Ruling }
 import ./schedule { Stint }
+import ./spellings { is_fair_list, read_list, spellings_in }
 import ./state { RulingId, State, Term }
 import ./texts { Guidance, NewRemark, NewTermName, NewWording, tidy, tidy_lines }
 
-// Reporters see the `guidance`, and only editors see the `grounds`.
+// Reporters see the `guidance`, and only editors see the `grounds`. `dont_write` has a spelling on
+// each line.
 pub data Proposal {
   wording: NewWording,
+  dont_write: Text = "",
   guidance: Guidance = "",
   grounds: NewRemark? = none,
   expires_at: Moment,
@@ -81,6 +84,7 @@ fn post(edit db: State, author: Editor, term_id: Str, proposal: Proposal, now: M
   posting = Posting {
     wording: tidy(proposal.wording),
     guidance: tidy_lines(proposal.guidance),
+    dont_write: read_list(proposal.dont_write, tidy(proposal.wording)),
     author_id: author.id,
     shift: author.shift,
     crew: db.crew_of(author.shift),
@@ -94,7 +98,9 @@ fn post(edit db: State, author: Editor, term_id: Str, proposal: Proposal, now: M
 }
 
 spec fn may_post(db: State, user_id: Str, proposal: Proposal, now: Moment) -> Bool {
-  db.roster.row(user_id) is not none and now < proposal.expires_at <= now + 168h
+  db.roster.row(user_id) is not none
+    and now < proposal.expires_at <= now + 168h
+    and is_fair_list(spellings_in(proposal.dont_write), tidy(proposal.wording))
 }
 
 // No ruling on the term comes after the one that has this proposal, so it takes effect at once.
@@ -103,6 +109,7 @@ spec fn is_newest(db: State, term_id: Str, proposal: Proposal) -> Bool {
     db.rulings.row((term_id, number)) is some(saved)
       and saved.posting.wording == tidy(proposal.wording)
       and saved.posting.guidance == tidy_lines(proposal.guidance)
+      and saved.posting.dont_write == spellings_in(proposal.dont_write)
       and saved.posting.expires_at == proposal.expires_at
       and every later: Int {
         if later > number { db.rulings.row((term_id, later)) is none }

@@ -9,6 +9,7 @@ import ./texts { Guidance, Wording }
 pub data Posting {
   wording: Wording,
   guidance: Guidance,
+  dont_write: List<Wording> = [],
   author_id: Text,
   shift: Shift,
   crew: List<Text>,

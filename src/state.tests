@@ -1,6 +1,7 @@
 // These tests break each rule in `State.rules` on purpose. The mutations never do, so nothing else
 // would notice if a rule were weakened or removed.
 import ./ruling { hour, provisional, ratified }
+import ./texts { Wording }
 
 const first = ("town", 1)
 const second = ("town", 2)
@@ -104,6 +105,19 @@ test "a ruling is never reworded, extended or removed" {
   altered = each(provisional("Varnik", 8), provisional("Varnek", 9))
   expect not is_allowed("dana", role: :chief, db => db.rulings.put(first, altered))
   expect not is_allowed("dana", role: :chief, db => db.rulings.remove(first))
+}
+
+test "nobody can add to a ruling's list, reorder it or empty it" {
+  var before = sample_desk()
+  before.rulings.put(first, listing("Varnek", ["Varneck", "Warnek"]))
+  altered = listing("Varnek", each(["Varneck", "Warnek", "Varnik"], ["Warnek", "Varneck"], []))
+  expect not is_allowed("dana", role: :chief, before: before, db => db.rulings.put(first, altered))
+}
+
+fn listing(wording: Str, dont_write: List<Wording>) -> Ruling {
+  var saved = provisional(wording, 8)
+  saved.posting.dont_write = dont_write
+  saved
 }
 
 test "a ruling can't be posted with votes already on it" {

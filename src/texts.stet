@@ -33,9 +33,11 @@ pub fn tidy(text: Str) -> Text {
 }
 
 // Tidies each line, and drops those that show nothing.
-pub fn tidy_lines(text: Str) -> Text {
-  unicode.split_where(text, is_line_break).map(tidy).filter(line => is_visible(line)).join("\n")
+pub fn visible_lines(text: Str) -> List<Text> {
+  unicode.split_where(text, is_line_break).map(tidy).filter(line => is_visible(line))
 }
+
+pub fn tidy_lines(text: Str) -> Text { visible_lines(text).join("\n") }
 
 expect tidy_lines("One\n \u{200b}\nTwo") == "One\nTwo"
 

@@ -1,7 +1,7 @@
 // Finds the wordings in a story that aren't in force.
 import text_search { Span }
 import unicode
-import ../../share/appearance { appearance }
+import ../../share/appearance { spelling_of }
 import ../../src/stylebook { Entry }
 import ./word_search { Searchable }
 
@@ -52,6 +52,3 @@ fn is_correct(mention: Mention) -> Bool {
   text == current
     or (is_recased and not mention.entry.avoid.any(dropped => spelling_of(dropped) == text))
 }
-
-// A story may have either kind of apostrophe, whichever the ruling has.
-fn spelling_of(text: Str) -> Text { appearance(text).replace("’", "'") }

@@ -10,6 +10,12 @@ pub view ProposalFields(stints: List<Stint>, outlook: List<Outlook>, on.cancel) 
   <Field label="Wording" name="wording" class="wording" required autocomplete="off"/>
   <div>
     <label>
+      "Don't write (optional)"
+      <textarea name="dont_write" rows="3" placeholder="One spelling on each line"></textarea>
+    </label>
+  </div>
+  <div>
+    <label>
       "Guidance for reporters (optional)"
       <textarea name="guidance" rows="2"></textarea>
     </label>

@@ -24,6 +24,11 @@ pub view RulingCard(card: Card) {
       <RelativeTime at={card.posted_at} is_past={true}/>
     </p>
     if not card.guidance.is_empty() { <p><GuidanceLines guidance={card.guidance}/></p> }
+    if not card.dont_write.is_empty() {
+      <p class="dont-write">
+        <span class="muted">"Don't write: "</span>{card.dont_write.join(" · ")}
+      </p>
+    }
     <p class="standing">{describe_standing(card)}</p>
     <Votes card={card}/>
     if card.my_vote is some(vote) { <VoteButtons card={card} vote={vote}/> }
