@@ -29,6 +29,7 @@ type Mind = undecided | in_favor | against
 
 type Step =
   | post(Who, Subject, Word, Hours)
+  | post_listing(Who, Subject, Word, Hours, Word)
   | support(Who, Subject, Age)
   | vote(Who, Subject, Age, Mind)
   | vote_unasked(Who, Subject, Age, Mind)
@@ -41,6 +42,7 @@ data Person { client: TestClient, id: Text, shift: Shift? }
 
 data Plain {
   wording: Text,
+  list: List<Text>,
   guidance: Text,
   shift: Shift,
   was_on_shift: List<Bool>,
@@ -105,6 +107,8 @@ fn Day.may_vote(self, who: Who, plain: Plain) -> Bool {
 fn Day.take_step(edit self, step: Step) {
   match step {
     :post(who, subject, word, hours) => @post(who, subject, word, hours)
+    :post_listing(who, subject, word, hours, listed) =>
+      @post(who, subject, word, hours, list: ["typo {@log.size}", listed.name])
     :support(who, subject, age) => @vote(who, subject, age, :in_favor)
     :vote(who, subject, age, mind) => @vote(who, subject, age, mind)
     :vote_unasked(who, subject, age, mind) => @vote(who, subject, age, mind, agrees: false)
@@ -124,25 +128,39 @@ fn Day.take_step(edit self, step: Step) {
   }
 }
 
-fn Day.post(edit self, who: Who, subject: Subject, word: Word, hours: Hours) {
+fn Day.post(
+  edit self,
+  who: Who,
+  subject: Subject,
+  word: Word,
+  hours: Hours,
+  list: List<Text> = [],
+) {
   (author, expiry) = (@people[who], @hour + hours)
   guidance: Text = "Note {@log.size}."
-  proposal = Proposal { wording: word.name, guidance, expires_at: monday_at(expiry) }
+  proposal = Proposal {
+    wording: word.name,
+    dont_write: list.join("\n"),
+    guidance,
+    expires_at: monday_at(expiry),
+  }
+
   found = @terms.find_where(term => term.name == subject.name)
+  is_allowed = hours > 0 and not list.has(word.name)
   accepted = send_post(author.client, subject, found.map(i => @terms[i]), proposal) catch refusal {
     expect refusal.kind is :forbidden | :invalid
-    expect author.shift is none or hours == 0
+    expect author.shift is none or not is_allowed
     return
   }
 
-  expect hours > 0
+  expect is_allowed
   shift = author.shift else panic("a reporter has posted a ruling")
   was_on_shift = @people.map(person => person.shift == shift)
   if found is none { @terms.push(PlainTerm { id: accepted, name: subject.name }) }
   edit term = @terms[found else (@terms.size - 1)]
   event = Event.posted("editor{who}", term.wording(@hour))
   @log.push(Line { hour: @hour, term: term.name, wording: word.name, event })
-  term.rulings.push(Plain { wording: word.name, guidance, shift, was_on_shift, expiry })
+  term.rulings.push(Plain { wording: word.name, list, guidance, shift, was_on_shift, expiry })
 }
 
 // Returns the term's id.
@@ -225,9 +243,10 @@ fn PlainTerm.lapse(self, hour: Int) -> Lapse? {
 fn PlainTerm.entry(self, hour: Int) -> Entry {
   current = @current(hour).map(position => @rulings[position])
   newest_first = @rulings.reversed().map(plain => plain.wording)
+  list = current?.list else []
   others = Word.all
     .map(word => Text(word.name))
-    .filter(word => newest_first.has(word) and word != @wording(hour))
+    .filter(word => newest_first.has(word) and word != @wording(hour) and not list.has(word))
   Entry {
     id: @id,
     term: @name,
@@ -236,7 +255,7 @@ fn PlainTerm.entry(self, hour: Int) -> Entry {
     wording: current?.wording,
     guidance: current?.guidance else "",
     lapse: @lapse(hour),
-    avoid: others.sorted_by(word => newest_first.find(word) else 0),
+    avoid: list + others.sorted_by(word => newest_first.find(word) else 0),
   }
 }
 
@@ -303,6 +322,7 @@ fn Day.compare_card(self, who: Who, term: PlainTerm, position: Size, card: Card)
   (plain, is_editor) = (term.rulings[position], @people[who].shift is not none)
   expect card.id == RulingId { term_id: term.id, number: position + 1 }
   expect card.wording == plain.wording and card.guidance == plain.guidance
+  expect card.dont_write == plain.list
   expect card.author.shift == plain.shift and card.status == plain.status(@hour)
   expect card.standing == term.standing(position, @hour)
   expect card.supporters.map(voter => voter.name).sorted() == plain.names_of(:in_favor)

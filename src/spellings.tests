@@ -1,6 +1,6 @@
 import test_tabs { BrowserTab, css }
-import server/scenarios { TestClient }
-import ./desk { editor, objecting, opening, replacing, reporter, wait_until }
+import server/scenarios { TestClient, becomes_true }
+import ./desk { editor, objecting, opening, replacing, reporter, supporting, wait_until }
 import ./main { play }
 import ./stylebook
 import ./terms
@@ -35,6 +35,100 @@ test "a reporter sees a ruling's list on its card" {
       expect rita.open_tab(address).texts(css(".dont-write"))
         == ["Don't write: Varneck · Warnek · varnek"]
     }
+  })
+}
+
+fn marks_in(reader: TestClient, story: Str) -> List<Text> {
+  tab = reader.open_tab("/check")
+  tab.type("Your story", story)
+  marks = tab.texts(css("mark"))
+  tab.close()
+  marks
+}
+
+fn not_lines(reader: TestClient) -> List<Text> {
+  tab = reader.open_tab("/")
+  lines = tab.texts(css(".avoid"))
+  tab.close()
+  lines
+}
+
+test "Wordings, the search, the form and Check copy treat a listed spelling as an old wording" {
+  play(() => {
+    _ = open_harbor_town()
+    (eve, rita) = (editor("Eve", :evening), reporter())
+    _ = eve.send(opening("The river", "Orla", 22))
+    tab = rita.open_tab("/")
+    expect tab.texts(css(".avoid")) == ["Not: Varneck · Warnek · varnek"]
+    tab.type("Find a term or any spelling", "warnek")
+    expect becomes_true(2s, () => tab.texts(css("td .term")) == ["Harbor town"])
+
+    form = eve.open_tab("/post")
+    form.type("Term", "warnek")
+    expect form.is_visible("Replace the wording for Harbor town")
+    expect marks_in(rita, "Varneck, WARNEK, varnek, VARNEK, Varnecker")
+      == ["Varneck", "WARNEK", "varnek"]
+  })
+}
+
+test "a list lapses and returns with its ruling" {
+  play(() => {
+    wait_until(15)
+    (dana, rita) = (editor("Dana", :day), reporter())
+    town = dana.send(opening("Harbor town", "Varnik", 22, dont_write: "Varnek\nWarnik"))
+    for name in ["Eve", "Eli"] { _ = editor(name, :evening).send(supporting(town, 1)) }
+    form = dana.open_tab("/terms/{town}/replace")
+    expect form.value(list_field) == "Varnek\nWarnik"
+    form.type("Wording", "Varnek")
+    form.type(list_field, "Varneck")
+    form.type("Good until", "2027-03-01T16:00")
+    form.click("Post ruling")
+    form.close()
+    expect not_lines(rita) == ["Not: Varneck · Varnik"]
+    expect marks_in(rita, "Varneck or Warnik") == ["Varneck"]
+
+    wait_until(16)
+    expect not_lines(rita) == ["Not: Varnek · Warnik"]
+    expect marks_in(rita, "Varneck or Warnik") == ["Warnik"]
+  })
+}
+
+test "an old wording that's on the list is shown once, as the list has it" {
+  play(() => {
+    dana = editor("Dana", :day)
+    union = dana.send(opening("The union", "Dockers' union", 22))
+    dana.send(replacing(union, 1, "dockers", 22))
+    dana.send(replacing(union, 2, "UDW", 22, dont_write: "Dockers\nDockers’ union"))
+    expect dana.send(Server.stylebook.entries())[0].avoid
+      == ["Dockers", "Dockers’ union", "dockers"]
+  })
+}
+
+test "the replacement form starts with the list in force, or else the newest, and keeps it" {
+  play(() => {
+    dana = editor("Dana", :day)
+    town = dana.send(opening("Harbor town", "Varnik", 11, dont_write: "Warnik"))
+    dana.send(replacing(town, 1, "Varnek", 10, dont_write: "Warnek"))
+    scenarios.wait(59m)
+    early = dana.open_tab("/terms/{town}/replace")
+    wait_until(10)
+    expect becomes_true(5s, () => early.texts(css(".current .wording")) == ["Varnik"])
+    expect early.value(list_field) == "Warnek"
+    early.close()
+    later = dana.open_tab("/terms/{town}/replace")
+    expect later.value(list_field) == "Warnik"
+    later.close()
+
+    wait_until(11)
+    expect marks_in(dana, "Varnik Warnik Varnek Warnek") == ["Varnik", "Varnek"]
+    form = dana.open_tab("/terms/{town}/replace")
+    is_cleared = each(false, true)
+    if is_cleared { form.type(list_field, "") }
+    form.type("Wording", "Varnek")
+    form.reload()
+    form.click("Post ruling")
+    expect dana.send(Server.terms.detail(town)).rulings.map(card => card.dont_write.join(" "))
+      == [if is_cleared { "" } else { "Warnek" }, "Warnek", "Warnik"]
   })
 }
 

@@ -1,11 +1,12 @@
 // The one current wording for each term, which is what reporters look up.
 import server/backend { Now, User }
-import ../share/appearance { appearance }
+import ../share/appearance { appearance, spelling_of }
 import ../share/kinds { Kind }
 import ../share/limits { warning_time }
 import ../share/statuses { Status }
 import ./history { in_force, period_from, wording_at }
 import ./ruling { Ruling }
+import ./spellings { is_fair_list }
 import ./state { State, Term }
 
 // A countdown goes by the server's clock, since that's the one that decides.
@@ -20,7 +21,8 @@ pub fn Deadline.new(at: Moment, now: Moment) -> Deadline {
 // When a provisional wording runs out, and the one that would then return, if any would.
 pub data Lapse { deadline: Deadline, returning: Text? }
 
-// `wording` is none if all the term's rulings have lapsed. `avoid` has its other wordings.
+// `wording` is none if all the term's rulings have lapsed. `avoid` has the list of the ruling in
+// force, and then the term's other wordings.
 pub data Entry {
   key id: Text,
   term: Text,
@@ -73,19 +75,20 @@ pub fn Entry.new(id: Str, term: Term, rulings: [Ruling], now: Moment) -> Entry {
       and due.deadline == Deadline(rulings[position].posting.expires_at, now)
   }
 
-  // Each other wording is listed once, and nobody is told to avoid the one that's in force.
-  // Wordings that look the same count as one.
-  claim every saved in rulings {
-    looks_like(saved.posting.wording, result.wording)
-      or any wording in result.avoid { looks_like(saved.posting.wording, wording) }
+  // A list counts exactly while its ruling is in force.
+  claim match in_force(rulings, now) {
+    some(position) =>
+      is_what_to_avoid(result.avoid, rulings[position].posting.dont_write, rulings, result.wording)
+    none => is_what_to_avoid(result.avoid, [], rulings, none)
   }
 
-  claim every wording in result.avoid {
-    not looks_like(wording, result.wording)
-      and any saved in rulings { saved.posting.wording == wording }
+  // With any list that a post lets in, nothing comes twice, and nobody is told to avoid the wording
+  // that's in force.
+  spec posting = in_force(rulings, now).map(position => rulings[position].posting)
+  claim if not (posting is some(it) and not is_fair_list(it.dont_write, it.wording)) {
+    result.avoid.all_distinct(wording => appearance(wording))
+      and every wording in result.avoid { not looks_like(wording, result.wording) }
   }
-
-  claim result.avoid.all_distinct(wording => appearance(wording))
 
   current = in_force(rulings, now).map(position => rulings[position])
   Entry {
@@ -96,7 +99,7 @@ pub fn Entry.new(id: Str, term: Term, rulings: [Ruling], now: Moment) -> Entry {
     wording: current?.posting.wording,
     guidance: current?.posting.guidance else "",
     lapse: next_lapse(rulings, now),
-    avoid: other_wordings(rulings, current?.posting.wording),
+    avoid: what_to_avoid(current?.posting.dont_write else [], rulings, current?.posting.wording),
   }
 }
 
@@ -107,6 +110,38 @@ pub fn next_lapse(rulings: [Ruling], now: Moment) -> Lapse? {
 
 spec fn looks_like(wording: Str, other: Text?) -> Bool {
   other is some(text) and appearance(wording) == appearance(text)
+}
+
+// The list comes first, as it is. Each other wording follows once, unless the list has it, and
+// none of those is the one in force. Wordings that look the same count as one.
+spec fn is_what_to_avoid(avoid: [Text], list: [Text], rulings: [Ruling], current: Text?) -> Bool {
+  if avoid.size < list.size { return false }
+  others = avoid[list.size..]
+  avoid[..list.size] == list
+    and others.all_distinct(wording => appearance(wording))
+    and (every wording in others {
+      not looks_like(wording, current)
+        and not is_on(list, wording)
+        and any saved in rulings { saved.posting.wording == wording }
+    })
+    and every saved in rulings {
+      looks_like(saved.posting.wording, current)
+        or is_on(list, saved.posting.wording)
+        or any wording in others { looks_like(saved.posting.wording, wording) }
+    }
+}
+
+spec fn is_on(list: [Text], wording: Str) -> Bool {
+  any spelling in list { spelling_of(spelling) == spelling_of(wording) }
+}
+
+fn what_to_avoid(list: [Text], rulings: [Ruling], current: Text?) -> List<Text> {
+  claim is_what_to_avoid(result, list, rulings, current)
+
+  others = other_wordings(rulings, current)
+  if others.is_empty() or list.is_empty() { return list + others }
+  listed = list.map(spelling => spelling_of(spelling))
+  list + others.filter(wording => not listed.has(spelling_of(wording)))
 }
 
 // The newest comes first.

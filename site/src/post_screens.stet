@@ -4,6 +4,7 @@ import router
 import text_search
 import widgets/combobox { Combobox }
 import ../../share/kinds { Kind }
+import ../../src/cards { Card }
 import ../../src/posting
 import ../../src/state { RulingId }
 import ../../src/stylebook { Entry }
@@ -92,8 +93,15 @@ view ReplacementScreen(id: Text) at "/terms/{id}/replace" in Shell {
       <ProposalFields
         stints={@stints}
         outlook={@detail.outlook}
+        dont_write={starting_list(@detail.rulings)}
         on.cancel={router.push("/terms/{id}")}
       />
     </form>
   </div>
+}
+
+// The list of the ruling in force, or of the newest if none is.
+fn starting_list(newest_first: [Card]) -> List<Text> {
+  in_force = newest_first.find_where(card => card.standing is :in_force(_))
+  newest_first[in_force else 0].dont_write
 }

@@ -6,12 +6,15 @@ import ../../src/schedule { Stint }
 import ./layout { Field }
 import ./parts { day_and_time, what_follows }
 
-pub view ProposalFields(stints: List<Stint>, outlook: List<Outlook>, on.cancel) {
+pub view ProposalFields(stints: List<Stint>, outlook: List<Outlook>, dont_write: List<Text> = [], on.cancel) {
+  // This doesn't follow a lapse, or an editor could post a list that she has never read.
+  var first_list = dont_write.join("\n")
+
   <Field label="Wording" name="wording" class="wording" required autocomplete="off"/>
   <div>
     <label>
       "Don't write (optional)"
-      <textarea name="dont_write" rows="3" placeholder="One spelling on each line"></textarea>
+      <textarea name="dont_write" rows="3" value={@first_list} placeholder="One spelling on each line"></textarea>
     </label>
   </div>
   <div>
