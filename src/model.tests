@@ -74,6 +74,16 @@ fn PlainTerm.current(self, hour: Int) -> Size? {
 
 fn PlainTerm.wording(self, hour: Int) -> Text? { @rulings[try @current(hour)].wording }
 
+fn PlainTerm.contradicts(self, wording: Str, list: [Text], hour: Int) -> Bool {
+  for plain in @rulings.reversed() {
+    is_clash = plain.list.has(wording) or list.has(plain.wording)
+    if is_clash and plain.status(hour) is not :lapsed { return true }
+    if plain.is_ratified() { break }
+  }
+
+  false
+}
+
 // The model writes its log as things happen, where the server works it out afterward.
 data Line { hour: Int, term: Text, wording: Text, event: Event }
 
@@ -146,7 +156,11 @@ fn Day.post(
   }
 
   found = @terms.find_where(term => term.name == subject.name)
-  is_allowed = hours > 0 and not list.has(word.name)
+  is_allowed = hours > 0
+    and not list.has(word.name)
+    and not @terms.any(
+      term => term.name != subject.name and term.contradicts(word.name, list, @hour)
+    )
   accepted = send_post(author.client, subject, found.map(i => @terms[i]), proposal) catch refusal {
     expect refusal.kind is :forbidden | :invalid
     expect author.shift is none or not is_allowed

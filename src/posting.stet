@@ -4,6 +4,7 @@ import server/backend { Now, Tx, User }
 import ../share/kinds { Kind }
 import ../share/limits { max_provisional_days, max_provisional_time, warning_time }
 import ./access { Editor }
+import ./contradictions { fits_in }
 import ./discussion { add_remark }
 import ./ruling { Posting, Ruling }
 import ./schedule { Stint }
@@ -37,7 +38,8 @@ export mutation open_term(
   proposal: Proposal,
 ) -> Text {
   claim succeeds
-    == (may_post(old db, tx.user_id, proposal, tx.now) and not (old db).has_term_named(tidy(name)))
+    == (may_post(old db, tx.user_id, proposal, tx.now) and not (old db).has_term_named(tidy(name))
+      and agrees_with_others(old db, none, proposal, tx.now))
   claim if succeeds and (old db).is_valid() { is_newest(db, result, proposal) }
 
   author = access.as_editor(db, tx.user_id)
@@ -65,7 +67,8 @@ export mutation replace_wording(
   claim succeeds
     == (may_post(old db, tx.user_id, proposal, tx.now)
       and (old db).terms.row(seen.value.term_id) is not none
-      and seen.value.number == (old db).rulings.count_under(seen.value.term_id))
+      and seen.value.number == (old db).rulings.count_under(seen.value.term_id)
+      and agrees_with_others(old db, seen.value.term_id, proposal, tx.now))
   claim if succeeds and (old db).is_valid() { is_newest(db, seen.value.term_id, proposal) }
 
   author = access.as_editor(db, tx.user_id)
@@ -92,6 +95,7 @@ fn post(edit db: State, author: Editor, term_id: Str, proposal: Proposal, now: M
     expires_at: proposal.expires_at,
   }
 
+  check_other_terms(db, term_id, posting, now)
   id = RulingId { term_id, number: db.history_of(term_id).size + 1 }
   db.rulings.insert(id.key(), Ruling { posting })
   if proposal.grounds is some(grounds) { add_remark(edit db, author, id, :grounds, grounds, now) }
@@ -101,6 +105,11 @@ spec fn may_post(db: State, user_id: Str, proposal: Proposal, now: Moment) -> Bo
   db.roster.row(user_id) is not none
     and now < proposal.expires_at <= now + 168h
     and is_fair_list(spellings_in(proposal.dont_write), tidy(proposal.wording))
+}
+
+// `term_id` is none for a new term.
+spec fn agrees_with_others(db: State, term_id: Text?, proposal: Proposal, now: Moment) -> Bool {
+  fits_in(db, term_id, tidy(proposal.wording), spellings_in(proposal.dont_write), now)
 }
 
 // No ruling on the term comes after the one that has this proposal, so it takes effect at once.
@@ -115,6 +124,17 @@ spec fn is_newest(db: State, term_id: Str, proposal: Proposal) -> Bool {
         if later > number { db.rulings.row((term_id, later)) is none }
       }
   }
+}
+
+fn check_other_terms(db: State, term_id: Str, posting: Posting, now: Moment) {
+  found = contradictions.find(db, term_id, posting, now) else return
+  term = access.term(db, found.term_id).name
+  remedy = "To change that, propose a replacement there and have it ratified."
+  if found.is_listed_there {
+    fail calls.invalid("A ruling on “{term}” says not to write “{found.spelling}”. {remedy}", field: "wording")
+  }
+
+  fail calls.invalid("A ruling on “{term}” says to write “{found.spelling}”. {remedy}", field: "dont_write")
 }
 
 fn check_expiry(expires_at: Moment, now: Moment) {

@@ -7,9 +7,9 @@ import ./terms
 
 with scenarios, test_tabs
 
-const list_field = "Don't write (optional)"
+pub const list_field = "Don't write (optional)"
 
-fn fill_form(author: TestClient, term: Str, wording: Str, dont_write: Str) -> BrowserTab {
+pub fn fill_form(author: TestClient, term: Str, wording: Str, dont_write: Str) -> BrowserTab {
   tab = author.open_tab("/post")
   tab.type("Term", term)
   tab.type("Wording", wording)
@@ -20,7 +20,7 @@ fn fill_form(author: TestClient, term: Str, wording: Str, dont_write: Str) -> Br
 }
 
 // Dana posts this by the form, at 15:00. Returns the term's address.
-fn open_harbor_town() -> Text {
+pub fn open_harbor_town() -> Text {
   wait_until(15)
   typed = "Varneck\n\n Varneck \nWarnek\nvarnek"
   tab = fill_form(editor("Dana", :day), "Harbor town", "Varnek", typed)
@@ -38,7 +38,7 @@ test "a reporter sees a ruling's list on its card" {
   })
 }
 
-fn marks_in(reader: TestClient, story: Str) -> List<Text> {
+pub fn marks_in(reader: TestClient, story: Str) -> List<Text> {
   tab = reader.open_tab("/check")
   tab.type("Your story", story)
   marks = tab.texts(css("mark"))

@@ -6,6 +6,7 @@ import server/store
 import ../share/kinds { Kind }
 import ../share/limits { max_provisional_time }
 import ../share/shifts { Shift }
+import ./contradictions
 import ./roles { Role }
 import ./ruling { Ruling, Votes }
 import ./schedule { Schedule }
@@ -44,10 +45,19 @@ pub type RulingKey = (Text, Int)
 
 pub fn RulingId.key(self) -> RulingKey { (@term_id, @number) }
 
-pub data RulingIndexes { closes: store.Index<Moment> }
+// `wording` and `listed` find the rulings that a new one might contradict.
+pub data RulingIndexes {
+  closes: store.Index<Moment>,
+  wording: store.Index<Text>,
+  listed: store.Index<Text>,
+}
 
 pub RulingIndexes is store.Indexes<RulingKey, Ruling> {
-  fn add_keys(edit self, _key: RulingKey, saved: Ruling) { @closes.add(saved.closes_at()) }
+  fn add_keys(edit self, _key: RulingKey, saved: Ruling) {
+    @closes.add(saved.closes_at())
+    @wording.add(name_key(saved.posting.wording))
+    for spelling in saved.posting.dont_write { @listed.add(name_key(spelling)) }
+  }
 }
 
 // A remark gives the author's grounds for a ruling, or the reason for an objection, or is a
@@ -243,6 +253,14 @@ pub State is saved_state.Stored {
     kept_posting =
       tx.keeps_rule("an editor posts a ruling in their own name, to expire soon", are_fair)
     proved require kept_posting
+
+    do_agree = rulings.all_changes(before.rulings, (key, old_ruling, new_ruling) => {
+      (none, some(added)) = (old_ruling, new_ruling) else return true
+      contradictions.find(after, key.0, added.posting, tx.now) is none
+    })
+
+    kept_agreement = tx.keeps_rule("a new ruling doesn't contradict another term", do_agree)
+    proved require kept_agreement
 
     are_fixed = rulings.all_changes(before.rulings, (_, old_ruling, new_ruling) => {
       old_ruling is none or old_ruling?.posting == new_ruling?.posting

@@ -114,6 +114,15 @@ test "nobody can add to a ruling's list, reorder it or empty it" {
   expect not is_allowed("dana", role: :chief, before: before, db => db.rulings.put(first, altered))
 }
 
+test "a new ruling doesn't contradict another term" {
+  var before = sample_desk()
+  before.rulings.put(first, listing("Varnek", ["Varneck"]))
+  before.terms.put("city", Term { name: "The city", kind: :place })
+  clashing = each(listing("VARNECK", []), listing("Varnik", ["Orla", "varnek"]))
+  expect not is_allowed("dana", before: before, db => db.rulings.put(("city", 1), clashing))
+  expect is_allowed("dana", before: before, db => db.rulings.put(second, clashing))
+}
+
 fn listing(wording: Str, dont_write: List<Wording>) -> Ruling {
   var saved = provisional(wording, 8)
   saved.posting.dont_write = dont_write
