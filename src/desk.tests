@@ -20,7 +20,13 @@ pub fn monday_at(hour: Int) -> Moment {
 
 pub fn wait_until(hour: Int) { scenarios.wait(monday_at(hour) - Clock.now()) }
 
-pub fn opening(term: Str, wording: Str, until: Int, guidance: Str = "", dont_write: Str = "") -> ExportCall<Text> {
+pub fn opening(
+  term: Str,
+  wording: Str,
+  until: Int,
+  guidance: Str = "",
+  dont_write: Str = "",
+) -> ExportCall<Text> {
   proposal = Proposal { wording, dont_write, guidance, expires_at: monday_at(until) }
   Server.posting.open_term(term, :place, proposal)
 }

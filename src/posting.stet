@@ -38,7 +38,8 @@ export mutation open_term(
   proposal: Proposal,
 ) -> Text {
   claim succeeds
-    == (may_post(old db, tx.user_id, proposal, tx.now) and not (old db).has_term_named(tidy(name))
+    == (may_post(old db, tx.user_id, proposal, tx.now)
+      and not (old db).has_term_named(tidy(name))
       and agrees_with_others(old db, none, proposal, tx.now))
   claim if succeeds and (old db).is_valid() { is_newest(db, result, proposal) }
 
@@ -131,10 +132,16 @@ fn check_other_terms(db: State, term_id: Str, posting: Posting, now: Moment) {
   term = access.term(db, found.term_id).name
   remedy = "To change that, propose a replacement there and have it ratified."
   if found.is_listed_there {
-    fail calls.invalid("A ruling on “{term}” says not to write “{found.spelling}”. {remedy}", field: "wording")
+    fail calls.invalid(
+      "A ruling on “{term}” says not to write “{found.spelling}”. {remedy}",
+      field: "wording",
+    )
   }
 
-  fail calls.invalid("A ruling on “{term}” says to write “{found.spelling}”. {remedy}", field: "dont_write")
+  fail calls.invalid(
+    "A ruling on “{term}” says to write “{found.spelling}”. {remedy}",
+    field: "dont_write",
+  )
 }
 
 fn check_expiry(expires_at: Moment, now: Moment) {

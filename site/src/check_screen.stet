@@ -1,12 +1,17 @@
 // A reporter checks a story here before filing it. The story is never sent to the server.
-import ../../src/stylebook
-import ./copy_check { Mention, problems_in }
+import ../../src/stylebook { Entry }
+import ./copy_check { Mention, mentions_in, problems_among, wordings_of }
 import ./layout { Shell }
+import ./word_search { Lexicon }
 
 view CheckScreen() at "/check" in Shell {
   live entries = await Server.stylebook.entries()
   var story = ""
-  live problems = problems_in(@story, @entries)
+
+  // The entries change as their countdowns do, and this keeps that from remaking the lexicon.
+  live wordings = @entries.map(wordings_of)
+  live lexicon = Lexicon(@wordings)
+  live problems = problems_among(mentions_in(@story, @entries, @lexicon))
 
   <title>"Check copy"</title>
   <header>
@@ -25,7 +30,9 @@ view CheckScreen() at "/check" in Shell {
       } else {
         <h2>"{@problems.size.with_noun("wording", "wordings")} to look at"</h2>
         <ul class="list">
-          for i, problem in @problems key i { <Advice problem={problem}/> }
+          for i, problem in @problems key i {
+            <Advice problem={problem} entry={@entries[problem.terms[0]]}/>
+          }
         </ul>
         <MarkedStory story={@story} problems={@problems}/>
       }
@@ -33,17 +40,17 @@ view CheckScreen() at "/check" in Shell {
   </div>
 }
 
-view Advice(problem: Mention) {
+view Advice(problem: Mention, entry: Entry) {
   <li>
     <div class="advice">
-      if problem.entry.wording is some(current) {
+      if entry.wording is some(current) {
         "For “{problem.text}”, write "
         <span class="wording">{current}</span>
       } else {
         "“{problem.text}” has lapsed. Ask the desk."
       }
     </div>
-    <a href="/terms/{problem.entry.id}">{problem.entry.term}</a>
+    <a href="/terms/{entry.id}">{entry.term}</a>
   </li>
 }
 

@@ -11,6 +11,10 @@ fn ruled(wording: Text?, avoid: List<Text>) -> Entry {
   }
 }
 
+fn problems_in(story: Str, entries: [Entry]) -> List<Mention> {
+  problems_among(mentions_in(story, entries, Lexicon(entries.map(wordings_of))))
+}
+
 fn flagged(story: Str, entries: [Entry]) -> List<Text> {
   problems_in(story, entries).map(problem => problem.text)
 }
@@ -129,4 +133,34 @@ test "the problems in any story are in order, and don't overlap" (picks: List<u8
     expect reached <= problem.span.start < problem.span.end
     reached = problem.span.end
   }
+}
+
+test "a wording in force that was pasted with a joiner or an accent at its edge isn't flagged" {
+  wording = each("\u{200c}Port Varnek", "\u{fe0f}Port Varnek", "Port Varnek \u{301}")
+  expect flagged("At {wording}, not Varnek.", [ruled(wording, ["Varnek"])]) == ["Varnek"]
+}
+
+// The desk has these two wordings in force, and whatever is drawn as spellings to avoid.
+test "a wording in force, as the desk has it, isn't flagged for anything that the desk avoids" (
+  in_force: [[u8; 4]; 2],
+  avoided: [[u8; 3]; 4],
+) {
+  wordings = in_force.map(picks => odd_wording(picks))
+  avoid = avoided.map(picks => odd_wording(picks)) + wordings.flat_map(near_misses)
+  entries = wordings.map(wording => ruled(wording, avoid)) + [ruled(none, avoid + wordings)]
+  for wording in wordings {
+    story = "Then {wording} came."
+    expect problems_in(story, entries).map(problem => problem.span) == []
+  }
+}
+
+fn odd_wording(picks: [u8]) -> Text {
+  pieces =
+    "a|A|é|e\u{301}|İ|ß|ς|'|’|–|.| |\u{ad}|\u{200c}|\u{200d}|\u{fe0f}|\u{301}".split('|').list()
+  unicode.words(picks.map(pick => Text(pieces[Int(pick) % pieces.size])).join("")).join(" ")
+}
+
+fn near_misses(wording: Text) -> List<Text> {
+  [unicode.upper(wording), text_search.fold(wording)]
+    + unicode.words(wording).map(word => Text(word))
 }

@@ -45,7 +45,11 @@ view NewRulingScreen() at "/post" in Shell {
 // Offers the terms that the desk already has, so that one thing doesn't end up with two wordings.
 view TermField(entries: List<Entry>) {
   var typed = ""
-  live similar = entries.filter(entry => not @typed.is_blank() and mentions(entry, @typed.trim()))
+
+  // Folding every spelling takes too long to do at each keystroke, or whenever a countdown changes.
+  live texts = entries.map(entry => [entry.term, entry.wording else ""] + entry.avoid)
+  live folded = @texts.map(group => group.map(text => text_search.fold(text)))
+  live similar = if @typed.is_blank() { [] } else { first_matches(entries, @folded, @typed.trim()) }
 
   <div>
     <label>
@@ -55,7 +59,7 @@ view TermField(entries: List<Entry>) {
         placeholder="What needs a wording, such as “Capital of Ukraine”"
         required
         text={@typed}
-        options={@similar[..min(@similar.size, 8)]}
+        options={@similar}
         no_options=""
         on.input={@typed = value}
         on.pick={router.push("/terms/{value.id}/replace")}
@@ -66,10 +70,14 @@ view TermField(entries: List<Entry>) {
   </div>
 }
 
-fn mentions(entry: Entry, typed: Str) -> Bool {
-  text_search.contains(entry.term, typed)
-    or text_search.contains(entry.wording else "", typed)
-    or entry.avoid.any(wording => text_search.contains(wording, typed))
+fn first_matches(entries: [Entry], folded: [List<Text>], typed: Str) -> List<Entry> {
+  wanted = text_search.fold(typed)
+  var found = List<Entry>()
+  for i, texts in folded {
+    if found.size < 8 and texts.any(text => text.contains(wanted)) { found.push(entries[i]) }
+  }
+
+  found
 }
 
 view ReplacementScreen(id: Text) at "/terms/{id}/replace" in Shell {

@@ -6,7 +6,12 @@ import ../../src/schedule { Stint }
 import ./layout { Field }
 import ./parts { day_and_time, what_follows }
 
-pub view ProposalFields(stints: List<Stint>, outlook: List<Outlook>, dont_write: List<Text> = [], on.cancel) {
+pub view ProposalFields(
+  stints: List<Stint>,
+  outlook: List<Outlook>,
+  dont_write: List<Text> = [],
+  on.cancel,
+) {
   // This doesn't follow a lapse, or an editor could post a list that she has never read.
   var first_list = dont_write.join("\n")
 
@@ -14,7 +19,12 @@ pub view ProposalFields(stints: List<Stint>, outlook: List<Outlook>, dont_write:
   <div>
     <label>
       "Don't write (optional)"
-      <textarea name="dont_write" rows="3" value={@first_list} placeholder="One spelling on each line"></textarea>
+      <textarea
+        name="dont_write"
+        rows="3"
+        value={@first_list}
+        placeholder="One spelling on each line"
+      ></textarea>
     </label>
   </div>
   <div>

@@ -2,17 +2,70 @@
 import text_search { Span }
 import unicode
 
+// Takes each wording, folded, to the positions of the groups that have it. A story is looked up in
+// this, so that the time for a keystroke doesn't grow with the number of wordings.
+pub type Lexicon {
+  groups: Map<Text, List<Size>> = Map(),
+  sizes: Set<Size> = Set(),
+  longest: Size = 0,
+}
+
+pub fn Lexicon.new(groups: [List<Text>]) -> Lexicon {
+  var lexicon = Lexicon {}
+  for position, wordings in groups {
+    for wording in wordings {
+      folded = fold(wording).words().list().join(" ")
+      if folded.is_empty() { continue }
+      _ = lexicon.sizes.add(folded.size)
+      lexicon.longest = max(lexicon.longest, folded.size)
+      edit positions = lexicon.groups.get_or_insert(folded, [])
+      if positions.last() != position { positions.push(position) }
+    }
+  }
+
+  lexicon
+}
+
+// Each place that has a wording comes once, with all the groups that have it. They may overlap, and
+// are in the story's order, with the longer first of two that start together.
+pub fn Lexicon.find_in(self, story: Str) -> List<(Span, List<Size>)> {
+  searchable = Searchable(story)
+  var found = List<(Span, List<Size>)>()
+  for from, start in searchable.starts {
+    for size in reverse 1..=min(@longest, searchable.folded.size - from) {
+      if not @sizes.has(size) { continue }
+      end = searchable.ends.get(from + size) else continue
+      positions = @groups.get(searchable.folded[from..from + size]) else continue
+      if is_whole(story, start, end) { found.push((Span { start, end }, positions)) }
+    }
+  }
+
+  found
+}
+
+// The places that have this very text, as whole words.
+pub fn find_exactly(story: Str, wording: Str) -> List<Span> {
+  var spans = List<Span>(), from = 0
+  while not wording.is_empty() and story.bytes[from..].find_bytes(wording) is some(offset) {
+    start = from + offset
+    from = start + 1
+    end = start + wording.size
+    if is_whole(story, start, end) { spans.push(Span { start, end }) }
+  }
+
+  spans
+}
+
 // `starts` and `ends` take a position in `folded` to its place in the story. They have only the
 // positions where a word, a gap or a punctuation mark starts or ends.
-pub type Searchable {
-  story: Str,
+type Searchable {
   folded: Text = "",
   starts: Map<Size, Size> = Map(),
   ends: Map<Size, Size> = Map(),
 }
 
-pub fn Searchable.new(story: Str) -> Searchable {
-  var searchable = Searchable { story }
+fn Searchable.new(story: Str) -> Searchable {
+  var searchable = Searchable {}
   for Span { start, end } in pieces_of(story) {
     searchable.starts[searchable.folded.size] = start
     searchable.folded.add(fold_piece(story[start..end]))
@@ -20,20 +73,6 @@ pub fn Searchable.new(story: Str) -> Searchable {
   }
 
   searchable
-}
-
-// These may overlap.
-pub fn Searchable.find_all(self, wording: Str) -> List<Span> {
-  wanted = fold(wording).words().list().join(" ")
-  var spans = List<Span>(), from = 0
-  while not wanted.is_empty() and @folded.bytes[from..].find_bytes(wanted) is some(offset) {
-    at = from + offset
-    from = at + 1
-    (some(start), some(end)) = (@starts.get(at), @ends.get(at + wanted.size)) else continue
-    if is_whole(@story, start, end) { spans.push(Span { start, end }) }
-  }
-
-  spans
 }
 
 type PieceKind = word | gap | mark
