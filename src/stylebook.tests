@@ -71,15 +71,18 @@ test "a story is checked against the wordings in force, and again when one lapse
     expect tab.texts(css(".proof")) == [story]
     expect tab.texts(css("mark")) == ["bombing", "Ilse Marsik", "exclusion zone"]
     expect tab.texts(css(".advice")) == [
-      "For “bombing”, write explosion",
-      "For “Ilse Marsik”, write Ilse Maršík",
-      "“exclusion zone” has lapsed. Ask the desk.",
+      "For “bombing” (once), write explosion",
+      "For “Ilse Marsik” (once), write Ilse Maršík",
+      "For “exclusion zone” (once), ask the desk. This term has lapsed.",
     ]
 
     tab.type("Your story", "An explosion in Varnek.")
     expect tab.is_visible("No outdated wordings were found.")
     wait_until(16)
-    expect becomes_true(5s, () => tab.texts(css(".advice")) == ["For “Varnek”, write Varnik"])
+    expect becomes_true(
+      5s,
+      () => tab.texts(css(".advice")) == ["For “Varnek” (once), write Varnik"],
+    )
   })
 }
 

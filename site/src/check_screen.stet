@@ -1,7 +1,9 @@
 // A reporter checks a story here before filing it. The story is never sent to the server.
 import ../../src/stylebook { Entry }
+import ./advice { WrongForm, advice_on }
 import ./copy_check { Mention, mentions_in, problems_among, wordings_of }
 import ./layout { Shell }
+import ./parts { GuidanceLines }
 import ./word_search { Lexicon }
 
 view CheckScreen() at "/check" in Shell {
@@ -17,7 +19,7 @@ view CheckScreen() at "/check" in Shell {
   <header>
     <hgroup>
       <h1>"Check copy"</h1>
-      <p>"Finds wordings that have lapsed or been replaced. Your story isn't sent anywhere."</p>
+      <p>"Finds wordings that have lapsed, been replaced or been ruled out. Your story isn't sent anywhere."</p>
     </hgroup>
   </header>
   <div class="columns">
@@ -30,8 +32,8 @@ view CheckScreen() at "/check" in Shell {
       } else {
         <h2>"{@problems.size.with_noun("wording", "wordings")} to look at"</h2>
         <ul class="list">
-          for i, problem in @problems key i {
-            <Advice problem={problem} entry={@entries[problem.terms[0]]}/>
+          for piece in advice_on(@problems, @entries) {
+            <TermAdvice forms={piece.forms} entry={@entries[piece.term]}/>
           }
         </ul>
         <MarkedStory story={@story} problems={@problems}/>
@@ -40,18 +42,29 @@ view CheckScreen() at "/check" in Shell {
   </div>
 }
 
-view Advice(problem: Mention, entry: Entry) {
+view TermAdvice(forms: List<WrongForm>, entry: Entry) {
+  wrong = forms.map(it => "“{it.text}” ({how_often(it.count)})").join(", ")
+
   <li>
-    <div class="advice">
-      if entry.wording is some(current) {
-        "For “{problem.text}”, write "
-        <span class="wording">{current}</span>
-      } else {
-        "“{problem.text}” has lapsed. Ask the desk."
-      }
+    <div>
+      <div class="advice">
+        if entry.wording is some(current) {
+          "For {wrong}, write "
+          <span class="wording">{current}</span>
+        } else {
+          "For {wrong}, ask the desk. This term has lapsed."
+        }
+      </div>
+      if not entry.guidance.is_empty() { <small><GuidanceLines guidance={entry.guidance}/></small> }
     </div>
     <a href="/terms/{entry.id}">{entry.term}</a>
   </li>
+}
+
+table how_often(count: Size) -> Text {
+  1 => "once"
+  2 => "twice"
+  else => "{count} times"
 }
 
 view MarkedStory(story: Str, problems: List<Mention>) {

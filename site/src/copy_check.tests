@@ -1,4 +1,4 @@
-fn ruled(wording: Text?, avoid: List<Text>) -> Entry {
+pub fn ruled(wording: Text?, avoid: List<Text>) -> Entry {
   Entry {
     id: "",
     term: "",
@@ -11,7 +11,7 @@ fn ruled(wording: Text?, avoid: List<Text>) -> Entry {
   }
 }
 
-fn problems_in(story: Str, entries: [Entry]) -> List<Mention> {
+pub fn problems_in(story: Str, entries: [Entry]) -> List<Mention> {
   problems_among(mentions_in(story, entries, Lexicon(entries.map(wordings_of))))
 }
 

@@ -1,0 +1,29 @@
+// What a reporter is told about the wordings in a story.
+import text_search
+import ../../share/appearance { appearance }
+import ../../src/stylebook { Entry }
+import ./copy_check { Mention }
+
+pub data WrongForm { text: Text, count: Size = 0 }
+
+// `term` is the position of an entry.
+pub data Advice { key term: Size, forms: List<WrongForm> }
+
+// There's one for each term, in the order that they're first mentioned, and then by name.
+pub fn advice_on(problems: [Mention], entries: [Entry]) -> List<Advice> {
+  var first_at = Map<Size, Size>(), forms = Map<Size, Map<Text, WrongForm>>()
+  for problem in problems {
+    look = appearance(problem.text)
+    for term in problem.terms {
+      _ = first_at.get_or_insert(term, problem.span.start)
+      forms
+        .get_or_insert(term, Map())
+        .get_or_insert(look, WrongForm { text: problem.text }).count += 1
+    }
+  }
+
+  terms = first_at.keys().sorted_by(term => (first_at[term], name_order(entries[term])))
+  terms.map(term => Advice { term, forms: forms[term].values() })
+}
+
+fn name_order(entry: Entry) -> (Text, Text) { (text_search.fold(entry.term), entry.term) }
