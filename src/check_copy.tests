@@ -1,8 +1,11 @@
+import calls { Seen }
 import test_tabs { BrowserTab, css }
-import server/scenarios
+import server/scenarios { becomes_true }
 import ./account { signed_in }
-import ./desk { editor, opening, replacing, reporter, supporting, wait_until }
+import ./desk { editor, monday_at, opening, replacing, reporter, supporting, wait_until }
 import ./main { play }
+import ./posting { Proposal }
+import ./state { RulingId }
 import ./spellings { open_harbor_town }
 
 with scenarios, test_tabs
@@ -47,5 +50,73 @@ test "each term gets one piece of advice, with its wrong forms and its guidance"
     expect tab.texts(css("li:last-child .guidance-line")) == ["The council's spelling."]
     tab.type("Your story", "Warnek, Warnek, Warnek")
     expect tab.texts(css(".advice")) == ["For “Warnek” (3 times), write Varnek"]
+  })
+}
+
+test "a story is warned of the wordings that are about to change, and the warnings keep up" {
+  play(() => {
+    wait_until(15)
+    (dana, voters) = (editor("Dana", :day), [editor("Eve", :evening), editor("Eli", :evening)])
+    town = dana.send(opening("Harbor town", "Varnik", 22))
+    union = dana.send(opening("Dockers' union", "United Dockworkers", 22))
+    for voter in voters {
+      _ = (voter.send(supporting(town, 1)), voter.send(supporting(union, 1)))
+    }
+
+    dana.send(replacing(town, 1, "Varnek", 16))
+    until_half_past = Proposal { wording: "explosion", expires_at: monday_at(16) + 30m }
+    port = dana.send(Server.posting.open_term("Event at the port", :event, until_half_past))
+    for (term_id, wording) in [(port, "explosion"), (union, "United Dockworkers")] {
+      again = Proposal { wording, expires_at: monday_at(15) + 30m }
+      dana.send(Server.posting.replace_wording(Seen.of(RulingId { term_id, number: 1 }), again))
+    }
+
+    warnings: List<Text> = [
+      "Varnek gives way to “Varnik” at Mon 4:00 PM.",
+      "explosion lapses at Mon 4:30 PM, with nothing to follow.",
+    ]
+
+    tab = rita_checks("United Dockworkers said an explosion hit Varnek")
+    expect tab.count(css("mark")) == 0 and tab.is_visible("No outdated wordings were found.")
+    expect tab.is_visible("About to change") and tab.texts(css(".change")) == warnings
+    tab.type("Your story", "United Dockworkers said nothing")
+    expect not tab.is_visible("About to change")
+    tab.type("Your story", "United Dockworkers said an explosion hit Varnik")
+    expect tab.texts(css("mark")) == ["Varnik"] and tab.is_visible("1 wording to look at")
+    expect tab.texts(css(".change")) == warnings
+
+    for voter in voters { _ = voter.send(supporting(town, 2)) }
+    expect becomes_true(5s, () => tab.texts(css(".change")) == warnings[1..])
+  })
+}
+
+test "a warning comes two hours before the change, and not before a lapse that changes nothing" {
+  play(() => {
+    dana = editor("Dana", :day)
+    director = dana.send(opening("The director", "Marsik", 22))
+    dana.send(replacing(director, 1, "Mars\u{30c}i\u{301}k\u{200e}", 12))
+    dana.send(replacing(director, 2, "Marshik", 10))
+    dana.send(replacing(director, 3, "Maršík", 11))
+    scenarios.wait(59m)
+    tab = rita_checks("MARŠÍK: Maršík spoke.")
+    expect tab.count(css(".change")) == 0
+    wait_until(10)
+    expect becomes_true(5s, () => {
+      tab.texts(css(".change")) == ["Maršík gives way to “Marsik” at Mon 12:00 PM."]
+    })
+  })
+}
+
+test "a wrong form that's let through brings no warning, and checking needs no network" {
+  play(() => {
+    dana = editor("Dana", :day)
+    _ = dana.send(opening("Harbor town", "Varnek", 10, dont_write: "Varneck"))
+    _ = dana.send(opening("Mayor", "Ana Varneck", 22))
+    tab = rita_checks("Ana Varneck spoke.")
+    expect tab.count(css(".change")) == 0
+    tab.set_network(:offline)
+    tab.type("Your story", "Ana Varneck spoke in Varneck.")
+    expect tab.texts(css(".change")) == ["Varnek lapses at Mon 10:00 AM, with nothing to follow."]
+    expect tab.value("Your story") == "Ana Varneck spoke in Varneck."
   })
 }

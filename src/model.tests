@@ -254,6 +254,16 @@ fn PlainTerm.lapse(self, hour: Int) -> Lapse? {
   Lapse { deadline: plain.deadline(hour), returning: @wording(plain.expiry) }
 }
 
+fn PlainTerm.change(self, hour: Int) -> Lapse? {
+  for later in hour..=hour + 4 {
+    if @wording(later) == @wording(hour) { continue }
+    last = @rulings[try @current(later - 1)]
+    return Lapse { deadline: last.deadline(hour), returning: @wording(later) }
+  }
+
+  none
+}
+
 fn PlainTerm.entry(self, hour: Int) -> Entry {
   current = @current(hour).map(position => @rulings[position])
   newest_first = @rulings.reversed().map(plain => plain.wording)
@@ -269,6 +279,7 @@ fn PlainTerm.entry(self, hour: Int) -> Entry {
     wording: current?.wording,
     guidance: current?.guidance else "",
     lapse: @lapse(hour),
+    change: @change(hour),
     avoid: list + others.sorted_by(word => newest_first.find(word) else 0),
   }
 }

@@ -22,7 +22,8 @@ pub fn Deadline.new(at: Moment, now: Moment) -> Deadline {
 pub data Lapse { deadline: Deadline, returning: Text? }
 
 // `wording` is none if all the term's rulings have lapsed. `avoid` has the list of the ruling in
-// force, and then the term's other wordings.
+// force, and then the term's other wordings. `change` is the first lapse that a reporter would
+// notice, since one may only bring back the same wording.
 pub data Entry {
   key id: Text,
   term: Text,
@@ -31,6 +32,7 @@ pub data Entry {
   wording: Text?,
   guidance: Text,
   lapse: Lapse?,
+  change: Lapse?,
   avoid: List<Text>,
 }
 
@@ -57,6 +59,8 @@ pub fn Entry.new(id: Str, term: Term, rulings: [Ruling], now: Moment) -> Entry {
   }
 
   claim if result.lapse is some(due) { due.returning == wording_at(rulings, due.deadline.at) }
+
+  claim is_next_change(result.change, rulings, now)
 
   claim result.id == id and result.term == term.name and result.kind == term.kind
 
@@ -99,6 +103,7 @@ pub fn Entry.new(id: Str, term: Term, rulings: [Ruling], now: Moment) -> Entry {
     wording: current?.posting.wording,
     guidance: current?.posting.guidance else "",
     lapse: next_lapse(rulings, now),
+    change: next_change(rulings, now),
     avoid: what_to_avoid(current?.posting.dont_write else [], rulings, current?.posting.wording),
   }
 }
@@ -106,6 +111,39 @@ pub fn Entry.new(id: Str, term: Term, rulings: [Ruling], now: Moment) -> Entry {
 pub fn next_lapse(rulings: [Ruling], now: Moment) -> Lapse? {
   at = try period_from(rulings, now).until
   Lapse { deadline: Deadline(at, now), returning: wording_at(rulings, at) }
+}
+
+// The wording in force looks the same until the time given, or for good if none is. What follows
+// then is as it's said to be, and looks different.
+spec fn is_next_change(change: Lapse?, rulings: [Ruling], now: Moment) -> Bool {
+  current = wording_at(rulings, now) else return change is none
+  (every time: Moment {
+    if now <= time and not (change is some(due) and due.deadline.at <= time) {
+      looks_like(current, wording_at(rulings, time))
+    }
+  })
+    and if change is some(due) {
+      now < due.deadline.at
+        and due.deadline == Deadline(due.deadline.at, now)
+        and due.returning == wording_at(rulings, due.deadline.at)
+        and not looks_like(current, due.returning)
+    }
+}
+
+fn next_change(rulings: [Ruling], now: Moment) -> Lapse? {
+  claim is_next_change(result, rulings, now)
+
+  look = appearance(try wording_at(rulings, now))
+  var at = now
+  for earlier in reverse rulings {
+    if earlier.status(at) is :lapsed { continue }
+    wording = earlier.posting.wording
+    if appearance(wording) != look { return Lapse { deadline: Deadline(at, now), returning: wording } }
+    if earlier.ratified_at is not none { return none }
+    at = earlier.posting.expires_at
+  }
+
+  Lapse { deadline: Deadline(at, now), returning: none }
 }
 
 spec fn looks_like(wording: Str, other: Text?) -> Bool {

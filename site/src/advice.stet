@@ -26,4 +26,20 @@ pub fn advice_on(problems: [Mention], entries: [Entry]) -> List<Advice> {
   terms.map(term => Advice { term, forms: forms[term].values() })
 }
 
+// The entries whose wording the story uses or is told to use, and that will soon change. The
+// soonest comes first.
+pub fn about_to_change(mentions: [Mention], problems: [Mention], entries: [Entry]) -> List<Entry> {
+  var terms = Set<Size>()
+  for mention in mentions.filter(it => it.is_right) + problems {
+    for term in mention.terms { _ = terms.add(term) }
+  }
+
+  var changing = List<Entry>()
+  for term in terms {
+    if entries[term].change?.deadline.is_soon == true { changing.push(entries[term]) }
+  }
+
+  changing.sorted_by(entry => (entry.change?.deadline.at else Moment.epoch(), name_order(entry)))
+}
+
 fn name_order(entry: Entry) -> (Text, Text) { (text_search.fold(entry.term), entry.term) }

@@ -1,9 +1,9 @@
 // A reporter checks a story here before filing it. The story is never sent to the server.
 import ../../src/stylebook { Entry }
-import ./advice { WrongForm, advice_on }
+import ./advice { WrongForm, about_to_change, advice_on }
 import ./copy_check { Mention, mentions_in, problems_among, wordings_of }
 import ./layout { Shell }
-import ./parts { GuidanceLines }
+import ./parts { GuidanceLines, day_and_time }
 import ./word_search { Lexicon }
 
 view CheckScreen() at "/check" in Shell {
@@ -13,7 +13,9 @@ view CheckScreen() at "/check" in Shell {
   // The entries change as their countdowns do, and this keeps that from remaking the lexicon.
   live wordings = @entries.map(wordings_of)
   live lexicon = Lexicon(@wordings)
-  live problems = problems_among(mentions_in(@story, @entries, @lexicon))
+  live mentions = mentions_in(@story, @entries, @lexicon)
+  live problems = problems_among(@mentions)
+  live changing = about_to_change(@mentions, @problems, @entries)
 
   <title>"Check copy"</title>
   <header>
@@ -36,8 +38,14 @@ view CheckScreen() at "/check" in Shell {
             <TermAdvice forms={piece.forms} entry={@entries[piece.term]}/>
           }
         </ul>
-        <MarkedStory story={@story} problems={@problems}/>
       }
+      if not @changing.is_empty() {
+        <h2>"About to change"</h2>
+        <ul class="list">
+          for entry in @changing { <Warning entry={entry}/> }
+        </ul>
+      }
+      if not @problems.is_empty() { <MarkedStory story={@story} problems={@problems}/> }
     </div>
   </div>
 }
@@ -65,6 +73,23 @@ table how_often(count: Size) -> Text {
   1 => "once"
   2 => "twice"
   else => "{count} times"
+}
+
+view Warning(entry: Entry) {
+  (some(wording), some(change)) = (entry.wording, entry.change) else return
+  when = day_and_time(change.deadline.at)
+
+  <li>
+    <div class="change">
+      <span class="wording">{wording}</span>
+      if change.returning is some(next) {
+        " gives way to “{next}” at {when}."
+      } else {
+        " lapses at {when}, with nothing to follow."
+      }
+    </div>
+    <a href="/terms/{entry.id}">{entry.term}</a>
+  </li>
 }
 
 view MarkedStory(story: Str, problems: List<Mention>) {

@@ -7,6 +7,7 @@ pub fn ruled(wording: Text?, avoid: List<Text>) -> Entry {
     wording,
     guidance: "",
     lapse: none,
+    change: none,
     avoid,
   }
 }
