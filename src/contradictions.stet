@@ -1,5 +1,8 @@
 // One term's list mustn't have another term's wording, for as long as both could be in force.
-import ./ruling { Posting }
+part proofs/contradictions
+
+import ./history { in_force, wording_at }
+import ./ruling { Posting, Ruling }
 import ./state { RulingKey, State }
 import ./texts { name_key }
 
@@ -10,19 +13,43 @@ pub data Contradiction { spelling: Text, term_id: Text, is_listed_there: Bool }
 pub fn find(db: State, term_id: Str, posting: Posting, now: Moment) -> Contradiction? {
   claim (result is none) == fits_in(db, term_id, posting.wording, posting.dont_write, now)
 
-  listing = db.rulings.all_with_key(it => it.listed, name_key(posting.wording)).keys()
-  if live_elsewhere(db, listing, term_id, now) is some((other_id, _)) {
+  if live_elsewhere(db, rulings_that_list(db, posting.wording), term_id, now)
+      is some((other_id, _)) {
     return Contradiction { spelling: posting.wording, term_id: other_id, is_listed_there: true }
   }
 
-  for spelling in posting.dont_write {
-    using = db.rulings.all_with_key(it => it.wording, name_key(spelling)).keys()
-    if live_elsewhere(db, using, term_id, now) is some((other_id, _)) {
+  for done, spelling in posting.dont_write {
+    invariant every key: RulingKey {
+      if key.0 != term_id and is_live(db, key, now) and db.rulings.row(key) is some(other) {
+        not lists(posting.dont_write[..done], other.posting.wording)
+      }
+    }
+
+    if live_elsewhere(db, rulings_worded(db, spelling), term_id, now) is some((other_id, _)) {
       return Contradiction { spelling, term_id: other_id, is_listed_there: false }
     }
   }
 
   none
+}
+
+fn rulings_that_list(db: State, wording: Str) -> List<RulingKey> {
+  claim every key: RulingKey {
+    result.has(key)
+      == (db.rulings.row(key) is some(saved) and lists(saved.posting.dont_write, wording))
+  }
+
+  db.rulings.all_with_key(it => it.listed, name_key(wording)).keys()
+}
+
+fn rulings_worded(db: State, spelling: Str) -> List<RulingKey> {
+  claim every key: RulingKey {
+    result.has(key)
+      == (db.rulings.row(key) is some(saved)
+        and name_key(saved.posting.wording) == name_key(spelling))
+  }
+
+  db.rulings.all_with_key(it => it.wording, name_key(spelling)).keys()
 }
 
 // One of these rulings that's live, and isn't on this term.
@@ -34,7 +61,10 @@ fn live_elsewhere(db: State, keys: [RulingKey], term_id: Str, now: Moment) -> Ru
 
   // A term's history is read only once, however many of these rulings it has.
   var ratified = Map<Text, Int?>()
-  for key in keys {
+  for done, key in keys {
+    invariant every id, newest in ratified { is_newest_ratified(db, id, newest) }
+    invariant every i in 0..done { keys[i].0 == term_id or not is_live(db, keys[i], now) }
+
     (other_id, number) = key
     if other_id == term_id or (db.rulings.get(key)?.status(now) else :lapsed) is :lapsed {
       continue
@@ -48,27 +78,54 @@ fn live_elsewhere(db: State, keys: [RulingKey], term_id: Str, now: Moment) -> Ru
 }
 
 fn newest_ratified(db: State, term_id: Str) -> Int? {
+  claim is_newest_ratified(db, term_id, result)
+
   keys = db.rulings.all().under(term_id).keys()
-  keys.filter(key => db.rulings.get(key)?.ratified_at is not none).map(key => key.1).max()
+  prove every key: RulingKey {
+    keys.has(key) == (key.0 == term_id and db.rulings.row(key) is not none)
+  }
+
+  ratified = keys.filter(key => db.rulings.get(key)?.ratified_at is not none)
+  prove every key: RulingKey {
+    ratified.has(key) == (key.0 == term_id and db.rulings.row(key)?.ratified_at is not none)
+  }
+
+  ratified.max_by(key => key.1)?.1
 }
 
-// The ruling hasn't lapsed and no newer one has been ratified, so it could still be in force.
-pub spec fn is_live(db: State, key: RulingKey, now: Moment) -> Bool {
-  db.rulings.row(key) is some(saved)
-    and (saved.ratified_at is not none or now < saved.posting.expires_at)
+spec fn is_newest_ratified(db: State, term_id: Str, newest: Int?) -> Bool {
+  (if newest is some(found) { db.rulings.row((term_id, found))?.ratified_at is not none })
     and every number: Int {
-      if number > key.1 { db.rulings.row((key.0, number))?.ratified_at is none }
+      if db.rulings.row((term_id, number))?.ratified_at is not none {
+        newest is some(found) and number <= found
+      }
     }
 }
 
+spec fn is_live(db: State, key: RulingKey, now: Moment) -> Bool {
+  db.rulings.row(key) is some(saved) and could_be_in_force(db, key, saved, now)
+}
+
+// The ruling hasn't lapsed, and no newer one on its term has been ratified.
+spec fn could_be_in_force(db: State, key: RulingKey, saved: Ruling, now: Moment) -> Bool {
+  (saved.ratified_at is not none or now < saved.posting.expires_at) and every newer: RulingKey {
+    if newer.0 == key.0 and newer.1 > key.1 { db.rulings.row(newer)?.ratified_at is none }
+  }
+}
+
+// Every real text is within `max_items`, which only a proof's can exceed.
 pub spec fn lists(list: [Text], wording: Str) -> Bool {
-  any spelling in list { name_key(spelling) == name_key(wording) }
+  wording.size <= Size.max_items() and any spelling in list {
+    spelling.size <= Size.max_items() and name_key(spelling) == name_key(wording)
+  }
 }
 
 // No live ruling on another term lists this wording, or has a wording that's on this list.
 pub spec fn fits_in(db: State, term_id: Text?, wording: Str, list: [Text], now: Moment) -> Bool {
   every key: RulingKey {
-    if key.0 != term_id and is_live(db, key, now) and db.rulings.row(key) is some(other) {
+    if key.0 != term_id
+        and db.rulings.row(key) is some(other)
+        and could_be_in_force(db, key, other, now) {
       not lists(other.posting.dont_write, wording) and not lists(list, other.posting.wording)
     }
   }

@@ -37,10 +37,17 @@ export mutation open_term(
   kind: Kind,
   proposal: Proposal,
 ) -> Text {
-  claim succeeds
-    == (may_post(old db, tx.user_id, proposal, tx.now)
-      and not (old db).has_term_named(tidy(name))
-      and agrees_with_others(old db, none, proposal, tx.now))
+  claim if succeeds {
+    may_post(old db, tx.user_id, proposal, tx.now) and not (old db).has_term_named(tidy(name))
+  }
+
+  claim if (old db).is_valid() {
+    succeeds
+      == (may_post(old db, tx.user_id, proposal, tx.now)
+        and not (old db).has_term_named(tidy(name))
+        and agrees_with_others(old db, none, proposal, tx.now))
+  }
+
   claim if succeeds and (old db).is_valid() { is_newest(db, result, proposal) }
 
   author = access.as_editor(db, tx.user_id)
@@ -84,6 +91,33 @@ export mutation replace_wording(
 }
 
 fn post(edit db: State, author: Editor, term_id: Str, proposal: Proposal, now: Moment) {
+  claim if succeeds { contradictions.is_allowed_change(old db, db, now) }
+
+  posting = checked_posting(db, author, term_id, proposal, now)
+  id = RulingId { term_id, number: db.history_of(term_id).size + 1 }
+  spec (before, added) = (db, posting)
+  db.rulings.insert(id.key(), Ruling { posting })
+  if proposal.grounds is some(grounds) { add_remark(edit db, author, id, :grounds, grounds, now) }
+  proof contradictions.still_fits_in(before, db, term_id, added, now)
+}
+
+fn checked_posting(
+  db: State,
+  author: Editor,
+  term_id: Str,
+  proposal: Proposal,
+  now: Moment,
+) -> Posting {
+  claim succeeds == (is_fair(proposal, now) and agrees_with_others(db, term_id, proposal, now))
+  claim if succeeds {
+    is_as_proposed(result, proposal)
+      and fits_in(db, term_id, result.wording, result.dont_write, now)
+      and result.author_id == author.id
+      and result.shift == author.shift
+      and result.crew == db.crew_of(author.shift)
+      and result.posted_at == now
+  }
+
   check_expiry(proposal.expires_at, now)
   posting = Posting {
     wording: tidy(proposal.wording),
@@ -97,15 +131,23 @@ fn post(edit db: State, author: Editor, term_id: Str, proposal: Proposal, now: M
   }
 
   check_other_terms(db, term_id, posting, now)
-  id = RulingId { term_id, number: db.history_of(term_id).size + 1 }
-  db.rulings.insert(id.key(), Ruling { posting })
-  if proposal.grounds is some(grounds) { add_remark(edit db, author, id, :grounds, grounds, now) }
+  posting
 }
 
 spec fn may_post(db: State, user_id: Str, proposal: Proposal, now: Moment) -> Bool {
-  db.roster.row(user_id) is not none
-    and now < proposal.expires_at <= now + 168h
+  db.roster.row(user_id) is not none and is_fair(proposal, now)
+}
+
+spec fn is_fair(proposal: Proposal, now: Moment) -> Bool {
+  now < proposal.expires_at <= now + 168h
     and is_fair_list(spellings_in(proposal.dont_write), tidy(proposal.wording))
+}
+
+spec fn is_as_proposed(posting: Posting, proposal: Proposal) -> Bool {
+  posting.wording == tidy(proposal.wording)
+    and posting.guidance == tidy_lines(proposal.guidance)
+    and posting.dont_write == spellings_in(proposal.dont_write)
+    and posting.expires_at == proposal.expires_at
 }
 
 // `term_id` is none for a new term.
@@ -117,10 +159,7 @@ spec fn agrees_with_others(db: State, term_id: Text?, proposal: Proposal, now: M
 spec fn is_newest(db: State, term_id: Str, proposal: Proposal) -> Bool {
   any number: Int {
     db.rulings.row((term_id, number)) is some(saved)
-      and saved.posting.wording == tidy(proposal.wording)
-      and saved.posting.guidance == tidy_lines(proposal.guidance)
-      and saved.posting.dont_write == spellings_in(proposal.dont_write)
-      and saved.posting.expires_at == proposal.expires_at
+      and is_as_proposed(saved.posting, proposal)
       and every later: Int {
         if later > number { db.rulings.row((term_id, later)) is none }
       }
@@ -128,6 +167,8 @@ spec fn is_newest(db: State, term_id: Str, proposal: Proposal) -> Bool {
 }
 
 fn check_other_terms(db: State, term_id: Str, posting: Posting, now: Moment) {
+  claim succeeds == fits_in(db, term_id, posting.wording, posting.dont_write, now)
+
   found = contradictions.find(db, term_id, posting, now) else return
   term = access.term(db, found.term_id).name
   remedy = "To change that, propose a replacement there and have it ratified."

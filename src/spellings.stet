@@ -34,6 +34,9 @@ pub fn spellings_in(typed: Str) -> List<Text> {
 
   var spellings = List<Text>(), seen = Set<Text>()
   for line in visible_lines(typed) {
+    invariant every spelling in spellings { seen.has(spelling_of(spelling)) }
+    invariant spellings.all_distinct(spelling => spelling_of(spelling))
+
     if seen.add(spelling_of(line)) { spellings.push(line) }
   }
 

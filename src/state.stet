@@ -56,8 +56,17 @@ pub RulingIndexes is store.Indexes<RulingKey, Ruling> {
   fn add_keys(edit self, _key: RulingKey, saved: Ruling) {
     @closes.add(saved.closes_at())
     @wording.add(name_key(saved.posting.wording))
-    for spelling in saved.posting.dont_write { @listed.add(name_key(spelling)) }
+    add_each(edit @listed, saved.posting.dont_write)
   }
+}
+
+fn add_each(edit index: store.Index<Text>, spellings: [Text]) {
+  claim every key: Text {
+    index.has(key)
+      == ((old index).has(key) or any spelling in spellings { name_key(spelling) == key })
+  }
+
+  for spelling in spellings { index.add(name_key(spelling)) }
 }
 
 // A remark gives the author's grounds for a ruling, or the reason for an objection, or is a

@@ -135,10 +135,20 @@ fn next_change(rulings: [Ruling], now: Moment) -> Lapse? {
 
   look = appearance(try wording_at(rulings, now))
   var at = now
-  for earlier in reverse rulings {
+  for position, earlier in reverse rulings {
+    invariant now <= at and every newer in rulings[position..] { newer.status(at) is :lapsed }
+    invariant every time: Moment {
+      if now <= time < at {
+        wording_at(rulings, time) is some(it) and appearance(it) == look
+      }
+    }
+
     if earlier.status(at) is :lapsed { continue }
     wording = earlier.posting.wording
-    if appearance(wording) != look { return Lapse { deadline: Deadline(at, now), returning: wording } }
+    if appearance(wording) != look {
+      return Lapse { deadline: Deadline(at, now), returning: wording }
+    }
+
     if earlier.ratified_at is not none { return none }
     at = earlier.posting.expires_at
   }
@@ -179,7 +189,15 @@ fn what_to_avoid(list: [Text], rulings: [Ruling], current: Text?) -> List<Text> 
   others = other_wordings(rulings, current)
   if others.is_empty() or list.is_empty() { return list + others }
   listed = list.map(spelling => spelling_of(spelling))
-  list + others.filter(wording => not listed.has(spelling_of(wording)))
+  unlisted = others.filter(wording => not listed.has(spelling_of(wording)))
+  prove every wording in others { is_on(list, wording) or unlisted.has(wording) }
+  prove every saved in rulings {
+    looks_like(saved.posting.wording, current)
+      or is_on(list, saved.posting.wording)
+      or any wording in unlisted { looks_like(saved.posting.wording, wording) }
+  }
+
+  list + unlisted
 }
 
 // The newest comes first.
@@ -188,6 +206,12 @@ fn other_wordings(rulings: [Ruling], current: Text?) -> List<Text> {
     looks_like(saved.posting.wording, current)
       or any wording in result { looks_like(saved.posting.wording, wording) }
   }
+
+  claim every wording in result {
+    not looks_like(wording, current) and any saved in rulings { saved.posting.wording == wording }
+  }
+
+  claim result.all_distinct(wording => appearance(wording))
 
   var others = List<Text>(), seen = Set<Text>()
   if current is some(wording) { _ = seen.add(appearance(wording)) }

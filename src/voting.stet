@@ -3,6 +3,7 @@ import calls { Seen }
 import server/backend { Tx }
 import ../share/statuses { Status }
 import ./access { Editor, may_vote }
+import ./contradictions
 import ./discussion { add_remark }
 import ./ruling { Ruling, Stance, VoteRefusal }
 import ./state { Remark, RulingId, State }
@@ -102,6 +103,8 @@ fn cast(
   agreed_to: Ballot?,
   now: Moment,
 ) -> Ruling {
+  claim if succeeds { contradictions.is_allowed_change(old db, db, now) }
+
   saved = access.saved_ruling(db, id)
   voted = saved.with_vote(voter.id, voter.shift, stance, now) catch refusal {
     fail calls.forbidden(explain(refusal))

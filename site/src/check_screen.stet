@@ -21,7 +21,9 @@ view CheckScreen() at "/check" in Shell {
   <header>
     <hgroup>
       <h1>"Check copy"</h1>
-      <p>"Finds wordings that have lapsed, been replaced or been ruled out. Your story isn't sent anywhere."</p>
+      <p>
+        "Finds wordings that have lapsed, been replaced or been ruled out. Your story isn't sent anywhere."
+      </p>
     </hgroup>
   </header>
   <div class="columns">
@@ -70,8 +72,8 @@ view TermAdvice(forms: List<WrongForm>, entry: Entry) {
 }
 
 table how_often(count: Size) -> Text {
-  1 => "once"
-  2 => "twice"
+  1    => "once"
+  2    => "twice"
   else => "{count} times"
 }
 
