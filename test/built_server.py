@@ -3,6 +3,7 @@ import contextlib
 import json
 import os
 import subprocess
+import urllib.error
 import urllib.request
 
 URL = os.environ["URL"].rstrip("/")
@@ -15,6 +16,15 @@ def call(export, **arguments):
     body = json.dumps(arguments).encode()
     with browser.open(urllib.request.Request(f"{URL}/_calls/{export}", body, headers)) as reply:
         return json.load(reply)
+
+
+def is_refused(export, **arguments):
+    try:
+        call(export, **arguments)
+    except urllib.error.HTTPError as error:
+        assert error.code == 400, error
+        return True
+    return False
 
 
 @contextlib.contextmanager

@@ -7,24 +7,14 @@ union", each with one lapsed ruling, and two editors who are both named Eve.
 import datetime
 import pathlib
 import shutil
-import urllib.error
 
-from built_server import CHIEF, call, signed_in
+from built_server import CHIEF, call, is_refused, signed_in
 
 EDITORS = ["eve@example.com", "ed@example.com"]
 
 
 def sign_in(email):
     call("account/sign_in", email=email, password=CHIEF["password"])
-
-
-def is_refused(export, **arguments):
-    try:
-        call(export, **arguments)
-    except urllib.error.HTTPError as error:
-        assert error.code == 400, error
-        return True
-    return False
 
 
 def replace_and_ratify(term_id):
@@ -48,6 +38,7 @@ with signed_in():
     terms = {entry["term"]: entry["id"] for entry in call("stylebook/entries")}
     assert list(terms) == ["Dockers' union", "Dockers’ union"]
     curly = terms["Dockers’ union"]
+    assert [card["dont_write"] for card in call("terms/detail", id=curly)["rulings"]] == [[]]
     assert is_refused("terms/correct", id=curly, change=correction("Dockers' union"))
     call("terms/correct", id=curly, change=correction("Dockers’ Union"))
     for term_id in terms.values():

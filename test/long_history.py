@@ -14,7 +14,10 @@ LIMIT_SECONDS = 0.75
 
 def proposal(number, seconds):
     expiry = datetime.datetime.now(datetime.timezone.utc) + datetime.timedelta(seconds=seconds)
-    return {"wording": f"Wording {number}", "expires_at": f"{expiry:%FT%T.%fZ}"}
+    # All the rulings but the first have the same list.
+    listed = "\n".join(f"Spelling {i} of {min(number, 1)}" for i in range(20))
+    expires_at = f"{expiry:%FT%T.%fZ}"
+    return {"wording": f"Wording {number}", "dont_write": listed, "expires_at": expires_at}
 
 
 def post_rulings():
@@ -44,9 +47,15 @@ def quickly(export, **arguments):
 
 with signed_in():
     town = post_rulings()
-    assert len(quickly("stylebook/entries")[0]["avoid"]) == RULINGS - 1
+    assert len(quickly("stylebook/entries")[0]["avoid"]) == 20 + RULINGS - 1
     assert len(quickly("terms/detail", id=town)["rulings"]) == RULINGS
     assert len(quickly("handover/open_rulings")) == 1
     assert len(quickly("handover/day_ahead")["tracks"]) == 1
     assert quickly("handover/count_awaiting_me") == 0
     assert len(quickly("changes/recent")) == 2 * RULINGS - 1
+
+    # Every ruling that lists this has lapsed.
+    freed = {**proposal(0, 3600), "wording": "Spelling 0 of 1"}
+    started = time.monotonic()
+    call("posting/open_term", name="The river", kind="place", proposal=freed)
+    assert time.monotonic() - started < LIMIT_SECONDS
