@@ -132,6 +132,25 @@ test "the replacement form starts with the list in force, or else the newest, an
   })
 }
 
+test "a form that's stopped by a colleague's post keeps its list, and the next starts afresh" {
+  play(() => {
+    (dana, eve) = (editor("Dana", :day), editor("Eve", :evening))
+    town = dana.send(opening("Harbor town", "Varnik", 22, dont_write: "Warnik"))
+    tab = dana.open_tab("/terms/{town}/replace")
+    tab.type("Wording", "Varnek")
+    tab.type(list_field, "Warnik\nWarnek")
+    eve.send(replacing(town, 1, "Port Varnik", 22, dont_write: "Port Warnik"))
+    scenarios.wait(each(0s, 3s))
+    tab.click("Post ruling")
+    expect tab.value(list_field) == "Warnik\nWarnek" and tab.value("Wording") == "Varnek"
+    tab.click("Post ruling")
+    eve.send(replacing(town, 3, "Old Varnek", 22, dont_write: "Old Warnek"))
+    if each(false, true) { tab.back() } else { tab.click("Propose a replacement") }
+    scenarios.wait(3s)
+    expect tab.value(list_field) == "Old Warnek"
+  })
+}
+
 test "lines are tidied, and those that look the same count as one" {
   expect spellings_in(" Port \u{a0}Varnek\r\n\u{200b}\nPort Var\u{ad}nek\u{2028}port varnek")
     == ["Port Varnek", "port varnek"]

@@ -1,4 +1,6 @@
-import ./copy_check { problems_in, ruled }
+import ../../src/stylebook { Deadline, Lapse }
+import ./copy_check { mentions_in, problems_in, ruled, wordings_of }
+import ./word_search { Lexicon }
 
 fn named(term: Str, wording: Text?, avoid: List<Text>) -> Entry {
   Entry { ..ruled(wording, avoid), term }
@@ -39,4 +41,21 @@ test "there's no advice on words that are right under another term, or inside a 
   expect advice_lines("Varneck", [town, named("Mayor", "Varneck", [])]).is_empty()
   expect advice_lines("Ana Varneck", [town, named("Mayor", "Anna Varneck", ["Ana Varneck"])])
     == ["Mayor: Ana Varneck 1"]
+}
+
+fn lapsing(term: Str, wording: Str, minutes: Int) -> Entry {
+  deadline = Deadline { at: Moment.epoch() + 1m * minutes, minutes_left: minutes, is_soon: true }
+  Entry { ..named(term, wording, []), change: Lapse { deadline, returning: none } }
+}
+
+test "each term that's used is warned of once, soonest first and then by name" {
+  entries = [
+    lapsing("Airport", "gas blast", 90),
+    lapsing("Quarry", "blast", 30),
+    lapsing("docks", "blast", 30),
+    lapsing("Zoo", "escape", 10),
+  ]
+
+  mentions = mentions_in("A gas blast. GAS BLAST", entries, Lexicon(entries.map(wordings_of)))
+  expect about_to_change(mentions, [], entries).map(it => it.term) == ["docks", "Quarry", "Airport"]
 }
