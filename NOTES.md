@@ -62,7 +62,7 @@
 - Wordings that look the same count as one, even if they were pasted with different spaces, hyphens or hidden characters.
 - "Don't write" has a spelling on each line. Lines are tidied like wordings, and those that show nothing are dropped. Of those that look the same, taking ' and ’ as one, the first is kept. The limits count what's left. A list may have its own wording with other capitals or accents.
 - The replacement form starts with the list of the ruling in force, or of the newest if none is. It then stays as the editor has it, even if another ruling takes over.
-- A post that contradicts another term is told the spelling, as it was typed, and that term. Rulings on one term may disagree, and two terms may list the same spelling.
+- A post that contradicts another term is told the spelling, as it was typed, and that term. A replacement there only clears the way once it's ratified, or the old ruling lapses. Rulings on one term may disagree, and two terms may list the same spelling.
 - "Not:" has the list of the ruling in force, in order, and then the term's other wordings, newest first, leaving out any that the list has. The search, the terms that the form offers and Check copy treat them all alike.
 - Check copy matches whole words, across any spacing but a blank line. Accents count, and capitals count only if the desk has dropped or listed exactly that form. Where wrong forms overlap, the first is marked, and of two that start together, the longer.
 - Check copy counts its marks, and gives one piece of advice for each term, by first mention and then by name. That has each wrong form as the story has it, with how often it comes, and then the wording and its guidance, or that the term has lapsed. Words that are wrong under two terms get advice from both, and one mark.

@@ -2,11 +2,11 @@
 
 A web app for a news desk's wording decisions. An editor's ruling takes effect at once, and lapses unless two editors from other shifts ratify it.
 
-- **Wordings** has the one wording in force for each term, what's about to lapse, and what would return. Searching for an old spelling finds the new one.
+- **Wordings** has the one wording in force for each term, what's about to lapse, and what would return. Searching for an old spelling, or one that the ruling says not to write, finds the right one.
 - **Handover** draws the next 24 hours, and lists the rulings that are waiting for your vote.
 - **Each term's screen** has its forecast, its rulings and their votes, who objected to a wording before, and for editors the discussion.
 - **Changes** logs what was posted, ratified or left to lapse.
-- **Check copy** marks the outdated wordings in a pasted story.
+- **Check copy** marks the wrong wordings in a pasted story, gives advice for each term, and warns of wordings that are about to change.
 - **People** is where a desk chief invites people, puts them on shifts and sets the hours.
 
 NOTES.md has the rules.
@@ -22,39 +22,44 @@ Sign in at http://127.0.0.1:8080 as that first desk chief. On People, put yourse
 ## What's proved, and what's tested
 `stet prove` shows that no mutation can break these, and the store checks them again at each save:
 - Only an editor posts a ruling, in their own name, with an expiry in the next seven days.
-- A ruling is never reworded, extended or removed.
+- A ruling is never reworded, extended or removed, and its "Don't write" list never changes.
+- A new ruling's wording isn't on the list of another term's live ruling, and its list doesn't have the wording of one. These are compared as names are.
 - No vote changes once a ruling has expired or been ratified, and an editor changes only their own.
 - Only a chief changes the roster, the hours or a term's name.
 - No term or account is given a name that another has, except that a new account may be "Desk chief", for the chiefs who are added at start-up. Telling whether two names are the same is only tested.
 
 It also proves what the server accepts, of text that isn't blank or too long:
-- A post is accepted exactly when it's from an editor, its expiry is in range, and its term is new or they've seen that term's latest ruling. It then becomes the term's newest ruling. Tidying its spaces and lines is only tested.
+- A post is accepted exactly when it's from an editor, its expiry is in range, its list is within the limits and hasn't its own wording, it contradicts no other term, and its term is new or they've seen that term's latest ruling. It then becomes the term's newest ruling. Tidying its spaces and lines, splitting the list into spellings, and what a refusal says are only tested.
+- No ruling in force lists a wording that's in force on another term. That's true of a new desk and of one from before lists, and stays true after any post, any vote and any passing of time.
 - A vote or a taking back is accepted exactly when the ruling is still open, the editor is from outside its author's shift, and, if it would ratify, it comes with their agreement to the current ballot. Support always needs a current ballot, and an objection never ratifies. It's only tested that a new objection makes a ballot stale, and that the page sends an agreement only after asking "Ratify?".
 - The vote is saved as it was cast. The ruling is then ratified exactly when its own votes have at least two supporters, and more support than objections.
 
 And it proves what the server sends, starting from the saved rows. Whatever is about the future holds if nobody posts or ratifies a ruling first.
 - **A term's rulings** are fetched whole and in order. That rests on their being numbered with no gap, which the store checks at each save, and when a release first starts on saved data.
-- **Wordings** has one entry for each term, with the wording, status and guidance of the newest ruling that's ratified or unexpired. It holds until the time given, and what's said to return then does. The wordings to avoid are just the term's others, each listed once, and none looks like the one in force. Telling whether two look alike is only tested.
+- **Wordings** has one entry for each term, with the wording, status and guidance of the newest ruling that's ratified or unexpired. It holds until the time given, and what's said to return then does. What to avoid is the list of the ruling in force, in order, and then just the term's other wordings. Nothing comes twice, and nothing looks like the one in force. The next change is the first time that the wording would look different, with what follows then. Telling whether two look alike is only tested.
 - **A term's forecast** is right at every instant, in wording and status.
-- **A ruling's standing** is true. One that's said to return does so at that time and no sooner, and one that isn't never does. A vote is offered to exactly those who may cast it.
+- **A ruling's card** has its own list, and its standing is true. One that's said to return does so at that time and no sooner, and one that isn't never does. A vote is offered to exactly those who may cast it.
 - **Who objected before** is found exactly: each editor whose newest vote on that wording, up to and including this ruling, is an objection on an earlier one. Telling whether two wordings look alike, and putting the names and reasons on the card, are only tested.
 - **The replacement form's** way of reading the forecast gives the wording that does return when the replacement lapses.
 - **Handover's queue** has exactly the rulings that haven't expired, where neither they nor a newer one has been ratified, soonest first. Each is marked as waiting for exactly the editors who may vote on it and haven't.
 - **Handover's timeline** has a track for each of those rulings' terms. The bars that the page cuts a track into leave no gap, and each is right for all of its length.
 - **The discussion,** including the reasons under "Objected before", makes no difference to the replies or refusals that someone who isn't on a shift gets from the eight queries in src/privacy.stet, which are all but the chiefs' two. Only one function can read a remark's text. That mutations give nothing away is only tested, and nothing checks timing.
 
+In the page, it proves that Check copy's marks don't overlap, and that none lies within words that were found to be right. Finding the right and the wrong words, and that every wrong one is marked, are only tested.
+
 These proofs take the store's word for how it finds and orders rows, and take the server's clock as right: if it's set back, a lapsed ruling comes back. They say nothing of a call that panics, and they stop before the page's markup.
 
-Everything else is only tested, by `stet test --scripts`: all that the page draws and sends, the minutes in a countdown, a card's guidance, names and tallies, which vote is called the deciding one, the count in the top bar, that Handover lists nothing twice, the order of tracks and of wordings to avoid, the log, the copy check, the shift hours, and who may call what.
-- src/model.tests plays random days with two terms, a changing roster and restarts. After each step it compares the entries, forecasts, cards, queue, tracks and log with a plain model of the brief.
+Everything else is only tested, by `stet test --scripts`: all that the page draws and sends, the minutes in a countdown, a card's guidance, names and tallies, which vote is called the deciding one, the count in the top bar, that Handover lists nothing twice, the order of tracks and of a term's other wordings, the log, Check copy's advice and which warnings it shows, the shift hours, and who may call what.
+- src/model.tests plays random days with two terms, their lists, a changing roster and restarts. After each step it compares the entries, forecasts, cards, queue, tracks and log with a plain model of the brief.
 - src/ratifying.tests has colleagues vote at random while an editor's screen keeps up or falls behind, and checks what she was shown whenever she ratifies.
 - src/access.tests varies grounds, objections and comments, and compares every reply to a reporter, two former editors and a visitor.
-- Other tests cover stale screens, races, lost replies, crashes, clock changes, and the built server with 3,000 terms, with 3,000 rulings on one, and on an earlier release's data that has names in common.
+- site/src/copy_check.tests builds wordings from odd characters, and checks that one in force is never marked.
+- Other tests cover stale screens, races, lost replies, crashes, clock changes, and the built server with 3,000 terms that have the longest lists, with 3,000 rulings on one, and on an earlier release's data that has names in common.
 
-The page loads every term at once. With 3,000, timed by hand, Wordings opens in 0.3 s, and Check copy takes 0.1 s for 800 words. Handover loads every open ruling and draws 50 at a time. With 6,000 it opens in 0.7 s, or about 2 s if they have the longest text or are all on one term, and leaving takes 0.3 s.
+The page loads every term at once. With 3,000 that list ten spellings each, timed by hand, a post takes 2 ms, Wordings and Check copy open in under 0.5 s, and checking 800 words takes 0.1 s. That becomes 1 s if all 3,000 terms give advice. With the longest lists, Check copy takes 2 s to open or to take in a new wording, and the first search of Wordings takes as long. Handover loads every open ruling and draws 50 at a time. With 6,000 it opens in 0.7 s, or about 2 s if they have the longest text or are all on one term, and leaving takes 0.3 s.
 
 ## Reading the code
-Start with src/ruling.stet and src/voting.stet for ratification, src/history.stet for what's in force, src/state.stet for the saved data and its rules, and src/access.stet for who may do what. The page is in site/src/, and share/outlook.stet has its readings of a forecast. src/busy_desk.tests sets up the desk that most page tests read back.
+Start with src/ruling.stet and src/voting.stet for ratification, src/history.stet for what's in force, src/spellings.stet and src/contradictions.stet for the lists, src/state.stet for the saved data and its rules, and src/access.stet for who may do what. The page is in site/src/, and share/outlook.stet has its readings of a forecast. src/busy_desk.tests sets up the desk that most page tests read back.
 
 The page uses Stet's look, data table, dialogs, toasts, tabs, menus, tooltips, combobox, icons and relative times. It leaves out three parts that might seem to fit:
 - Relative times aren't used for countdowns, since they call 1h 59m "1 hour", and go by the device's clock.
