@@ -43,9 +43,9 @@ test "there's no advice on words that are right under another term, or inside a 
     == ["Mayor: Ana Varneck 1"]
 }
 
-fn lapsing(term: Str, wording: Str, minutes: Int) -> Entry {
+pub fn lapsing(term: Str, wording: Str, minutes: Int, avoid: List<Text> = []) -> Entry {
   deadline = Deadline { at: Moment.epoch() + 1m * minutes, minutes_left: minutes, is_soon: true }
-  Entry { ..named(term, wording, []), change: Lapse { deadline, returning: none } }
+  Entry { ..named(term, wording, avoid), change: Lapse { deadline, returning: none } }
 }
 
 test "each term that's used is warned of once, soonest first and then by name" {
