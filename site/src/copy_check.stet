@@ -3,10 +3,11 @@ import text_search { Span }
 import unicode
 import ../../share/appearance { spelling_of }
 import ../../src/stylebook { Entry }
-import ./word_search { Lexicon, find_exactly }
+import ./word_search { Holders, Lexicon, find_exactly, is_in_capitals }
 
 // `terms` has the positions of the entries that these words are right under, or if there are none,
-// of those that they're wrong under.
+// of those that they're wrong under. A form in capitals counts only for words in capitals, so "is"
+// has no terms if the desk has only "IS".
 pub data Mention { span: Span, text: Text, is_right: Bool, terms: List<Size> }
 
 // A lexicon for these entries is made from this.
@@ -15,25 +16,33 @@ pub fn wordings_of(entry: Entry) -> List<Text> {
 }
 
 pub fn mentions_in(story: Str, entries: [Entry], lexicon: Lexicon) -> List<Mention> {
-  var mentions = List<Mention>(), right_under = Map<Text, List<Size>>()
-  for (span, terms) in lexicon.find_in(story) {
+  var mentions = List<Mention>(), verdicts = Map<Text, (Bool, List<Size>)>()
+  for (span, holders) in lexicon.find_in(story) {
     text = unicode.words(story[span.start..span.end]).join(" ")
 
     // Thousands of terms may list one spelling, so each form is judged only once.
-    if not right_under.has(text) {
-      right_under[text] = terms.filter(term => is_correct(text, entries[term]))
-    }
-
-    is_right = not right_under[text].is_empty()
-    mentions.push(Mention {
-      span,
-      text,
-      is_right,
-      terms: if is_right { right_under[text] } else { terms },
-    })
+    if not verdicts.has(text) { verdicts[text] = judge(text, holders, entries) }
+    (is_right, terms) = verdicts[text]
+    mentions.push(Mention { span, text, is_right, terms })
   }
 
   mentions + exact_mentions(story, entries)
+}
+
+// Returns a Mention's `is_right` and `terms`.
+fn judge(text: Str, holders: Holders, entries: [Entry]) -> (Bool, List<Size>) {
+  right_under = holders.all.filter(term => is_correct(text, entries[term]))
+  has_capitals_only = is_in_capitals(text)
+  if right_under.is_empty() {
+    return (false, if has_capitals_only { holders.all } else { holders.in_any_case })
+  }
+
+  // "ice" isn't wrong under "ICE", but nor does it use that wording, whatever else the term lists.
+  used = right_under.filter(term => {
+    has_capitals_only or (entries[term].wording is some(current) and not is_in_capitals(current))
+  })
+
+  (true, used)
 }
 
 // The lexicon skips a joiner or a stray accent at a wording's edge, so it can miss some of these.
@@ -66,15 +75,41 @@ pub fn problems_among(mentions: [Mention]) -> List<Mention> {
 
   claim every i in 1..result.size { result[i - 1].span.end <= result[i].span.start }
 
+  // Each mark has a term to give advice.
+  claim every problem in result { not problem.terms.is_empty() }
+
   correct = mentions.filter(mention => mention.is_right).map(mention => mention.span)
+  unexcused = mentions.filter(mention => {
+    not correct.any(span => span.start <= mention.span.start and mention.span.end <= span.end)
+  })
+
+  kept = marked_ignoring_capitals(unexcused)
   var problems = List<Mention>()
-  for mention in mentions {
-    Span { start, end } = mention.span
-    if correct.any(span => span.start <= start and end <= span.end) { continue }
-    if start >= (problems.last()?.span.end else 0) { problems.push(mention) }
+  for mention in unexcused {
+    if mention.terms.is_empty() or ends_inside(mention.span, kept) { continue }
+    if mention.span.start >= (problems.last()?.span.end else 0) { problems.push(mention) }
   }
 
   problems
+}
+
+// Passing over "us aid" for "US AID" makes room for "aid convoy", which mustn't then take the mark
+// from "convoy route". So these wrong words come first.
+fn marked_ignoring_capitals(unexcused: [Mention]) -> List<Span> {
+  var marked = List<Span>(), reached = 0
+  for mention in unexcused {
+    if mention.span.start < reached { continue }
+    reached = mention.span.end
+    if not mention.terms.is_empty() { marked.push(mention.span) }
+  }
+
+  marked
+}
+
+// `others` are in order, and don't overlap.
+fn ends_inside(span: Span, others: [Span]) -> Bool {
+  next = others.get(others.partition_point(other => other.end <= span.end))
+  next is some(other) and other.start < span.end
 }
 
 // Accents have to match. Capitals may differ, as in a headline, unless the desk has dropped or

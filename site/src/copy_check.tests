@@ -36,6 +36,27 @@ test "accents count, and so do capitals that the desk has ruled against" {
   expect flagged("old town, Old Town, OLD TOWN", [ruled("Old Town", ["old town"])]) == ["old town"]
 }
 
+test "a form in capitals is found whatever its accents, but not with any small letter" {
+  entries = [ruled("ÉTA", []), ruled("Group of Seven", ["G7", "ООН", "GIESSEN"])]
+  expect flagged("ETA, Eta, éta, ÉTA, G7, g7, ООН, оон, GIEßEN", entries) == ["ETA", "G7", "ООН"]
+  expect flagged("U\u{ad}S, u\u{ad}s", [ruled("U.S.", ["\u{200e}US"])]) == ["U\u{ad}S"]
+}
+
+test "a form in capitals that's passed over costs no other form its mark" {
+  entries = [ruled("USAID", ["US AID"]), ruled("relief", ["aid convoy", "convoy route"])]
+  expect flagged("Send us aid convoy news", entries) == ["aid convoy"]
+  expect flagged("Send us aid convoy route news", entries) == ["convoy route"]
+  expect flagged("Send aid convoy route news", entries) == ["aid convoy"]
+  expect flagged("Send us aid convoy route news", entries + [ruled(none, ["aid convoy route"])])
+    == ["aid convoy route"]
+}
+
+test "a wording in force that's in capitals lets through its small letters, unless they're listed" {
+  expect flagged("Nato, NATO, nato", [ruled("NATO", ["Nato"])]) == ["Nato"]
+  expect flagged("A new start. Start.", [ruled("NEW START", []), ruled("outset", ["start"])])
+    == ["Start"]
+}
+
 test "a line break or a curly apostrophe doesn't hide a wording" {
   entry = ruled("Dockers' Hall", ["Workers' Hall", "Hall"])
   expect flagged("Workers’\nHall, Dockers’ Hall", [entry]) == ["Workers’ Hall"]

@@ -2,10 +2,18 @@
 import text_search { Span }
 import unicode
 
-// Takes each wording, folded, to the positions of the groups that have it. A story is looked up in
-// this, so that the time for a keystroke doesn't grow with the number of wordings.
+// As "IS", "U.S." and "G7" are.
+pub fn is_in_capitals(text: Str) -> Bool {
+  not text.chars.any(unicode.is_lower) and text.chars.any(unicode.is_upper)
+}
+
+// The positions of the groups that have a wording, and of those whose form of it isn't in capitals.
+pub data Holders { all: List<Size> = [], in_any_case: List<Size> = [] }
+
+// Takes each wording, folded, to the groups that have it. A story is looked up in this, so that the
+// time for a keystroke doesn't grow with the number of wordings.
 pub type Lexicon {
-  groups: Map<Text, List<Size>> = Map(),
+  groups: Map<Text, Holders> = Map(),
   sizes: Set<Size> = Set(),
   longest: Size = 0,
 }
@@ -18,8 +26,11 @@ pub fn Lexicon.new(groups: [List<Text>]) -> Lexicon {
       if folded.is_empty() { continue }
       _ = lexicon.sizes.add(folded.size)
       lexicon.longest = max(lexicon.longest, folded.size)
-      edit positions = lexicon.groups.get_or_insert(folded, [])
-      if positions.last() != position { positions.push(position) }
+      edit holders = lexicon.groups.get_or_insert(folded, Holders {})
+      if holders.all.last() != position { holders.all.push(position) }
+      if holders.in_any_case.last() != position and not is_in_capitals(wording) {
+        holders.in_any_case.push(position)
+      }
     }
   }
 
@@ -28,15 +39,15 @@ pub fn Lexicon.new(groups: [List<Text>]) -> Lexicon {
 
 // Each place that has a wording comes once, with all the groups that have it. They may overlap, and
 // are in the story's order, with the longer first of two that start together.
-pub fn Lexicon.find_in(self, story: Str) -> List<(Span, List<Size>)> {
+pub fn Lexicon.find_in(self, story: Str) -> List<(Span, read Holders)> {
   searchable = Searchable(story)
-  var found = List<(Span, List<Size>)>()
+  var found = List<(Span, read Holders)>()
   for from, start in searchable.starts {
     for size in reverse 1..=min(@longest, searchable.folded.size - from) {
       if not @sizes.has(size) { continue }
       end = searchable.ends.get(from + size) else continue
-      positions = @groups.get(searchable.folded[from..from + size]) else continue
-      if is_whole(story, start, end) { found.push((Span { start, end }, positions)) }
+      holders = @groups.get(searchable.folded[from..from + size]) else continue
+      if is_whole(story, start, end) { found.push((Span { start, end }, holders)) }
     }
   }
 
