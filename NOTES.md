@@ -1,8 +1,6 @@
 # Notes
 
 ## Open questions for the owner
-- Should a wrong form that's inside a longer wrong one, on another term, get advice too? For now it doesn't, since the two pieces could disagree. Two terms both give advice only for the very same words.
-- Should a wrong form be marked where it only shares some words with a wording in force, as "blast site" does in "gas blast site"? For now it is, since only a whole wording in force excuses what's inside it.
 - Should a wording in force that's in capitals still let through the same words in small letters? For now it does, since the rule on capitals only takes marks away. So "NATO" that lists "Nato" passes "nato", and "NEW START" passes "new start" even if another term lists "start". Neither gets a warning.
 
 ## Rules that always hold
@@ -69,6 +67,8 @@
 - "Not:" has the list of the ruling in force, in order, and then the term's other wordings, newest first, leaving out any that the list has. The search, the terms that the form offers and Check copy treat them all alike, but only Check copy heeds capitals.
 - Check copy matches whole words, across any spacing but a blank line. A form that isn't in capitals is found in any case. Accents count, and a wording in force may have other capitals unless the desk has dropped or listed exactly that form.
 - Where wrong forms overlap, the first is marked, and of two that start together, the longer. The exception is a first one that would lose to a form in capitals if the story had those, which doesn't push out a mark that follows it. With "US AID", "aid convoy" and "convoy route" listed, "us aid convoy route" is marked on "convoy route".
+- A wrong form inside a longer one that's marked gets no advice of its own, even if it's on another term.
+- A wrong form that only shares some words with a wording in force is marked, as "blast site" is in "gas blast site".
 - Check copy counts its marks, and gives one piece of advice for each term, by first mention and then by name. That has each wrong form as the story has it, with how often it comes, and then the wording and its guidance, or that the term has lapsed. Words that are wrong under two terms get advice from both, and one mark.
 - "About to change" lists each wording in force that the story uses, even within a longer one, or is told to use, if it would change within two hours with nobody acting. It says when and what follows, soonest first and then by term name. A lapse that brings back a wording that looks the same isn't a change. Warnings aren't marked or counted.
 - Everyone can change their own name, which then shows on their earlier rulings and votes too.

@@ -31,6 +31,12 @@ test "an old wording is let through inside a current one, but not the other way 
   expect flagged("chicken Kiev", [ruled("Kyiv", ["Kiev"]), ruled("chicken Kiev", [])]).is_empty()
 }
 
+test "a wrong form that only shares some words with a wording in force is flagged" {
+  entries = [ruled("gas blast", []), ruled("scene", ["blast site", "natural gas"])]
+  expect flagged("The gas blast site", entries) == ["blast site"]
+  expect flagged("A natural gas blast", entries) == ["natural gas"]
+}
+
 test "accents count, and so do capitals that the desk has ruled against" {
   expect flagged("Marsik and Maršík", [ruled("Maršík", [])]) == ["Marsik"]
   expect flagged("old town, Old Town, OLD TOWN", [ruled("Old Town", ["old town"])]) == ["old town"]
