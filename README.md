@@ -9,6 +9,10 @@ A web app for a news desk's wording decisions. An editor's ruling takes effect a
 - **Check copy** marks the wrong wordings in a pasted story, gives advice for each term, and warns of wordings that are about to change.
 - **People** is where a desk chief invites people, puts them on shifts and sets the hours.
 
+Check copy finds a form that's in capitals, such as "IS", only where the story has it in capitals too, so it leaves "is" alone. It can't know what a word means, so that has two limits:
+- A headline such as "MAYOR IS SAFE" is still marked.
+- "ISIS" doesn't find "Isis" unless that's listed too.
+
 NOTES.md has the rules.
 
 ## Starting it
@@ -45,7 +49,7 @@ And it proves what the server sends, starting from the saved rows. Whatever is a
 - **Handover's timeline** has a track for each of those rulings' terms. The bars that the page cuts a track into leave no gap, and each is right for all of its length.
 - **The discussion,** including the reasons under "Objected before", makes no difference to the replies or refusals that someone who isn't on a shift gets from the eight queries in src/privacy.stet, which are all but the chiefs' two. Only one function can read a remark's text. That mutations give nothing away is only tested, and nothing checks timing.
 
-In the page, it proves that Check copy's marks don't overlap, and that none lies within words that were found to be right. Finding the right and the wrong words, and that every wrong one is marked, are only tested.
+In the page, it proves that Check copy's marks don't overlap, that each names a term, and that none lies within words that were found to be right. Finding the right and the wrong words, the rule on capitals, and which wrong words are marked are only tested.
 
 These proofs take the store's word for how it finds and orders rows, and take the server's clock as right: if it's set back, a lapsed ruling comes back. They say nothing of a call that panics, and they stop before the page's markup.
 
@@ -54,9 +58,10 @@ Everything else is only tested, by `stet test --scripts`: all that the page draw
 - src/ratifying.tests has colleagues vote at random while an editor's screen keeps up or falls behind, and checks what she was shown whenever she ratifies.
 - src/access.tests varies grounds, objections and comments, and compares every reply to a reporter, two former editors and a visitor.
 - site/src/copy_check.tests builds wordings from odd characters, and checks that one in force is never marked.
+- site/src/capitals.tests draws desks and stories in any mix of cases, and checks the marks, advice and warnings against a plain model.
 - Other tests cover stale screens, races, lost replies, crashes, clock changes, and the built server with 3,000 terms that have the longest lists, with 3,000 rulings on one, and on an earlier release's data that has names in common.
 
-The page loads every term at once. With 3,000 that list ten spellings each, timed by hand, a post takes 2 ms, Wordings and Check copy open in under 0.5 s, and checking 800 words takes 0.1 s. That becomes 1 s if all 3,000 terms give advice. With the longest lists, Check copy takes 2 s to open or to take in a new wording, and the first search of Wordings takes as long. Handover loads every open ruling and draws 50 at a time. With 6,000 it opens in 0.7 s, or about 2 s if they have the longest text or are all on one term, and leaving takes 0.3 s.
+The page loads every term at once. With 3,000 that list ten spellings each, timed by hand, a post takes 2 ms, Wordings and Check copy open in under 0.5 s, and checking 800 words takes 0.1 s. That becomes 1 s if all 3,000 terms give advice. With the longest lists, Check copy takes 2 s to open or to take in a new wording, or 3 s if they're all in capitals, and the first search of Wordings takes 2 s. Handover loads every open ruling and draws 50 at a time. With 6,000 it opens in 0.7 s, or about 2 s if they have the longest text or are all on one term, and leaving takes 0.3 s.
 
 ## Reading the code
 Start with src/ruling.stet and src/voting.stet for ratification, src/history.stet for what's in force, src/spellings.stet and src/contradictions.stet for the lists, src/state.stet for the saved data and its rules, and src/access.stet for who may do what. The page is in site/src/, and share/outlook.stet has its readings of a forecast. src/busy_desk.tests sets up the desk that most page tests read back.
