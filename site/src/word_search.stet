@@ -12,11 +12,7 @@ pub data Holders { all: List<Size> = [], in_any_case: List<Size> = [] }
 
 // Takes each wording, folded, to the groups that have it. A story is looked up in this, so that the
 // time for a keystroke doesn't grow with the number of wordings.
-pub type Lexicon {
-  groups: Map<Text, Holders> = Map(),
-  sizes: Set<Size> = Set(),
-  longest: Size = 0,
-}
+pub type Lexicon { groups: Map<Text, Holders> = Map(), sizes: Set<Size> = Set(), longest: Size = 0 }
 
 pub fn Lexicon.new(groups: [List<Text>]) -> Lexicon {
   var lexicon = Lexicon {}
