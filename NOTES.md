@@ -1,7 +1,7 @@
 # Notes
 
 ## Open questions for the owner
-- Should a wording in force that's in capitals still let through the same words in small letters? For now it does, since the rule on capitals only takes marks away. So "NATO" that lists "Nato" passes "nato", and "NEW START" passes "new start" even if another term lists "start". Neither gets a warning.
+- Is it enough that a reporter's "Mentioned in" goes by guidance alone? The ticket has it search grounds, objections and comments, and doesn't say for whom. But only editors may read those, and a line in the list would confirm a source's name to anyone who guessed it. So "harbor master", which is only in the discussion, lists two rulings for Dana and none for Rita.
 
 ## Rules that always hold
 
@@ -9,7 +9,7 @@
 - A **visitor** sees only the sign-in form. Nobody joins without an invitation.
 - A **reporter** sees every term, ruling and vote, and changes none of them.
 - An **editor** is anyone who is on a shift: Day, Evening or Overnight. Editors post rulings, vote on them and discuss them.
-- Only editors can read the discussion, which includes the reasons for objections wherever they're shown, since it may name sources.
+- Only editors can read the discussion, which includes the reasons for objections wherever they're shown, since it may name sources. Nobody else can learn anything of it by searching, from a line, a count or a heading.
 - Only a **desk chief** invites people, puts them on shifts, sets the handover times and corrects a term's name. A chief has no extra say in a ruling, and is an editor only while on a shift.
 
 ### Wordings
@@ -29,6 +29,10 @@
 - A wording in force, written as the desk has it, is never marked, except within a longer wrong one.
 - A form is **in capitals** if it has a capital letter and no small one, as "IS", "U.S." and "G7" do. A listed spelling, an old wording or a wording in force that's in capitals never brings a mark, advice or a warning for words that have a small letter.
 - That costs no other wrong form its mark. One that the story has exactly as the desk wrote it is marked wherever it would be if every form were found in any case, alone or within a longer mark.
+
+### Searching
+- A ruling is listed under "Mentioned in" only if one of its own texts has what was typed, and never twice.
+- The table on Wordings finds terms by what its rows show, apart from guidance. "Mentioned in" adds nothing to it.
 
 ### Ratifying
 - A ruling is ratified when at least two editors from outside its author's shift support it, and it has more support than objections. That takes effect at once, closes the voting, and is final.
@@ -65,7 +69,12 @@
 - The replacement form starts with the list of the ruling in force, or of the newest if none is. It then stays as the editor has it, even if another ruling takes over.
 - A post that contradicts another term is told the spelling, as it was typed, and that term. A replacement there only clears the way once it's ratified, or the old ruling lapses. Rulings on one term may disagree, and two terms may list the same spelling.
 - "Not:" has the list of the ruling in force, in order, and then the term's other wordings, newest first, leaving out any that the list has. The search, the terms that the form offers and Check copy treat them all alike, but only Check copy heeds capitals.
+- The search box on Wordings also fills "Mentioned in", under the table. That has each ruling, even a lapsed or replaced one, whose guidance has what was typed, and for an editor each whose grounds, reasons for objections or comments do. A reason counts even if its objection was taken back.
+- What was typed has to come as one run within one text, and may be part of a word. Capitals, accents, hidden characters, the kind of quote or dash, and spaces at either end are ignored. Any spaces or line breaks between words count as one space.
+- "Mentioned in" takes three characters, not counting what's ignored. With fewer, or with nothing to list, it has no heading.
+- Each of its lines has the term's name, the ruling's wording and that ruling's own status, and leads to the term's screen. They go by term name, as the table does, and within a term the newest comes first. It shows the first 50 and says how many more there are. It keeps itself up to date, and the Status and Kind filters don't apply to it.
 - Check copy matches whole words, across any spacing but a blank line. A form that isn't in capitals is found in any case. Accents count, and a wording in force may have other capitals unless the desk has dropped or listed exactly that form.
+- A wording in force that's in capitals lets through the same words in small letters, with no warning, unless the desk has dropped or listed that form on its term. So "NATO" that lists "Nato" passes "nato", and "NEW START" passes "new start" even if another term lists "start".
 - Where wrong forms overlap, the first is marked, and of two that start together, the longer. The exception is a first one that would lose to a form in capitals if the story had those, which doesn't push out a mark that follows it. With "US AID", "aid convoy" and "convoy route" listed, "us aid convoy route" is marked on "convoy route".
 - A wrong form inside a longer one that's marked gets no advice of its own, even if it's on another term.
 - A wrong form that only shares some words with a wording in force is marked, as "blast site" is in "gas blast site".
