@@ -59,6 +59,7 @@ test "a form in capitals that's passed over costs no other form its mark" {
 
 test "a wording in force that's in capitals lets through its small letters, unless they're listed" {
   expect flagged("Nato, NATO, nato", [ruled("NATO", ["Nato"])]) == ["Nato"]
+  expect flagged("Nato, NATO, nato", [ruled("NATO", ["nato"])]) == ["nato"]
   expect flagged("A new start. Start.", [ruled("NEW START", []), ruled("outset", ["start"])])
     == ["Start"]
 }
