@@ -134,4 +134,5 @@ const not_for_visitors = """
 const not_for_reporters = """
   /_calls/* except /_calls/account/* /_calls/reset/* /_calls/session /_calls/sign_out
   /_calls/stylebook/entries /_calls/terms/detail /_calls/handover/* /_calls/changes/recent
+  /_calls/mentions/search
   """

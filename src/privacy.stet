@@ -7,6 +7,7 @@ import server/store
 import ./account
 import ./changes
 import ./handover
+import ./mentions
 import ./posting
 import ./state { Remark, State }
 import ./stylebook
@@ -99,4 +100,16 @@ pub fn hidden_in_later_stints(edit db: State, take other: Remarks, user: User, n
   claim result
 
   hides(edit db, other, user, it => posting.later_stints(user, it, now))
+}
+
+pub fn hidden_in_search(
+  edit db: State,
+  take other: Remarks,
+  user: User,
+  now: Now,
+  typed: Text,
+) -> Proved fails nothing {
+  claim result
+
+  hides(edit db, other, user, it => mentions.search(user, it, now, typed))
 }

@@ -7,6 +7,7 @@ import ./changes
 import ./discussion
 import ./handover
 import ./hours
+import ./mentions
 import ./people
 import ./posting
 import ./reset
@@ -28,6 +29,7 @@ pub fn add(edit router: backend.Router) {
   discussion.add_routes(edit router)
   handover.add_routes(edit router)
   hours.add_routes(edit router)
+  mentions.add_routes(edit router)
   people.add_routes(edit router)
   posting.add_routes(edit router)
   reset.add_routes(edit router)
