@@ -32,7 +32,7 @@
 
 ### Searching
 - A ruling is listed under "Mentioned in" only if one of its own texts has what was typed, and never twice.
-- The table on Wordings finds terms by what its rows show, apart from guidance. "Mentioned in" adds nothing to it.
+- The table on Wordings finds a term by its name, wording, "Not:" spellings, status or kind, and never by guidance or the discussion.
 
 ### Ratifying
 - A ruling is ratified when at least two editors from outside its author's shift support it, and it has more support than objections. That takes effect at once, closes the voting, and is final.

@@ -7,6 +7,7 @@ import ../../share/statuses { Status }
 import ../../src/account
 import ../../src/stylebook { Entry }
 import ./layout { Shell }
+import ./mentioned_in { MentionedIn }
 import ./parts { CopyButton, Countdown, GuidanceLines, StatusBadge, day_and_time, what_follows }
 
 view WordingsScreen() at "/" in Shell {
@@ -94,6 +95,7 @@ view WordingTable(entries: List<Entry>) {
     column("kind", "Kind", filter: true, cell_class: "wide-only"),
   ]
   live table = data_table.table(@rows, row => row.id, @columns, default_sort: "term")
+  live typed = @table.shown_query.search
 
   <div class="row finder">
     <data_table.Search table={@table} label="Find a term or any spelling"/>
@@ -112,6 +114,7 @@ view WordingTable(entries: List<Entry>) {
     }
   </data_table.Table>
   <data_table.Footer table={@table}/>
+  if not @typed.is_blank() { <MentionedIn typed={@typed}/> }
 }
 
 view WordingCell(entry: Entry) {
