@@ -9,7 +9,9 @@ pub view MentionedIn(typed: Text) {
   if @answer.failure is some(failure) {
     <p class="alert danger" role="alert">"Mentions couldn't be searched. {failure.message}"</p>
   }
+
   found = @answer else return
+
   if found.lines.is_empty() { return }
   <section class="mentions">
     <h2>"Mentioned in"</h2>

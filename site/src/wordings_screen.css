@@ -13,3 +13,6 @@ small { color: var(--muted-foreground) }
 .cell { display: grid; justify-items: start; gap: .15rem; padding-block: .35rem; text-align: start; overflow-wrap: anywhere }
 .cell p { margin: 0; display: flex; align-items: center; gap: .25rem }
 .cell .wording { font-size: 1.2rem; line-height: 1.25 }
+
+/* "No results" mustn't push the list of mentions off the screen. */
+.wordings :global(.table-message) { padding-block: 1rem }
