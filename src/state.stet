@@ -90,6 +90,12 @@ pub type State {
 
 pub State is store.Tables
 
+pub fn State.term_ids(self) -> List<Text> {
+  claim every id: Text { result.has(id) == (@terms.row(id) is not none) }
+
+  @terms.all().keys()
+}
+
 pub fn State.has_term_named(self, name: Str) -> Bool {
   @terms.count_by(it => it.name, name_key(name)) > 0
 }
