@@ -35,9 +35,9 @@ def fill_stylebook():
         assert is_refused("posting/open_term", name="new", kind="place", proposal=clashing)
 
 
-def timed(export):
+def timed(export, **arguments):
     started = time.monotonic()
-    result = call(export)
+    result = call(export, **arguments)
     print(f"{export}: {time.monotonic() - started:.2f} s")
     return result
 
@@ -51,3 +51,4 @@ with signed_in():
     assert len(timed("handover/day_ahead")["tracks"]) == TERMS
     assert len(timed("changes/recent")) == TERMS
     assert timed("handover/count_awaiting_me") == 0
+    assert timed("mentions/search", typed="E" * 500)["more"] == TERMS - 50

@@ -17,7 +17,8 @@ def proposal(number, seconds):
     # All the rulings but the first have the same list.
     listed = "\n".join(f"Spelling {i} of {min(number, 1)}" for i in range(20))
     expires_at = f"{expiry:%FT%T.%fZ}"
-    return {"wording": f"Wording {number}", "dont_write": listed, "expires_at": expires_at}
+    texts = {"wording": f"Wording {number}", "dont_write": listed, "grounds": "The mayor says so."}
+    return {**texts, "expires_at": expires_at}
 
 
 def post_rulings():
@@ -53,6 +54,7 @@ with signed_in():
     assert len(quickly("handover/day_ahead")["tracks"]) == 1
     assert quickly("handover/count_awaiting_me") == 0
     assert len(quickly("changes/recent")) == 2 * RULINGS - 1
+    assert quickly("mentions/search", typed="mayor")["more"] == RULINGS - 50
 
     # Every ruling that lists this has lapsed.
     freed = {**proposal(0, 3600), "wording": "Spelling 0 of 1"}
