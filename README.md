@@ -2,7 +2,7 @@
 
 A web app for a news desk's wording decisions. An editor's ruling takes effect at once, and lapses unless two editors from other shifts ratify it.
 
-- **Wordings** has the one wording in force for each term, what's about to lapse, and what would return. Searching for an old spelling, or one that the ruling says not to write, finds the right one.
+- **Wordings** has the one wording in force for each term, what's about to lapse, and what would return. Searching for an old spelling, or one that the ruling says not to write, finds the right one. Under the table, **Mentioned in** lists the rulings whose guidance has what was typed, and for editors those whose grounds, objections or comments do.
 - **Handover** draws the next 24 hours, and lists the rulings that are waiting for your vote.
 - **Each term's screen** has its forecast, its rulings and their votes, who objected to a wording before, and for editors the discussion.
 - **Changes** logs what was posted, ratified or left to lapse.
@@ -41,35 +41,41 @@ It also proves what the server accepts, of text that isn't blank or too long:
 And it proves what the server sends, starting from the saved rows. Whatever is about the future holds if nobody posts or ratifies a ruling first.
 - **A term's rulings** are fetched whole and in order. That rests on their being numbered with no gap, which the store checks at each save, and when a release first starts on saved data.
 - **Wordings** has one entry for each term, with the wording, status and guidance of the newest ruling that's ratified or unexpired. It holds until the time given, and what's said to return then does. What to avoid is the list of the ruling in force, in order, and then just the term's other wordings. Nothing comes twice, and nothing looks like the one in force. The next change is the first time that the wording would look different, with what follows then. Telling whether two look alike is only tested.
+- **Mentioned in** lists a ruling only if its own guidance has what was typed or, for an editor, one of its own remarks does, and never twice. Each line has that ruling's term, wording and status. Every such ruling is listed, unless there are 50 lines and there are said to be more. Telling whether a text has what was typed, the three characters that it takes, the order of the lines and the number of the rest are only tested.
 - **A term's forecast** is right at every instant, in wording and status.
 - **A ruling's card** has its own list, and its standing is true. One that's said to return does so at that time and no sooner, and one that isn't never does. A vote is offered to exactly those who may cast it.
 - **Who objected before** is found exactly: each editor whose newest vote on that wording, up to and including this ruling, is an objection on an earlier one. Telling whether two wordings look alike, and putting the names and reasons on the card, are only tested.
 - **The replacement form's** way of reading the forecast gives the wording that does return when the replacement lapses.
 - **Handover's queue** has exactly the rulings that haven't expired, where neither they nor a newer one has been ratified, soonest first. Each is marked as waiting for exactly the editors who may vote on it and haven't.
 - **Handover's timeline** has a track for each of those rulings' terms. The bars that the page cuts a track into leave no gap, and each is right for all of its length.
-- **The discussion,** including the reasons under "Objected before", makes no difference to the replies or refusals that someone who isn't on a shift gets from the eight queries in src/privacy.stet, which are all but the chiefs' two. Only one function can read a remark's text. That mutations give nothing away is only tested, and nothing checks timing.
+- **The discussion,** including the reasons under "Objected before" and what a search would find in it, makes no difference to the replies or refusals that someone who isn't on a shift gets from the nine queries in src/privacy.stet, which are all but the chiefs' two. Only one function can read a remark's text. That mutations give nothing away is only tested, and nothing checks timing.
 
 In the page, it proves that Check copy's marks don't overlap, that each names a term, and that none lies within words that were found to be right. Finding the right and the wrong words, the rule on capitals, and which wrong words are marked are only tested.
 
 These proofs take the store's word for how it finds and orders rows, and take the server's clock as right: if it's set back, a lapsed ruling comes back. They say nothing of a call that panics, and they stop before the page's markup.
 
-Everything else is only tested, by `stet test --scripts`: all that the page draws and sends, the minutes in a countdown, a card's guidance, names and tallies, which vote is called the deciding one, the count in the top bar, that Handover lists nothing twice, the order of tracks and of a term's other wordings, the log, Check copy's advice and which warnings it shows, the shift hours, and who may call what.
+Everything else is only tested, by `stet test --scripts`: all that the page draws and sends, the minutes in a countdown, a card's guidance, names and tallies, which vote is called the deciding one, the count in the top bar, that Handover lists nothing twice, the order of tracks and of a term's other wordings, the log, what the table's search finds, Check copy's advice and which warnings it shows, the shift hours, and who may call what.
 - src/model.tests plays random days with two terms, their lists, a changing roster and restarts. After each step it compares the entries, forecasts, cards, queue, tracks and log with a plain model of the brief.
 - src/ratifying.tests has colleagues vote at random while an editor's screen keeps up or falls behind, and checks what she was shown whenever she ratifies.
 - src/access.tests varies grounds, objections and comments, and compares every reply to a reporter, two former editors and a visitor.
+- src/mentions_model.tests draws desks whose texts have any mix of capitals, accents and spacing, and checks an editor's and a reporter's searches against a plain model.
 - site/src/copy_check.tests builds wordings from odd characters, and checks that one in force is never marked.
 - site/src/capitals.tests draws desks and stories in any mix of cases, and checks the marks, advice and warnings against a plain model.
-- Other tests cover stale screens, races, lost replies, crashes, clock changes, and the built server with 3,000 terms that have the longest lists, with 3,000 rulings on one, and on an earlier release's data that has names in common.
+- Other tests cover stale screens, races, lost replies, crashes, clock changes, and the built server with 3,000 terms that have the longest lists, with 3,000 rulings on one, with 30,000 of the longest comments, and on an earlier release's data that has names in common.
 
 The page loads every term at once. With 3,000 that list ten spellings each, timed by hand, a post takes 2 ms, Wordings and Check copy open in under 0.5 s, and checking 800 words takes 0.1 s. That becomes 1 s if all 3,000 terms give advice. With the longest lists, Check copy takes 2 s to open or to take in a new wording, or 3 s if they're all in capitals, and the first search of Wordings takes 2 s. Handover loads every open ruling and draws 50 at a time. With 6,000 it opens in 0.7 s, or about 2 s if they have the longest text or are all on one term, and leaving takes 0.3 s.
 
+The server reads every text for each search, and again every two seconds while it's in the box. With 3,000 terms of ten comments each, that takes 0.1 s if a comment has 150 characters. If they all have the full 1,000, it takes 0.3 to 0.6 s in English, 0.8 s in Russian and 1.0 to 1.1 s in Chinese.
+
 ## Reading the code
-Start with src/ruling.stet and src/voting.stet for ratification, src/history.stet for what's in force, src/spellings.stet and src/contradictions.stet for the lists, src/state.stet for the saved data and its rules, and src/access.stet for who may do what. The page is in site/src/, and share/outlook.stet has its readings of a forecast. src/busy_desk.tests sets up the desk that most page tests read back.
+Start with src/ruling.stet and src/voting.stet for ratification, src/history.stet for what's in force, src/spellings.stet and src/contradictions.stet for the lists, src/mentions.stet and src/phrases.stet for "Mentioned in", src/state.stet for the saved data and its rules, and src/access.stet for who may do what. The page is in site/src/, and share/outlook.stet has its readings of a forecast. src/busy_desk.tests sets up the desk that most page tests read back.
 
 The page uses Stet's look, data table, dialogs, toasts, tabs, menus, tooltips, combobox, icons and relative times. It leaves out three parts that might seem to fit:
 - Relative times aren't used for countdowns, since they call 1h 59m "1 hour", and go by the device's clock.
 - The diff view is for documents and files, and a wording is a few words that are best read whole.
 - Shortcuts would add little to five links and a search box.
+
+"Mentioned in" is a plain list and not a second data table, since each line is one link, in a fixed order, with nothing to sort, filter or page.
 
 ## Putting it online
 Stet's pages are experimental. After changing a saved type, run `stet accept`.
