@@ -24,42 +24,46 @@ It's written in Stet, and its tests need Node 22.15 or later.
 Sign in at http://127.0.0.1:8080 as that first desk chief. On People, put yourself on a shift, and invite two editors onto the others. `SMTP=log` prints each invitation's link instead of mailing it.
 
 ## What's proved, and what's tested
-`stet prove` shows that no mutation can break these, and the store checks them again at each save:
+`stet prove` shows that no change to the saved data can break these, and the store checks them again at each save:
 - Only an editor posts a ruling, in their own name, with an expiry in the next seven days.
 - A ruling is never reworded, extended or removed, and its "Don't write" list never changes.
-- A new ruling's wording isn't on the list of another term's live ruling, and its list doesn't have the wording of one. These are compared as names are.
+- A new ruling doesn't contradict a ruling on another term that could still be in force. That is, neither one's list has the other's wording.
 - No vote changes once a ruling has expired or been ratified, and an editor changes only their own.
-- Only a chief changes the roster, the hours or a term's name.
-- No term or account is given a name that another has, except that a new account may be "Desk chief", for the chiefs who are added at start-up. Telling whether two names are the same is only tested.
+- Only a chief changes who is on a shift, the hours or a term's name.
+- No term or account is given a name that another has, except that a new account may be "Desk chief", for the chiefs who are added at start-up.
 
 It also proves what the server accepts, of text that isn't blank or too long:
-- A post is accepted exactly when it's from an editor, its expiry is in range, its list is within the limits and hasn't its own wording, it contradicts no other term, and its term is new or they've seen that term's latest ruling. It then becomes the term's newest ruling. Tidying its spaces and lines, splitting the list into spellings, and what a refusal says are only tested.
+- A post is accepted exactly when it's from an editor, its expiry is in range, its list is within the limits and hasn't its own wording, it contradicts no other term, and its term is new or they've seen that term's latest ruling. It then becomes the term's newest ruling.
 - No ruling in force lists a wording that's in force on another term. That's true of a new desk and of one from before lists, and stays true after any post, any vote and any passing of time.
-- A vote or a taking back is accepted exactly when the ruling is still open, the editor is from outside its author's shift, and, if it would ratify, it comes with their agreement to the current ballot. Support always needs a current ballot, and an objection never ratifies. It's only tested that a new objection makes a ballot stale, and that the page sends an agreement only after asking "Ratify?".
-- The vote is saved as it was cast. The ruling is then ratified exactly when its own votes have at least two supporters, and more support than objections.
+- An editor can vote, or take a vote back, exactly when the ruling is still open and they're from outside its author's shift, with two exceptions. Support is refused if the objections have changed since they looked. So is anything that would ratify the ruling, unless they've agreed to that on the current objections. Noticing that the objections have changed, and that the page asks "Ratify?" before it sends an agreement, are only tested.
+- The vote is saved as it was cast. The ruling is then ratified exactly when its own votes have at least two supporters, and more support than objections. An objection never ratifies it.
 
 And it proves what the server sends, starting from the saved rows. Whatever is about the future holds if nobody posts or ratifies a ruling first.
 - **A term's rulings** are fetched whole and in order. That rests on their being numbered with no gap, which the store checks at each save, and when a release first starts on saved data.
-- **Wordings** has one entry for each term, with the wording, status and guidance of the newest ruling that's ratified or unexpired. It holds until the time given, and what's said to return then does. What to avoid is the list of the ruling in force, in order, and then just the term's other wordings. Nothing comes twice, and nothing looks like the one in force. The next change is the first time that the wording would look different, with what follows then. Telling whether two look alike is only tested.
-- **Mentioned in** lists a ruling only if its own guidance has what was typed or, for an editor, one of its own remarks does, and never twice. Each line has that ruling's term, wording and status. Every such ruling is listed, unless there are 50 lines and there are said to be more. Telling whether a text has what was typed, the three characters that it takes, the order of the lines and the number of the rest are only tested.
+- **Wordings** has one entry for each term, with the wording, status and guidance of the newest ruling that's ratified or unexpired. It holds until the time given, and what's said to return then does.
+- **"Not:"** has the list of the ruling in force, in order, and then just the term's other wordings. Nothing comes twice, and nothing looks like the one in force.
+- **A wording's next change,** which Check copy warns of, is the first time that it would look different, with what follows then.
+- **Mentioned in** lists a ruling only if its own guidance has what was typed or, for an editor, its own discussion does, and never twice. Each line has that ruling's term, wording and status. Every such ruling is listed, unless there are 50 lines and there are said to be more. The three characters that it takes, the order of the lines and the number of the rest are only tested.
 - **A term's forecast** is right at every instant, in wording and status.
-- **A ruling's card** has its own list, and its standing is true. One that's said to return does so at that time and no sooner, and one that isn't never does. A vote is offered to exactly those who may cast it.
-- **Who objected before** is found exactly: each editor whose newest vote on that wording, up to and including this ruling, is an objection on an earlier one. Telling whether two wordings look alike, and putting the names and reasons on the card, are only tested.
-- **The replacement form's** way of reading the forecast gives the wording that does return when the replacement lapses.
+- **A ruling's card** has its own list, and is right about whether it's in force. One that's said to return does so at that time and no sooner, and one that isn't never does. A vote is offered to exactly those who may cast it.
+- **Who objected before** is found exactly: each editor whose newest vote on that wording, up to and including this ruling, is an objection on an earlier one. Putting their names and reasons on the card is only tested.
+- **The replacement form** works out the wording that does return when the replacement lapses.
 - **Handover's queue** has exactly the rulings that haven't expired, where neither they nor a newer one has been ratified, soonest first. Each is marked as waiting for exactly the editors who may vote on it and haven't.
 - **Handover's timeline** has a track for each of those rulings' terms. The bars that the page cuts a track into leave no gap, and each is right for all of its length.
-- **The discussion,** including the reasons under "Objected before" and what a search would find in it, makes no difference to the replies or refusals that someone who isn't on a shift gets from the nine queries in src/privacy.stet, which are all but the chiefs' two. Only one function can read a remark's text. That mutations give nothing away is only tested, and nothing checks timing.
+- **The discussion** makes no difference to anything that someone who isn't on a shift can look up, even by searching. That includes the reasons under "Objected before". The proof covers the nine queries in src/privacy.stet, which are all but the chiefs' two. That the reply to a change gives nothing away is only tested, and nothing checks timing.
 
-In the page, it proves that Check copy's marks don't overlap, that each names a term, and that none lies within words that were found to be right. Finding the right and the wrong words, the rule on capitals, and which wrong words are marked are only tested.
+Of Check copy's marks, it proves only that they don't overlap, that each names a term, and that none lies within words that were found to be right. It doesn't prove that a wrong wording is marked, or that one in force is left alone.
 
-These proofs take the store's word for how it finds and orders rows, and take the server's clock as right: if it's set back, a lapsed ruling comes back. They say nothing of a call that panics, and they stop before the page's markup.
+**No proof covers how text is read or compared.** Tidying what was typed, splitting a list into spellings, and telling whether two names or wordings are the same, or whether a text has what was searched for, are only tested. So a search can still miss a ruling, and Check copy a wrong word. REVIEWS.md has cases of both.
 
-Everything else is only tested, by `stet test --scripts`: all that the page draws and sends, the minutes in a countdown, a card's guidance, names and tallies, which vote is called the deciding one, the count in the top bar, that Handover lists nothing twice, the order of tracks and of a term's other wordings, the log, what the table's search finds, Check copy's advice and which warnings it shows, the shift hours, and who may call what.
+These proofs take the store's word for how it finds and orders rows, and take the server's clock as right: if it's set back, a lapsed ruling comes back, and can be ratified. They say nothing of a call that panics, and they stop before what the page draws.
+
+Everything else is only tested, by `stet test --scripts`: all that the page draws and sends, what a refusal says, that grounds, reasons and comments are saved under their ruling, the minutes in a countdown, a card's guidance, names and tallies, which vote is called the deciding one, the count in the top bar, that Handover lists nothing twice, the order of tracks and of a term's other wordings, the log, what the table's search finds, Check copy's advice and which warnings it shows, the shift hours, and who may call what.
 - src/model.tests plays random days with two terms, their lists, a changing roster and restarts. After each step it compares the entries, forecasts, cards, queue, tracks and log with a plain model of the brief.
 - src/ratifying.tests has colleagues vote at random while an editor's screen keeps up or falls behind, and checks what she was shown whenever she ratifies.
 - src/access.tests varies grounds, objections and comments, and compares every reply to a reporter, two former editors and a visitor.
 - src/mentions_model.tests draws desks whose texts have any mix of capitals, accents and spacing, and checks an editor's and a reporter's searches against a plain model.
-- site/src/copy_check.tests builds wordings from odd characters, and checks that one in force is never marked.
+- site/src/copy_check.tests builds wordings from odd characters, and checks that one in force is never marked when it has a space on each side.
 - site/src/capitals.tests draws desks and stories in any mix of cases, and checks the marks, advice and warnings against a plain model.
 - Other tests cover stale screens, races, lost replies, crashes, clock changes, and the built server with 3,000 terms that have the longest lists, with 3,000 rulings on one, with 30,000 of the longest comments, and on an earlier release's data that has names in common.
 
