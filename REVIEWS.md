@@ -41,3 +41,49 @@ Gaps that NOTES.md names:
 - **Setting the server's clock back can undo a lapse for good.** A ruling that had lapsed an hour before came back when the clock went back 90 minutes, and one more vote then ratified it.
 - **A chief can have their own shift ratify their ruling,** by stepping onto another shift to post it.
 - **A disabled editor's support still counts.** One more supporter ratified the ruling. That matters if the account was disabled because someone else had got into it.
+
+## 2027-01-08, of 84988f0
+A second review of the same code, on the built server and in Chromium, where the first didn't look. I tried:
+- Invitations that are repeated, disabled or withdrawn, password resets, two chiefs demoting each other at once, and a mail relay that's down across a restart or refuses one address.
+- Two people on one browser, and an editor who is disabled or taken off their shift with the discussion on screen.
+- What becomes of typing after Back, a reload or a closed tab, a lapse behind "Ratify?", and a page that's open while the server is down.
+- Odd time zones and expiries, HTML in names, wordings, lists and grounds, wrapped copy, and names in other alphabets.
+- A data file that's cut short or missing, two servers on one folder, and Changes and Wordings with 3,000 terms, which open in under 2 s.
+
+I didn't try a release or a backup. I found nothing wrong in what's in force, in ratifying, in signing in or in who sees the discussion. There are six more bugs, and the last three are slight.
+
+### Bugs, worst first
+1. **Check copy passes a wrong spelling when a line breaks at its hyphen.**
+   - Input: "al-Qaida" is in force and lists "al-Qaeda". The story has "close ties to al-" at the end of a line, and "Qaeda and its allies." on the next. Wrapping the sentence at 72 columns gave that.
+   - Right: it's marked. It's the listed spelling, and NOTES.md says that words are matched "across any spacing but a blank line". "Gaza war" is marked when the line breaks at its space.
+   - Seen: no mark, and "No outdated wordings were found."
+2. **Taking the term that the form offers throws away the ruling that was typed, with no warning.**
+   - Input: "Capital of Ukraine" exists. On Post a ruling, an editor types that name, a wording, guidance and grounds, and is told "That term already has a ruling. Open it to propose a replacement." She types the name again, and picks "Replace the wording for Capital of Ukraine".
+   - Right: her text is carried over, quoted, or still there after Back. She did as she was told and didn't cancel, and the same form keeps her text through a reload.
+   - Seen: the replacement form has none of it, there's no notice, and Back shows an empty form.
+3. **A name with a Turkish ı or İ isn't the same name in capitals.**
+   - Input: a term is named "Şanlıurfa", and an editor opens "ŞANLIURFA" with another wording. Or "Şanlıurfa" is in force, and another term lists "ŞANLIURFA".
+   - Right: both are refused, as "IZMIR" is after "Izmir". NOTES.md says that names can't differ only in case, and that lists are compared as names are.
+   - Seen: both are accepted, so one place has two terms and two wordings in force. "Diyarbakır" and "DİYARBAKIR", and "İzmir" and "izmir", also make two terms.
+   - Check copy has a like fault. With "Diyarbakır" in force, it marks the dateline "DİYARBAKIR, Turkey", though a wording in force may have other capitals, and "TÜRKİYE" passes for "Türkiye".
+4. **The search on People doesn't find the jobs that its table shows.**
+   - Input: the table shows Rita as "Reporter" and Dana as "Day editor". A chief searches for "Reporter", "Day editor" or "editor".
+   - Right: those people are listed, as Dana is for "day".
+   - Seen: "No results".
+5. **A blank wording is accepted, and a blank lets someone take a colleague's name.**
+   - Input: an editor posts a wording that's just U+2800, the braille blank. Eve changes her name to "Omar" followed by U+2800, while Omar has an account.
+   - Right: both are refused, as "Dana" followed by U+200B is. NOTES.md says that a wording has to have something visible in it, and that nobody can take another's name.
+   - Seen: "Write this" is an empty box, and a card has support from "Omar" and "Omar". A wording that's just the control character U+0001 is accepted too.
+6. **"Mentioned in" doesn't always put terms in the table's order.**
+   - Input: terms named "@handle" and "#MeToo", or "Ирпень" and "Ізмаїл", have the same guidance, and someone searches for it.
+   - Right: each pair comes in that order, as it does in the table. NOTES.md says that the lines "go by term name, as the table does".
+   - Seen: each pair is the other way round.
+
+### For the owner to decide
+I saw each of these, and each could hurt someone, but may be what you want.
+- **A wording that's posted on the wrong term is wrong for good.** After "Paris" was posted on "Capital of Ukraine" and lapsed, "Talks in Paris ended" was told to write "Kyiv". NOTES.md says that nobody can remove a ruling, so the only cure is to put "Paris" in force somewhere.
+- **A replacement can drop a colleague's list unseen.** While Omar's form was open, Dana posted "Kyiv" again and added "Kiew" to its list. Omar was stopped once and told to check, but that screen doesn't show her list, or who posted. He pressed again, and "Kiew" left "Not:".
+- **"About to lapse" has no limit, and comes above the search box.** With 30 wordings in it, the box is 1,300 pixels down on a desktop, and more than five screens down on a phone. Rulings that keep the suggested expiry arrive there together.
+- **An editor's story leaves Check copy's box after Back or a reload, if the count on Handover has changed.** It's quoted whole in a notice, and has to be copied back.
+- **A story outlasts its tab.** It's kept on the device, and was put back when that account next opened Check copy. The screen says only that it "isn't sent anywhere".
+- **A chief isn't told that an invitation was refused.** The relay rejected the address, and People showed "Invited" as for anyone else. Only the server's log says so.
