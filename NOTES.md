@@ -1,8 +1,5 @@
 # Notes
 
-## Open questions for the owner
-- Is it enough that a reporter's "Mentioned in" goes by guidance alone? The ticket has it search grounds, objections and comments, and doesn't say for whom. But only editors may read those, and a line in the list would confirm a source's name to anyone who guessed it. So "harbor master", which is only in the discussion, lists two rulings for Dana and none for Rita.
-
 ## Rules that always hold
 
 ### Who may see and do what
@@ -31,6 +28,7 @@
 - That costs no other wrong form its mark. One that the story has exactly as the desk wrote it is marked wherever it would be if every form were found in any case, alone or within a longer mark.
 
 ### Searching
+- Anyone who isn't on a shift searches guidance alone.
 - A ruling is listed under "Mentioned in" only if one of its own texts has what was typed, and never twice.
 - The table on Wordings finds a term by its name, wording, "Not:" spellings, status or kind, and never by guidance or the discussion.
 
