@@ -1,8 +1,11 @@
 // What an editor has typed on Post a ruling comes with her when she picks a term that's offered.
+import random
 import test_tabs { BrowserTab }
 import server/scenarios { TestClient }
+import ./account { sign_in_by_form, signed_in }
 import ./desk { editor, opening, reporter, wait_until, wording_of }
 import ./main { play }
+import ./people { invited }
 import ./spellings { list_field }
 
 with scenarios, test_tabs
@@ -72,5 +75,122 @@ test "a typed ruling comes with its editor to the replacement form, and waits fo
     expect wording_of(rita, town) == "Port Varnek"
     tab.click("Propose a replacement")
     expect form_in(tab) == Form { list: "Warnik\nWarnek" }
+  })
+}
+
+type Step = wording | list | guidance | grounds | typed_time | end_of_shift | refusal
+
+// Each has its lines as they're typed, and then what the replacement form should have.
+const lists: [(Str, Str)] = [
+  ("", "Warnik"),
+  ("Warnek\nWarnik\nVarneck", "Warnik\nWarnek\nVarneck"),
+  (" War\u{ad}nik \n\nwarnik\nO’Varn\nO'Varn", "Warnik\nwarnik\nO’Varn"),
+]
+
+// Takes the step on Post a ruling, and notes what the replacement form should then have.
+fn Step.take_in(self, tab: BrowserTab, number: Int, edit expected: Form) {
+  text = if number == 0 { "" } else { "{@name} & “{number}”" }
+  match self {
+    :wording => {
+      tab.type("Wording", text)
+      expected.wording = text
+    }
+    :list => {
+      tab.type(list_field, "")
+      tab.paste(list_field, lists[number].0)
+      expected.list = lists[number].1
+    }
+    :guidance => {
+      tab.type(guidance_field, text)
+      expected.guidance = text
+    }
+    :grounds => {
+      tab.type(grounds_field, text)
+      expected.grounds = text
+    }
+    :typed_time => {
+      expected.until = "2027-03-0{number + 1}T19:05"
+      tab.type("Good until", expected.until)
+    }
+    :end_of_shift => {
+      tab.click("End of the Overnight shift")
+      expected.until = "2027-03-02T06:00"
+    }
+    :refusal => {
+      tab.type("Term", "Harbor town")
+      tab.click("Post ruling")
+    }
+  }
+}
+
+test "whatever was last in each field is on the replacement form, even after a reload" (seed: u32) {
+  set_time_limit(5m)
+  play(() => {
+    var rng = random.new(seed), expected = Form {}
+    tab = harbor_town().0.open_tab("/post")
+    for _ in 0..rng.below(10) {
+      Step.all[rng.below(Step.all.size)].take_in(tab, rng.below(lists.size), edit expected)
+    }
+
+    pick_offer(tab)
+    expect form_in(tab) == expected
+    tab.reload()
+    expect form_in(tab) == expected
+  })
+}
+
+test "a replacement form that's opened any other way has nothing of the typed ruling" {
+  play(() => {
+    (dana, town) = harbor_town()
+    _ = dana.send(opening("The river", "Orla", 22, dont_write: "Warnik"))
+    tab = dana.open_tab("/post")
+    fill_in(tab)
+    if each(false, true) {
+      pick_offer(tab)
+      tab.click("Cancel")
+    } else {
+      // She gives up before the form has come.
+      tab.set_network(:offline)
+      pick_offer(tab)
+      tab.click("Changes")
+      tab.set_network(:ok)
+      scenarios.wait(10s)
+    }
+
+    tab.click("Wordings")
+    tab.click(test_tabs.css("td .term", text: each("Harbor town", "The river")))
+    tab.click("Propose a replacement")
+    expect form_in(tab) == Form {}
+    tab.visit("/terms/{town}/replace")
+    expect form_in(tab) == Form {}
+  })
+}
+
+test "typed grounds aren't in the address, or shown to the next person who signs in" {
+  play(() => {
+    _ = (harbor_town(), editor("Eve", :evening))
+    (omar, omar_id) = invited("Omar", :overnight)
+    tab = omar.open_tab("/post")
+    fill_in(tab)
+    pick_offer(tab)
+    address = tab.address()
+    expect not address.contains("mayor")
+    if each(false, true) {
+      tab.click("Sign out")
+    } else {
+      signed_in("chief").send(Server.people.set_disabled(omar_id, true))
+      scenarios.wait(1m)
+    }
+
+    sign_in_by_form(tab, "Eve", "a-password")
+    for screen in [copy address, "/post"] {
+      expect not tab.screen().contains("mayor")
+      tab.visit(screen)
+      expect tab.value(grounds_field) == ""
+    }
+
+    for area in test_tabs.TabStorageArea.all {
+      expect not tab.stored_keys(area).any(key => (tab.stored(area, key) else "").contains("mayor"))
+    }
   })
 }
