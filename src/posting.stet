@@ -3,14 +3,15 @@ import calls { Seen }
 import server/backend { Now, Tx, User }
 import ../share/kinds { Kind }
 import ../share/limits { max_provisional_days, max_provisional_time, warning_time }
+import ../share/tidying { spellings_in, tidy, tidy_lines }
 import ./access { Editor }
 import ./contradictions { fits_in }
 import ./discussion { add_remark }
 import ./ruling { Posting, Ruling }
 import ./schedule { Stint }
-import ./spellings { is_fair_list, read_list, spellings_in }
+import ./spellings { is_fair_list, read_list }
 import ./state { RulingId, State, Term }
-import ./texts { Guidance, NewRemark, NewTermName, NewWording, tidy, tidy_lines }
+import ./texts { Guidance, NewRemark, NewTermName, NewWording }
 
 // Reporters see the `guidance`, and only editors see the `grounds`. `dont_write` has a spelling on
 // each line.

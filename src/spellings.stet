@@ -2,7 +2,8 @@
 import calls
 import ../share/appearance { spelling_of }
 import ../share/limits { max_spellings }
-import ./texts { Wording, visible_lines }
+import ../share/tidying { spellings_in }
+import ./texts { Wording }
 
 // The list that a ruling with this wording gets, or a refusal.
 pub fn read_list(typed: Str, wording: Str) -> List<Wording> {
@@ -27,21 +28,6 @@ pub fn read_list(typed: Str, wording: Str) -> List<Wording> {
 }
 
 fn refusal(message: Str) -> calls.CallError { calls.invalid(message, field: "dont_write") }
-
-// Of the lines that are the same spelling, this keeps the first.
-pub fn spellings_in(typed: Str) -> List<Text> {
-  claim result.all_distinct(spelling => spelling_of(spelling))
-
-  var spellings = List<Text>(), seen = Set<Text>()
-  for line in visible_lines(typed) {
-    invariant every spelling in spellings { seen.has(spelling_of(spelling)) }
-    invariant spellings.all_distinct(spelling => spelling_of(spelling))
-
-    if seen.add(spelling_of(line)) { spellings.push(line) }
-  }
-
-  spellings
-}
 
 pub spec fn is_fair_list(list: [Text], wording: Str) -> Bool {
   list.size <= 20

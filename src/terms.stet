@@ -4,13 +4,14 @@ import server/backend { Now, Staff, User }
 import ../share/appearance { is_visible }
 import ../share/kinds { Kind }
 import ../share/outlook { Outlook, bars_of, covers, is_in_order, returning_at }
+import ../share/tidying { tidy }
 import ./access
 import ./cards { Card, cards_of }
 import ./history { forecast, in_force, is_undecided, wording_at }
 import ./ruling { Ruling }
 import ./state { State, Term }
 import ./stylebook { Entry }
-import ./texts { TermName, name_key, spelling_key, tidy }
+import ./texts { TermName, name_key, spelling_key }
 
 pub fn outlook_of(rulings: [Ruling], now: Moment) -> List<Outlook> {
   claim is_in_order(result, now)

@@ -1,6 +1,7 @@
 // What people may type. A form shows the message that follows each `where`.
 import unicode
 import ../share/appearance { is_visible }
+import ../share/tidying { tidy }
 
 pub type TermName = Text
   where not unicode.trim(it).is_empty() and it.char_count() <= 100,
@@ -21,29 +22,6 @@ pub type RemarkText = Text
 pub type NewTermName = TermName where is_visible(it), "Name the term in up to 100 characters."
 pub type NewWording = Wording where is_visible(it), "Enter a wording of up to 160 characters."
 pub type NewRemark = RemarkText where is_visible(it), "Write something, in up to 1,000 characters."
-
-// Leaves one plain space between words, since pasted text often brings others.
-pub fn tidy(text: Str) -> Text {
-  var spaced = ""
-  for char in unicode.trim(text).chars {
-    spaced.push_char(if char.is_space() { ' ' } else { char })
-  }
-
-  spaced.split(' ').list().filter(word => not word.is_empty()).join(" ")
-}
-
-// Tidies each line, and drops those that show nothing.
-pub fn visible_lines(text: Str) -> List<Text> {
-  unicode.split_where(text, is_line_break).map(tidy).filter(line => is_visible(line))
-}
-
-pub fn tidy_lines(text: Str) -> Text { visible_lines(text).join("\n") }
-
-expect tidy_lines("One\n \u{200b}\nTwo") == "One\nTwo"
-
-fn is_line_break(char: Char) -> Bool {
-  char is '\n' | '\r' | '\u{b}' | '\u{c}' | '\u{85}' | '\u{2028}' | '\u{2029}'
-}
 
 // Two names count as one if they have the same key. A phone or a word processor may swap one kind
 // of quote or dash for another, so this ignores the kind.
