@@ -7,6 +7,7 @@
 - A **reporter** sees every term, ruling and vote, and changes none of them.
 - An **editor** is anyone who is on a shift: Day, Evening or Overnight. Editors post rulings, vote on them and discuss them.
 - Only editors can read the discussion, which includes the reasons for objections wherever they're shown, since it may name sources. Nobody else can learn anything of it by searching, from a line, a count or a heading.
+- Grounds never show in a page's address, or to the next person who signs in on that browser.
 - Only a **desk chief** invites people, puts them on shifts, sets the handover times and corrects a term's name. A chief has no extra say in a ruling, and is an editor only while on a shift.
 
 ### Wordings
@@ -65,6 +66,7 @@
 - Wordings that look the same count as one, even if they were pasted with different spaces, hyphens or hidden characters.
 - "Don't write" has a spelling on each line. Lines are tidied like wordings, and those that show nothing are dropped. Of those that look the same, taking ' and ’ as one, the first is kept. The limits count what's left. A list may have its own wording with other capitals or accents.
 - The replacement form starts with the list of the ruling in force, or of the newest if none is. It then stays as the editor has it, even if another ruling takes over.
+- Picking "Replace the wording for…" on Post a ruling takes the typed wording, guidance, grounds and expiry to the replacement form, and posts nothing. The typed list's lines follow the starting list, without those that it has. An expiry that was left blank becomes the suggested one. Back leads to an empty Post a ruling, and Forward to the filled form.
 - A post that contradicts another term is told the spelling, as it was typed, and that term. A replacement there only clears the way once it's ratified, or the old ruling lapses. Rulings on one term may disagree, and two terms may list the same spelling.
 - "Not:" has the list of the ruling in force, in order, and then the term's other wordings, newest first, leaving out any that the list has. The search, the terms that the form offers and Check copy treat them all alike, but only Check copy heeds capitals.
 - The search box on Wordings also fills "Mentioned in", under the table. That has each ruling, even a lapsed or replaced one, whose guidance has what was typed, and for an editor each whose grounds, reasons for objections or comments do. A reason counts even if its objection was taken back.

@@ -154,6 +154,17 @@ test "a ruling lasts to the end of the shift on the night that the clocks go bac
   })
 }
 
+test "that very moment comes with a typed ruling to the replacement form" with test_tabs {
+  play(() => {
+    _ = editor("Dev", :day).send(opening("The town", "Varnik", 12))
+    tab = form_at(utc("2027-11-06T21:00:00Z"), "America/New_York")
+    tab.type("Term", "The town")
+    tab.click("Replace the wording for The town")
+    tab.click("Post ruling")
+    expect saved_expiry() == utc("2027-11-07T06:00:00Z")
+  })
+}
+
 test "the end of a shift is saved as that very moment, however the editor's clocks change"
     with test_tabs {
   play(() => {

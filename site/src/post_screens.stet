@@ -12,10 +12,12 @@ import ../../src/terms
 import ./layout { Shell }
 import ./proposal_fields { ProposalFields }
 import ./term_screen { WordingPanel }
+import ./typed_ruling { TypedRuling, carried_to, carry_to, enter_ruling }
 
 view NewRulingScreen() at "/post" in Shell {
   live stints = await Server.posting.later_stints()
   live entries = await Server.stylebook.entries()
+  var typed = TypedRuling { expires_at: @stints.first()?.ends_at }
 
   <title>"Post a ruling"</title>
   <header class="new-ruling">
@@ -30,7 +32,7 @@ view NewRulingScreen() at "/post" in Shell {
     }
   >
     <div class="term-and-kind">
-      <TermField entries={@entries}/>
+      <TermField entries={@entries} on.pick={carry_to(value.id, @typed)}/>
       <label>
         "Kind"
         <select name="kind">
@@ -38,12 +40,12 @@ view NewRulingScreen() at "/post" in Shell {
         </select>
       </label>
     </div>
-    <ProposalFields stints={@stints} outlook={[]} on.cancel={router.push("/")}/>
+    <ProposalFields typed={edit @typed} stints={@stints} outlook={[]} on.cancel={router.push("/")}/>
   </form>
 }
 
 // Offers the terms that the desk already has, so that one thing doesn't end up with two wordings.
-view TermField(entries: List<Entry>) {
+view TermField(entries: List<Entry>, on.pick: Entry) {
   var typed = ""
 
   // Folding every spelling takes too long to do at each keystroke, or whenever a countdown changes.
@@ -62,7 +64,7 @@ view TermField(entries: List<Entry>) {
         options={@similar}
         no_options=""
         on.input={@typed = value}
-        on.pick={router.push("/terms/{value.id}/replace")}
+        on.pick={on.pick(value)}
       >
         view row(entry) { "Replace the wording for {entry.term}" }
       </Combobox>
@@ -85,6 +87,20 @@ view ReplacementScreen(id: Text) at "/terms/{id}/replace" in Shell {
   live detail = await Server.terms.detail(id)
   live decision = calls.deciding_on(RulingId { term_id: id, number: @detail.rulings.size })
 
+  // The list doesn't follow a lapse, or an editor could post one that she has never read.
+  var typed = TypedRuling {
+    dont_write: starting_list(@detail.rulings).join("\n"),
+    expires_at: @stints.first()?.ends_at,
+  }
+
+  task take_over {
+    carried = carried_to(id) else return
+    await enter_ruling("replacement", carried, starting_list(@detail.rulings))
+
+    // Just after the clocks go back, the field's text doesn't say which moment she chose.
+    if carried.expires_at is not none { @typed.expires_at = carried.expires_at }
+  }
+
   <title>"Propose a replacement"</title>
   <header>
     <hgroup><h1>"Propose a replacement"</h1><p>{@detail.entry.term}</p></hgroup>
@@ -92,6 +108,7 @@ view ReplacementScreen(id: Text) at "/terms/{id}/replace" in Shell {
   <div class="with-panel">
     <WordingPanel detail={@detail}/>
     <form
+      id="replacement"
       class="card"
       on.submit={
         await Server.posting.replace_wording(@decision.seen, form)
@@ -99,9 +116,9 @@ view ReplacementScreen(id: Text) at "/terms/{id}/replace" in Shell {
       }
     >
       <ProposalFields
+        typed={edit @typed}
         stints={@stints}
         outlook={@detail.outlook}
-        dont_write={starting_list(@detail.rulings)}
         on.cancel={router.push("/terms/{id}")}
       />
     </form>

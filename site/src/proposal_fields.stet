@@ -5,50 +5,53 @@ import ../../share/outlook { Outlook, returning_at }
 import ../../src/schedule { Stint }
 import ./layout { Field }
 import ./parts { day_and_time, what_follows }
+import ./typed_ruling { TypedRuling }
 
 pub view ProposalFields(
+  edit typed: TypedRuling,
   stints: List<Stint>,
   outlook: List<Outlook>,
-  dont_write: List<Text> = [],
   on.cancel,
 ) {
-  // This doesn't follow a lapse, or an editor could post a list that she has never read.
-  var first_list = dont_write.join("\n")
-
-  <Field label="Wording" name="wording" class="wording" required autocomplete="off"/>
+  <Field
+    label="Wording"
+    name="wording"
+    class="wording"
+    required
+    autocomplete="off"
+    value={edit @typed.wording}
+  />
   <div>
     <label>
       "Don't write (optional)"
       <textarea
         name="dont_write"
         rows="3"
-        value={@first_list}
         placeholder="One spelling on each line"
+        value={edit @typed.dont_write}
       ></textarea>
     </label>
   </div>
   <div>
     <label>
       "Guidance for reporters (optional)"
-      <textarea name="guidance" rows="2"></textarea>
+      <textarea name="guidance" rows="2" value={edit @typed.guidance}></textarea>
     </label>
   </div>
   <div>
     <label>
       "Grounds, which only editors see (optional)"
-      <textarea name="grounds" rows="2"></textarea>
+      <textarea name="grounds" rows="2" value={edit @typed.grounds}></textarea>
     </label>
   </div>
-  <ExpiryField stints={stints} outlook={outlook}/>
+  <ExpiryField expires_at={edit @typed.expires_at} stints={stints} outlook={outlook}/>
   <footer>
     <button class="primary">"Post ruling"</button>
     <button type="button" on.click={on.cancel()}>"Cancel"</button>
   </footer>
 }
 
-view ExpiryField(stints: List<Stint>, outlook: List<Outlook>) {
-  var expires_at = stints.first()?.ends_at
-
+view ExpiryField(edit expires_at: Moment?, stints: List<Stint>, outlook: List<Outlook>) {
   <div class="expiry">
     <div>
       <label>
