@@ -120,3 +120,16 @@ test "a wrong form that's let through brings no warning, and checking needs no n
     expect tab.value("Your story") == "Ana Varneck spoke in Varneck."
   })
 }
+
+test "a spelling is found when a line breaks at its hyphen" {
+  play(() => {
+    _ = editor("Dana", :day).send(opening("Group", "al-Qaida", 22, dont_write: "al-Qaeda\nQaida"))
+    tab = rita_checks("ties to al-\n  Qaeda")
+    expect tab.texts(css("mark")) == ["al- Qaeda"]
+    expect tab.texts(css(".advice")) == ["For “al-Qaeda” (once), write al-Qaida"]
+    for story in ["ties to al-\n  Qaida", "ties to al-\n\nQaeda", "ties to al- Qaeda"] {
+      tab.type("Your story", story)
+      expect tab.is_visible("No outdated wordings were found.")
+    }
+  })
+}
