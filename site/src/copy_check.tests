@@ -178,18 +178,23 @@ test "a wording in force, as the desk has it, isn't flagged for anything that th
   avoid = avoided.map(picks => odd_wording(picks)) + wordings.flat_map(near_misses)
   entries = wordings.map(wording => ruled(wording, avoid)) + [ruled(none, avoid + wordings)]
   for wording in wordings {
-    story = "Then {wording} came."
-    expect problems_in(story, entries).map(problem => problem.span) == []
+    for story in ["Then {wording} came.", "Then {wording.replace("-", "-\n")} came."] {
+      expect problems_in(story, entries).map(problem => problem.span) == []
+    }
   }
 }
 
 fn odd_wording(picks: [u8]) -> Text {
   pieces =
-    "a|A|é|e\u{301}|İ|ß|ς|'|’|–|.| |\u{ad}|\u{200c}|\u{200d}|\u{fe0f}|\u{301}".split('|').list()
+    "a|A|é|e\u{301}|İ|ß|ς|'|’|-|–|.| |\u{ad}|\u{200c}|\u{200d}|\u{fe0f}|\u{301}".split('|').list()
   unicode.words(picks.map(pick => Text(pieces[Int(pick) % pieces.size])).join("")).join(" ")
 }
 
 fn near_misses(wording: Text) -> List<Text> {
   [unicode.upper(wording), text_search.fold(wording)]
     + unicode.words(wording).map(word => Text(word))
+}
+
+test "a word that was split only to fit the line passes" {
+  expect flagged(each("Ki-\nev", "Ki\u{ad}\nev"), [ruled("Kyiv", ["Kiev"])]).is_empty()
 }
