@@ -21,7 +21,7 @@ pub fn tidy_lines(text: Str) -> Text { visible_lines(text).join("\n") }
 
 expect tidy_lines("One\n \u{200b}\nTwo") == "One\nTwo"
 
-fn is_line_break(char: Char) -> Bool {
+pub fn is_line_break(char: Char) -> Bool {
   char is '\n' | '\r' | '\u{b}' | '\u{c}' | '\u{85}' | '\u{2028}' | '\u{2029}'
 }
 

@@ -3,7 +3,7 @@ import text_search { Span }
 import unicode
 import ../../share/appearance { spelling_of }
 import ../../src/stylebook { Entry }
-import ./word_search { Holders, Lexicon, find_exactly, is_in_capitals }
+import ./word_search { Found, Holders, Lexicon, find_exactly, is_in_capitals }
 
 // `terms` has the positions of the entries that these words are right under, or if there are none,
 // of those that they're wrong under. A form in capitals counts only for words in capitals, so "is"
@@ -17,13 +17,19 @@ pub fn wordings_of(entry: Entry) -> List<Text> {
 
 pub fn mentions_in(story: Str, entries: [Entry], lexicon: Lexicon) -> List<Mention> {
   var mentions = List<Mention>(), verdicts = Map<Text, (Bool, List<Size>)>()
-  for (span, holders) in lexicon.find_in(story) {
-    text = unicode.words(story[span.start..span.end]).join(" ")
-
+  for Found { span, text, holders } in lexicon.find_in(story) {
     // Thousands of terms may list one spelling, so each form is judged only once.
     if not verdicts.has(text) { verdicts[text] = judge(text, holders, entries) }
     (is_right, terms) = verdicts[text]
-    mentions.push(Mention { span, text, is_right, terms })
+
+    // A line break after a hyphen can make two wrong forms of the same words.
+    if edit mentions.last() is some(last)
+        and last.span == span
+        and not (last.is_right or is_right) {
+      last.terms = Set.of(last.terms + terms).keys()
+    } else {
+      mentions.push(Mention { span, text, is_right, terms })
+    }
   }
 
   mentions + exact_mentions(story, entries)
