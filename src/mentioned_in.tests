@@ -2,7 +2,7 @@
 import test_tabs { BrowserTab, css }
 import server/scenarios { becomes_true }
 import ./account { signed_in }
-import ./desk { monday_at, opening, replacing, wait_until }
+import ./desk { editor, monday_at, objecting, opening, replacing, reporter, wait_until }
 import ./people { invited }
 import ./posting { Proposal }
 import ./main { play }
@@ -154,5 +154,30 @@ test "a search that fails says so, and doesn't leave the last one's lines" {
     tab.set_network(:ok)
     expect becomes_true(1m, () => lines_in(tab) == [zone, bombing])
     expect not tab.screen().contains("Mentions couldn't be searched.")
+  })
+}
+
+test "on a phone, a search that only has mentions shows them, and doesn't say that it has none" {
+  play(() => {
+    wait_until(15)
+    dana = editor("Dana", :day)
+    town = dana.send(opening("Harbor town", "Varnek", 16))
+    _ = dana.send(opening("Event at the port", "explosion", 16))
+    editor("Eve", :evening).send(objecting(town, 1, "Only the harbor master says so."))
+    tab = dana.open_tab("/")
+    tab.resize(390, 800)
+    expect search_for(tab, "harbor master") == ["Harbor town: Varnek, Provisional"]
+    expect not (tab.screen().contains("No results") or tab.screen().contains("Try other words"))
+    heading = tab.bounding_box(css(".mentions h2"))
+    expect tab.bounding_box(css("h1")).y > 0.0
+    expect heading.y + heading.height <= tab.bounding_box(css(".shell > header nav")).y
+
+    rita = reporter().open_tab("/")
+    screens = ["harbor master", "lighthouse keeper"].map(typed => {
+      expect search_for(rita, typed).is_empty()
+      rita.screen().replace(typed, "")
+    })
+
+    expect screens[0].contains("No results") and screens[0] == screens[1]
   })
 }
