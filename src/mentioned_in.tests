@@ -22,7 +22,18 @@ fn search_for(tab: BrowserTab, typed: Str) -> List<Text> {
   scenarios.wait(1s)
   lines = lines_in(tab)
   expect tab.is_visible("Mentioned in") == not lines.is_empty()
+  expect_fair_verdict(tab)
   lines
+}
+
+// The page says that there are no results just when it shows none.
+fn expect_fair_verdict(tab: BrowserTab) {
+  (has_terms, has_lines) = (tab.count(css("td .term")) > 0, not lines_in(tab).is_empty())
+  for words in ["No results", "Try other words"] {
+    expect tab.screen().contains(words) == not (has_terms or has_lines)
+  }
+
+  expect tab.screen().contains("No term matches.") == (has_lines and not has_terms)
 }
 
 const zone = "Closed area: exclusion zone, Provisional"
@@ -88,6 +99,7 @@ test "the Status and Kind filters apply only to the table" {
     tab.click("Filter by Status")
     tab.click("Ratified")
     expect tab.count(css("td .term")) == 0 and lines_in(tab) == [explosion, blast]
+    expect_fair_verdict(tab)
   })
 }
 
@@ -112,6 +124,7 @@ test "an editor who is taken off their shift loses the lines that came from the 
     expect search_for(tab, "harbor master") == [zone, bombing]
     signed_in("chief").send(Server.people.set_shift(omar_id, none))
     expect becomes_true(5s, () => not tab.is_visible("Mentioned in"))
+    expect_fair_verdict(tab)
   })
 }
 
@@ -149,7 +162,12 @@ test "a search that fails says so, and doesn't leave the last one's lines" {
     tab = port_desk().dana.open_tab("/")
     expect search_for(tab, "deputy") == [director]
     tab.set_network(:offline)
-    expect search_for(tab, "harbor master").is_empty()
+    tab.type("Find a term or any spelling", "harbor master")
+    scenarios.wait(1s)
+    expect lines_in(tab).is_empty() and not tab.is_visible("Mentioned in")
+
+    // Until there's an answer, it's too soon to say that there are none.
+    expect not tab.screen().contains("No results")
     expect becomes_true(1m, () => tab.screen().contains("Mentions couldn't be searched."))
     tab.set_network(:ok)
     expect becomes_true(1m, () => lines_in(tab) == [zone, bombing])
@@ -179,5 +197,17 @@ test "on a phone, a search that only has mentions shows them, and doesn't say th
     })
 
     expect screens[0].contains("No results") and screens[0] == screens[1]
+  })
+}
+
+test "what the page says of a search follows what it shows, from any search to any other" {
+  searches: [Str] = ["", "lighthouse", "harbor master", "bombing", "port"]
+  play(() => {
+    PortDesk { dana, rita, .. } = port_desk()
+    _ = dana.send(opening("The quay", "Port Quay", 22, "It's in the port."))
+    tab = each(dana, rita).open_tab("/")
+    for first in searches {
+      for second in searches { _ = (search_for(tab, first), search_for(tab, second)) }
+    }
   })
 }
