@@ -72,6 +72,7 @@
 - The search box on Wordings also fills "Mentioned in", under the table. That has each ruling, even a lapsed or replaced one, whose guidance has what was typed, and for an editor each whose grounds, reasons for objections or comments do. A reason counts even if its objection was taken back.
 - What was typed has to come as one run within one text, and may be part of a word. Capitals, accents, hidden characters, the kind of quote or dash, and spaces at either end are ignored. Any spaces or line breaks between words count as one space.
 - "Mentioned in" takes three characters, not counting what's ignored. With fewer, or with nothing to list, it has no heading.
+- While it has lines, or is still waiting for the server, and the table has no rows, the line "No term matches." takes the table's place. That's so even if a filter emptied the table.
 - Each of its lines has the term's name, the ruling's wording and that ruling's own status, and leads to the term's screen. They go by term name, as the table does, and within a term the newest comes first. It shows the first 50 and says how many more there are. It keeps itself up to date, and the Status and Kind filters don't apply to it.
 - Check copy matches whole words, across any spacing but a blank line. A form that isn't in capitals is found in any case. Accents count, and a wording in force may have other capitals unless the desk has dropped or listed exactly that form.
 - Any form, right or wrong, may run across one line break after each hyphen or dash of its own, with any spaces around the break. It gets one mark, and its advice quotes it as on one line.

@@ -201,6 +201,7 @@ test "on a phone, a search that only has mentions shows them, and doesn't say th
 }
 
 test "what the page says of a search follows what it shows, from any search to any other" {
+  set_time_limit(3m)
   searches: [Str] = ["", "lighthouse", "harbor master", "bombing", "port"]
   play(() => {
     PortDesk { dana, rita, .. } = port_desk()

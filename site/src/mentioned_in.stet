@@ -2,8 +2,18 @@
 import ../../src/mentions
 import ./parts { StatusBadge }
 
-pub view MentionedIn(typed: Text) {
+// `children` is the table of terms, which says "No results" if it has none.
+pub view WithMentions(typed: Text, has_terms: Bool, children: view()) {
   live answer = Server.mentions.search(typed)
+
+  // Until the answer has come, it's too soon to say that there are no results.
+  live may_have_lines = if @answer is some(it) { not it.lines.is_empty() } else { @answer.failure is none }
+
+  if @may_have_lines and not has_terms {
+    <p class="muted" role="status">"No term matches."</p>
+  } else {
+    children()
+  }
 
   // Otherwise a search that failed would look like one that found nothing.
   if @answer.failure is some(failure) {

@@ -14,5 +14,5 @@ small { color: var(--muted-foreground) }
 .cell p { margin: 0; display: flex; align-items: center; gap: .25rem }
 .cell .wording { font-size: 1.2rem; line-height: 1.25 }
 
-/* "No results" mustn't push the list of mentions off the screen. */
+/* "No results" mustn't push the notice of a failed search off the screen. */
 .wordings :global(.table-message) { padding-block: 1rem }

@@ -7,7 +7,7 @@ import ../../share/statuses { Status }
 import ../../src/account
 import ../../src/stylebook { Entry }
 import ./layout { Shell }
-import ./mentioned_in { MentionedIn }
+import ./mentioned_in { WithMentions }
 import ./parts { CopyButton, Countdown, GuidanceLines, StatusBadge, day_and_time, what_follows }
 
 view WordingsScreen() at "/" in Shell {
@@ -102,7 +102,17 @@ view WordingTable(entries: List<Entry>) {
     <data_table.Filter table={@table} field="status"/>
     <data_table.Filter table={@table} field="kind"/>
   </div>
-  <data_table.Table table={@table} label="Wordings in force" class="wordings">
+  if @typed.is_blank() {
+    <TermRows table={@table} entries={entries}/>
+  } else {
+    <WithMentions typed={@typed} has_terms={@table.total != 0}>
+      <TermRows table={@table} entries={entries}/>
+    </WithMentions>
+  }
+}
+
+view TermRows(table: data_table.table<Row>, entries: List<Entry>) {
+  <data_table.Table table={table} label="Wordings in force" class="wordings">
     view cell(row, field) {
       entry = entries.get(row.position) else return
       match field {
@@ -113,8 +123,7 @@ view WordingTable(entries: List<Entry>) {
       }
     }
   </data_table.Table>
-  <data_table.Footer table={@table}/>
-  if not @typed.is_blank() { <MentionedIn typed={@typed}/> }
+  <data_table.Footer table={table}/>
 }
 
 view WordingCell(entry: Entry) {
