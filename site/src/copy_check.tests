@@ -198,3 +198,12 @@ fn near_misses(wording: Text) -> List<Text> {
 test "a word that was split only to fit the line passes" {
   expect flagged(each("Ki-\nev", "Ki\u{ad}\nev"), [ruled("Kyiv", ["Kiev"])]).is_empty()
 }
+
+test "a spelling is flagged right after an emoji, on the name alone" {
+  entries = [ruled("Kyiv", ["Kiev"])]
+  expect flagged("⚡\u{fe0f}Kiev was hit", entries) == ["Kiev"]
+  expect flagged("▶\u{fe0f}KIEV (Reuters)", entries) == ["KIEV"]
+  expect flagged("⚠\u{fe0f}Kiev", entries) == ["Kiev"]
+  expect flagged("⚡\u{fe0f}Kievan Rus", entries).is_empty()
+  expect flagged("Ki\u{ad}ev", entries) == ["Ki\u{ad}ev"]
+}
