@@ -1,6 +1,5 @@
 // What may touch a form in a story.
 import text_search { Span }
-import unicode
 import ./copy_check { problems_in, ruled }
 
 fn characters_with(property: Str) -> List<Char> {

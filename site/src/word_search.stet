@@ -2,6 +2,7 @@
 import text_search { Span }
 import unicode
 import ../../share/tidying { is_line_break }
+import ./word_edges { is_whole, keycap, starts_with_word }
 
 // As "IS", "U.S." and "G7" are.
 pub fn is_in_capitals(text: Str) -> Bool {
@@ -165,12 +166,13 @@ fn Searchable.on_one_line(self, story: Str, from: Size, to: Size, hanging: [Size
 
 type PieceKind = word | gap | mark
 
-// An invisible character, such as a soft hyphen, goes with the piece that it follows.
+// An invisible character, such as a soft hyphen, goes with the piece that it follows. So does the
+// box that makes a keycap.
 fn pieces_of(story: Str) -> List<Span> {
   var pieces = List<Span>(), start = 0, open = PieceKind.mark
   for (at, char) in unicode.char_indices(story) {
-    if unicode.is_default_ignorable(char) { continue }
-    kind = kind_of(char)
+    if unicode.is_default_ignorable(char) or char == keycap { continue }
+    kind = if starts_with_word(story[at..]) { PieceKind.word } else if char.is_space() { :gap } else { :mark }
     if kind != open or kind is :mark {
       pieces.push(Span { start, end: at })
       (start, open) = (at, kind)
@@ -179,10 +181,6 @@ fn pieces_of(story: Str) -> List<Span> {
 
   pieces.push(Span { start, end: story.size })
   pieces
-}
-
-fn kind_of(char: Char) -> PieceKind {
-  if unicode.is_word_char(char) { :word } else if char.is_space() { :gap } else { :mark }
 }
 
 // A wording may run across any gap but a blank line.
@@ -194,10 +192,4 @@ fn fold_piece(piece: Str) -> Text {
 
 fn fold(text: Str) -> Text {
   text_search.fold(unicode.split_where(text, unicode.is_default_ignorable).join(""))
-}
-
-fn is_whole(story: Str, start: Size, end: Size) -> Bool {
-  var before = story[..start], after = story[end..]
-  neighbors = [before.next_back(), after.next_char()]
-  not neighbors.any(neighbor => neighbor is some(char) and unicode.is_word_char(char))
 }
