@@ -207,3 +207,10 @@ test "a spelling is flagged right after an emoji, on the name alone" {
   expect flagged("⚡\u{fe0f}Kievan Rus", entries).is_empty()
   expect flagged("Ki\u{ad}ev", entries) == ["Ki\u{ad}ev"]
 }
+
+test "a digit may touch a form's symbol" {
+  entries = [ruled("U.S.", ["US"]), ruled("percent", ["%"]), ruled("US$", [])]
+  story = "US$5 million, up 5% in the US"
+  expect problems_in(story, entries).map(it => (it.span.start, it.text)) == [(18, "%"), (27, "US")]
+  expect flagged("US5", entries).is_empty()
+}
