@@ -38,3 +38,39 @@ test "no emoji is part of the word beside it" {
       == (emoji, [Span { start, end: start + 4 }])
   }
 }
+
+table Sort | samples: [Str] {
+  letter   | ["x", "é", "e\u{301}", "ж", "港", "Ⅷ"]
+  digit    | ["5", "٣"]
+  symbol   | ["$", "%", ".", "+", "’", "€", "⚡\u{fe0f}", "7\u{fe0f}\u{20e3}"]
+  space    | [" ", "\n"]
+}
+
+table may_touch(edge: Sort, neighbor: Sort) -> Bool {
+  _       | :symbol or :space => true
+  :symbol | :digit            => true
+  _       | _                 => false
+}
+
+// The form has `edge` at one end, and `neighbor` touches that end.
+fn expect_found(is_found: Bool, edge: Str, neighbor: Str, is_at_start: Bool) {
+  for padding in ["", "\u{200e}"] {
+    form = if is_at_start { "{padding}{edge}q US" } else { "US q{edge}{padding}" }
+    plain = if is_at_start { "{edge}q US" } else { "US q{edge}" }
+    story = if is_at_start { "{neighbor}{plain}" } else { "{plain}{neighbor}" }
+    if_wrong = problems_in(story, [ruled(none, [form])]).size
+    if_right = problems_in(story, [ruled(form, []), ruled("U.S.", ["US"])]).size
+    expect (story, if_wrong, if_right) == if is_found { (story, 1, 0) } else { (story, 0, 1) }
+  }
+}
+
+test "a form, right or wrong, is found just where its neighbor may touch its end" {
+  (edge, neighbor) = (each(Sort.letter, Sort.digit, Sort.symbol), each(Sort.all))
+  for last in edge.samples {
+    for next in neighbor.samples {
+      for is_at_start in [false, true] {
+        expect_found(may_touch(edge, neighbor), last, next, is_at_start)
+      }
+    }
+  }
+}
