@@ -75,6 +75,7 @@
 - While it has lines, or is still waiting for the server, and the table has no rows, the line "No term matches." takes the table's place. That's so even if a filter emptied the table.
 - Each of its lines has the term's name, the ruling's wording and that ruling's own status, and leads to the term's screen. They go by term name, as the table does, and within a term the newest comes first. It shows the first 50 and says how many more there are. It keeps itself up to date, and the Status and Kind filters don't apply to it.
 - Check copy matches whole words, across any spacing but a blank line. A form that isn't in capitals is found in any case. Accents count, and a wording in force may have other capitals unless the desk has dropped or listed exactly that form.
+- Where a form, right or wrong, starts or ends in a symbol or a punctuation mark, a digit may touch that end, as in "US$5" and "5%". A letter may not.
 - No emoji is part of the word beside it, not even a keycap's digit or ℹ.
 - Any form, right or wrong, may run across one line break after each hyphen or dash of its own, with any spaces around the break. It gets one mark, and its advice quotes it as on one line.
 - A wording in force that's in capitals lets through the same words in small letters, with no warning, unless the desk has dropped or listed that form on its term. So "NATO" that lists "Nato" passes "nato", and "NEW START" passes "new start" even if another term lists "start".

@@ -5,24 +5,40 @@ import unicode
 // This follows a digit, "#" or "*" to make an emoji of it.
 pub const keycap: Char = '\u{20e3}'
 
+// An accent counts as a letter, and an emoji or a punctuation mark as a symbol.
+type Edge = letter | digit | symbol | nothing
+
 pub fn is_whole(story: Str, start: Size, end: Size) -> Bool {
-  not (ends_with_word(story[..start]) or starts_with_word(story[end..]))
+  form = unicode.trim_where(story[start..end], unicode.is_default_ignorable)
+  are_apart(start_of(form), end_of(story[..start]))
+    and are_apart(end_of(form), start_of(story[end..]))
 }
 
-pub fn starts_with_word(text: Str) -> Bool {
+// "US$" is whole in "US$5", but "US" isn't in "US5".
+table are_apart(form: Edge, neighbor: Edge) -> Bool {
+  _       | :symbol or :nothing => true
+  :symbol | :digit              => true
+  _       | _                   => false
+}
+
+pub fn starts_with_word(text: Str) -> Bool { start_of(text) is :letter | :digit }
+
+fn start_of(text: Str) -> Edge {
   var rest = text
-  first = rest.next_char() else return false
+  first = rest.next_char() else return :nothing
   var following = unicode.split_prefix_where(rest, is_style).1
-  is_in_word(first) and not (first.is_digit() and following.next_char() == keycap)
+  if first.is_digit() and following.next_char() == keycap { :symbol } else { edge_for(first) }
 }
 
-fn ends_with_word(text: Str) -> Bool {
+fn end_of(text: Str) -> Edge {
   var rest = unicode.split_suffix_where(text, is_style).0
-  rest.next_back() is some(last) and is_in_word(last)
+  edge_for(rest.next_back() else return :nothing)
 }
 
-fn is_in_word(char: Char) -> Bool {
-  unicode.is_word_char(char) and char != keycap and char != 'ℹ'
+fn edge_for(char: Char) -> Edge {
+  if unicode.is_punctuation_or_symbol(char) or char == keycap or char == 'ℹ' { return :symbol }
+  if unicode.is_digit(char) { return :digit }
+  if unicode.is_word_char(char) { :letter } else { :nothing }
 }
 
 // These say whether the character before them is drawn as text or as an emoji.
