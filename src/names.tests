@@ -35,6 +35,17 @@ test "another kind of apostrophe or dash doesn't make another term" {
   })
 }
 
+test "Turkish capitals don't make another term, or get a list past a wording" {
+  play(() => {
+    dana = editor("Dana", :day)
+    _ = dana.send(opening("Şanlıurfa", "Şanlıurfa", 22))
+    expect dana.send(opening("ŞANLIURFA", "Urfa", 22)) fails e
+      and e.message.contains("already has a ruling")
+    expect dana.send(opening("The province", "Urfa", 22, dont_write: "ŞANLIURFA")) fails e
+      and e.message.contains("says to write “ŞANLIURFA”")
+  })
+}
+
 test "the form offers a term whatever kind of quote or dash is typed" with test_tabs {
   play(() => {
     dana = editor("Dana", :day)

@@ -85,6 +85,7 @@ test "the wording in force isn't flagged for a difference that nobody can see" {
 test "the wording in force isn't flagged in a dateline's capitals" {
   expect flagged("GIESSEN, Giessen", [ruled("Gießen", [])]) == ["Giessen"]
   expect flagged("IŞIK, ISIK", [ruled("Işık", [])]) == ["ISIK"]
+  expect flagged("DİYARBAKIR, DIYARBAKIR, Diyarbakir", [ruled("Diyarbakır", [])]) == ["Diyarbakir"]
 }
 
 type Source = typed | decomposed | typeset | from_the_web
