@@ -107,6 +107,7 @@ const mark_groups: List<List<Text>> = [
   [" ", "  ", "\u{a0}"],
   ["", "\u{200b}"],
   ["."],
+  ["i", "I", "ı", "İ", "I\u{307}"],
 ]
 
 data Pair { first: Text, second: Text, is_one_name: Bool }

@@ -43,3 +43,14 @@ test "a name, a wording or a remark is accepted just if there's something to see
     }
   })
 }
+
+test "no letter in Unicode makes another name by its case, and an accent still does" {
+  for code in 0..0x2_0000 {
+    name = "a{Char.of(code) else continue}b"
+    for recased in [unicode.upper(name), unicode.lower(name)] {
+      expect (name, name_key(recased)) == (name, name_key(name))
+    }
+  }
+
+  expect name_key(each("í", "Î", "ï", "ż", "l")) != name_key(each("i", "z"))
+}

@@ -215,3 +215,37 @@ test "a digit may touch a form's symbol" {
   expect problems_in(story, entries).map(it => (it.span.start, it.text)) == [(18, "%"), (27, "US")]
   expect flagged("US5", entries).is_empty()
 }
+
+// These are the ways to write each letter of a wording, by English or Turkish rules, and then a way
+// that makes it another letter.
+const recasings: [(Str, [Str], Str)] = [
+  ("i", ["i", "I", "İ", "I\u{307}"], "ı"),
+  ("ı", ["ı", "I"], "i"),
+  ("ı", ["ı", "I"], "İ"),
+  ("İ", ["İ", "i", "I"], "ı"),
+  ("I", ["I", "ı", "i"], "í"),
+  ("ş", ["ş", "Ş"], "S"),
+]
+
+test "a wording passes in any mix of capitals, and not with a letter changed" (
+  picks: [(u8, u8); 4],
+  changed: u8,
+) {
+  var wording = "r", recased = "R", misspelled = "R"
+  for i, (letter, way) in picks {
+    (own, ways, other) = recasings[Int(letter) % recasings.size]
+    written = ways[Int(way) % ways.size]
+    wording.add(own)
+    recased.add(written)
+    misspelled.add(if i == Int(changed) % picks.size { other } else { written })
+  }
+
+  entries = [ruled(wording, [])]
+  expect flagged("{recased} {misspelled}", entries) == [misspelled]
+}
+
+test "Turkish capitals pass as others do, with a ß or beside English ones, unless they're listed" {
+  expect flagged("GİESSEN, Gİessen", [ruled("Gießen", [])]) == ["Gİessen"]
+  expect flagged("DİYARBAKIR AIRPORT", [ruled("Diyarbakır Airport", [])]).is_empty()
+  expect flagged("DİYARBAKIR DIYARBAKIR", [ruled("Diyarbakır", ["DİYARBAKIR"])]) == ["DİYARBAKIR"]
+}
