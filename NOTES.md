@@ -20,7 +20,7 @@
 - A ruling's "Don't write" list is part of it. Everyone sees it, nobody can change it, and it counts exactly while that ruling is in force.
 - A list has at most 20 spellings of up to 160 characters, none of them twice, and never its ruling's own wording.
 - A ruling is **live** if it hasn't lapsed and no newer one on its term has been ratified. A post is refused if its wording is on the list of another term's live ruling, or if its list has the wording of one. These are compared whole, as terms' names are, whatever the expiries.
-- So no ruling in force lists a wording that's in force on another term, whatever lapses, returns or is ratified, and even if two editors post at once.
+- So no ruling in force lists a wording that's in force on another term, whatever lapses, returns or is ratified, and even if two editors post at once. The exception is two saved rulings that agreed as names were compared when they were posted. Both stand, and Check copy passes the wording.
 
 ### Check copy
 - The story is never changed or sent anywhere.
@@ -58,7 +58,7 @@
 - A provisional ruling lists under "Objected before" each editor whose newest vote on that wording and term, up to and including this ruling, is an objection on an earlier one. Editors also see the latest reason given there, and "Ratify?" says how many are listed. They stop nobody, and the rulings' lists make no difference.
 - "About to lapse" means within two hours, by the server's clock. Times are shown in the reader's own zone, with the date too if they're five days off or more.
 - The suggested expiry is the end of the next turn of a shift other than the author's, skipping one that ends within two hours. Shifts start at 06:00, 14:00 and 22:00 UTC until a chief changes that.
-- A term can't be given a name that differs from another's only in case, spacing or the kind of quote or dash: ' ‘ ’ are one character, as are " “ ”, and as are hyphens and en and em dashes. Names are shown as typed. A term is never removed or merged.
+- A term can't be given a name that differs from another's only in case, spacing or the kind of quote or dash: ' ‘ ’ are one character, as are " “ ”, and as are hyphens and en and em dashes, and i, I, ı and İ are one letter. Names are shown as typed. A term is never removed or merged.
 - Two terms that were saved with such names both keep working. A chief can correct either, but not to the other's very spelling.
 - Any editor can comment on any ruling, even a closed one. Nothing in a discussion can be edited or removed.
 - A name, a wording or a remark has to have something visible in it.
@@ -76,6 +76,7 @@
 - Each of its lines has the term's name, the ruling's wording and that ruling's own status, and leads to the term's screen. They go by term name, as the table does, and within a term the newest comes first. It shows the first 50 and says how many more there are. It keeps itself up to date, and the Status and Kind filters don't apply to it.
 - Check copy matches whole words, across any spacing but a blank line. A form that isn't in capitals is found in any case. Accents count, and a wording in force may have other capitals unless the desk has dropped or listed exactly that form.
 - Where a form, right or wrong, starts or ends in a symbol or a punctuation mark, a digit may touch that end, as in "US$5" and "5%". A letter may not.
+- A wording's other capitals may be Turkish or English, letter by letter: I may stand for i or ı, and İ for i. So "Diyarbakır" passes "DİYARBAKIR" and "DIYARBAKIR", but not "Diyarbakir" or "DİYARBAKİR".
 - No emoji is part of the word beside it, not even a keycap's digit or ℹ.
 - Any form, right or wrong, may run across one line break after each hyphen or dash of its own, with any spaces around the break. It gets one mark, and its advice quotes it as on one line.
 - A wording in force that's in capitals lets through the same words in small letters, with no warning, unless the desk has dropped or listed that form on its term. So "NATO" that lists "Nato" passes "nato", and "NEW START" passes "new start" even if another term lists "start".

@@ -24,11 +24,14 @@ pub type NewWording = Wording where is_visible(it), "Enter a wording of up to 16
 pub type NewRemark = RemarkText where is_visible(it), "Write something, in up to 1,000 characters."
 
 // Two names count as one if they have the same key. A phone or a word processor may swap one kind
-// of quote or dash for another, so this ignores the kind.
+// of quote or dash for another, so this ignores the kind. Turkish pairs i with İ and ı with I, so
+// all four are one letter.
 pub fn name_key(name: Str) -> Text {
   var key = ""
   for char in spelling_key(name).chars { key.push_char(plain_mark(char)) }
-  key
+
+  // In small letters, İ is an i with a dot of its own.
+  unicode.nfc(key.replace("ı", "i").replace("i\u{307}", "i"))
 }
 
 table plain_mark(char: Char) -> Char {
@@ -39,6 +42,7 @@ table plain_mark(char: Char) -> Char {
 }
 
 // This is the same for two names that differ only in case, spacing or invisible characters.
+// A unique index has it, so if it made any more names one, a server might not start on saved data.
 pub fn spelling_key(name: Str) -> Text {
   unicode.name_key(tidy(unicode.split_where(name, unicode.is_default_ignorable).join("")))
 }

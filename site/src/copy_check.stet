@@ -123,8 +123,32 @@ fn ends_inside(span: Span, others: [Span]) -> Bool {
 fn is_correct(written: Str, entry: Entry) -> Bool {
   current = spelling_of(entry.wording else return false)
   text = spelling_of(written)
+  text == current
+    or (is_recased(text, current) and not entry.avoid.any(dropped => spelling_of(dropped) == text))
+}
 
-  // In capitals, Gießen has one more letter, and Işık's two kinds of i become one.
-  is_recased = text_search.equals_no_case(text, current) or text == unicode.upper(current)
-  text == current or (is_recased and not entry.avoid.any(dropped => spelling_of(dropped) == text))
+// In capitals, Gießen has one more letter.
+fn is_recased(text: Str, wording: Str) -> Bool {
+  capitals = unicode.upper(wording)
+  dotted = text.replace("ı", "i")
+  has_same_letters = text_search.equals_no_case(dotted, wording.replace("ı", "i"))
+    or (is_in_capitals(text) and text_search.equals_no_case(dotted, capitals))
+  text == capitals or (has_same_letters and do_dots_agree(text, wording))
+}
+
+// I is the capital of both i and ı. But ı is never another case of i, or of its Turkish capital İ.
+fn do_dots_agree(text: Str, wording: Str) -> Bool {
+  (written, ruled) = (each_i_in(text), each_i_in(wording))
+  if written.size != ruled.size { return false }
+  for place, letter in written {
+    if letter != 'I' and ruled[place] != 'I' and (letter == 'ı') != (ruled[place] == 'ı') {
+      return false
+    }
+  }
+
+  true
+}
+
+fn each_i_in(text: Str) -> List<Char> {
+  text.chars.list().filter(char => char is 'i' | 'I' | 'ı' | 'İ')
 }
