@@ -83,6 +83,15 @@ test "nobody takes a colleague's name, by renaming or by invitation" with test_t
   })
 }
 
+test "a braille blank or a control character doesn't get anyone a colleague's name" {
+  play(() => {
+    (eve, _) = (editor("Eve", :evening), editor("Omar", :overnight))
+    expect eve.send(
+      Server.account.rename(Edit.of("Eve", each("Omar\u{2800}", "Omar\u{1}")))
+    ) fails e and e.message == "Someone on the desk already has that name."
+  })
+}
+
 test "a second chief is added at start-up while the first has the same name" {
   play(() => {
     _ = signed_in("chief")

@@ -226,7 +226,7 @@ test "a pasted invisible character isn't taken for a wording" with test_tabs {
     dana = editor("Dana", :day)
     town = dana.send(opening("The town", "Varnek", 12))
     tab = dana.open_tab("/terms/{town}/replace")
-    tab.type("Wording", "\u{200e}")
+    tab.type("Wording", each("\u{200e}", "\u{2800}", "\u{1}"))
     tab.click("Post ruling")
     expect wording_of(dana, town) == "Varnek"
     expect tab.is_visible("Enter a wording of up to 160 characters.")
