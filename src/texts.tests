@@ -1,5 +1,7 @@
 import calls { Edit, ExportCall }
 import server/scenarios { TestClient }
+import ../share/appearance { appearance }
+import ../share/tidying { spellings_in }
 import ./account { signed_in }
 import ./desk { editor, monday_at, objecting, opening, replacing }
 import ./discussion
@@ -27,6 +29,9 @@ test "a name, a wording or a remark is accepted just if there's something to see
       ("\u{200b}", 400),
       ("\u{200e} \u{ad}", 400),
       ("\u{200c}\u{2060}", 400),
+      ("\u{2800}", 400),
+      ("\\u0001", 400),
+      ("\u{7f}\u{2800}\u{9f}", 400),
       ("\u{200e}é", 200),
     ] {
       expect status_with(text, dana, opening("TEXT", "Orla", 12)) == status
@@ -53,4 +58,30 @@ test "no letter in Unicode makes another name by its case, and an accent still d
   }
 
   expect name_key(each("í", "Î", "ï", "ż", "l")) != name_key(each("i", "z"))
+}
+
+// Each character that draws nothing, with the plain text that it stands for.
+fn blanks() -> List<(Char, Text)> {
+  var found = List<(Char, Text)>()
+  for code in 0..0x1_0000 {
+    char = Char.of(code) else continue
+    if char.is_space() or code == 0x2800 {
+      found.push((char, " "))
+    } else if unicode.category(char) is :control or unicode.is_default_ignorable(char) {
+      found.push((char, ""))
+    }
+  }
+
+  found
+}
+
+test "whatever draws nothing is a space or is hidden, in every wording, list and name" {
+  for (char, plain) in blanks() {
+    (dressed, bare) = ("{char}Port{char}Varnek{char}", "Port{plain}Varnek")
+    expect (char, NewWording.of("{char}"), spellings_in("{char}")) == (char, none, [])
+    expect (char, name_key(dressed)) == (char, name_key(bare))
+
+    // The two joiners change how their neighbors are drawn.
+    if char is not ('\u{200c}' | '\u{200d}') { expect (char, appearance(dressed)) == (char, bare) }
+  }
 }

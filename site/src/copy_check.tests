@@ -88,7 +88,7 @@ test "the wording in force isn't flagged in a dateline's capitals" {
   expect flagged("DİYARBAKIR, DIYARBAKIR, Diyarbakir", [ruled("Diyarbakır", [])]) == ["Diyarbakir"]
 }
 
-type Source = typed | decomposed | typeset | from_the_web
+type Source = typed | decomposed | typeset | from_the_web | from_a_file
 
 // Each of these looks the same on the screen.
 fn Source.write(self, text: Str) -> Text {
@@ -97,6 +97,7 @@ fn Source.write(self, text: Str) -> Text {
     :decomposed => unicode.nfd(text)
     :typeset => text.replace(" ", "\u{a0}").replace("-", "\u{2011}").replace("r", "r\u{ad}")
     :from_the_web => "\u{200e}{text.replace(" ", "\u{200b} ")}\u{200e}"
+    :from_a_file => "\u{1}{text.replace(" ", "\u{2800}\u{1} ").replace("r", "r\u{9f}")}"
   }
 }
 
@@ -186,8 +187,9 @@ test "a wording in force, as the desk has it, isn't flagged for anything that th
 }
 
 fn odd_wording(picks: [u8]) -> Text {
-  pieces =
-    "a|A|é|e\u{301}|İ|ß|ς|'|’|-|–|.| |\u{ad}|\u{200c}|\u{200d}|\u{fe0f}|\u{301}".split('|').list()
+  pieces = "a|A|é|e\u{301}|İ|ß|ς|'|’|-|–|.| |\u{ad}|\u{200c}|\u{200d}|\u{fe0f}|\u{301}|\u{2800}|\u{1}".split(
+    '|'
+  ).list()
   unicode.words(picks.map(pick => Text(pieces[Int(pick) % pieces.size])).join("")).join(" ")
 }
 
@@ -248,4 +250,9 @@ test "Turkish capitals pass as others do, with a ß or beside English ones, unle
   expect flagged("GİESSEN, Gİessen", [ruled("Gießen", [])]) == ["Gİessen"]
   expect flagged("DİYARBAKIR AIRPORT", [ruled("Diyarbakır Airport", [])]).is_empty()
   expect flagged("DİYARBAKIR DIYARBAKIR", [ruled("Diyarbakır", ["DİYARBAKIR"])]) == ["DİYARBAKIR"]
+}
+
+test "a control character in a story doesn't join a spelling to the next word" {
+  expect flagged("of\u{1}Kiev\u{1}and Kiev\u{2800}too", [ruled("Kyiv", ["Kiev"])])
+    == ["Kiev", "Kiev"]
 }
