@@ -7,7 +7,11 @@ pub view WithMentions(typed: Text, has_terms: Bool, children: view()) {
   live answer = Server.mentions.search(typed)
 
   // Until the answer has come, it's too soon to say that there are no results.
-  live may_have_lines = if @answer is some(it) { not it.lines.is_empty() } else { @answer.failure is none }
+  live may_have_lines = if @answer is some(it) {
+    not it.lines.is_empty()
+  } else {
+    @answer.failure is none
+  }
 
   if @may_have_lines and not has_terms {
     <p class="muted" role="status">"No term matches."</p>

@@ -20,7 +20,9 @@ pub fn carry_to(term_id: Text, typed: TypedRuling) {
   router.push("/terms/{term_id}/replace")
 }
 
-pub fn carried_to(term_id: Str) -> TypedRuling? { if @carried?.0 == term_id { @carried?.1 } else { none } }
+pub fn carried_to(term_id: Str) -> TypedRuling? {
+  if @carried?.0 == term_id { @carried?.1 } else { none }
+}
 
 // She may go elsewhere before the form has come, so this can't be left to the form.
 task forget_on_leaving {
