@@ -42,6 +42,9 @@
 - A vote that arrives at or after the expiry is refused, so a lapsed ruling never comes back.
 - A ratified ruling never lapses.
 
+### Saved data
+- Every term, ruling and account that's saved keeps working, even if its name now matches another's or its wording now counts as blank.
+
 ## Other rules that a user would notice
 - "Newest" goes by when a ruling was posted, and not by when it was ratified.
 - "A later shift" means any shift but the author's. Its editors can vote at any hour before the expiry, on duty or not.
@@ -59,9 +62,9 @@
 - "About to lapse" means within two hours, by the server's clock. Times are shown in the reader's own zone, with the date too if they're five days off or more.
 - The suggested expiry is the end of the next turn of a shift other than the author's, skipping one that ends within two hours. Shifts start at 06:00, 14:00 and 22:00 UTC until a chief changes that.
 - A term can't be given a name that differs from another's only in case, spacing or the kind of quote or dash: ' ‘ ’ are one character, as are " “ ”, and as are hyphens and en and em dashes, and i, I, ı and İ are one letter. Names are shown as typed. A term is never removed or merged.
-- Two terms that were saved with such names both keep working. A chief can correct either, but not to the other's very spelling.
+- Two terms that were saved with such names both keep working. A chief can correct either, but not to the other's very spelling. A name that isn't touched stays as it was saved.
 - Any editor can comment on any ruling, even a closed one. Nothing in a discussion can be edited or removed.
-- A name, a wording or a remark has to have something visible in it.
+- A name, a wording or a remark has to have something visible in it. Wherever text is tidied or compared, the braille blank, U+2800, is a space, and a control character that isn't spacing is hidden. In a story, such a character can still part two words.
 - Guidance keeps its line breaks wherever it's shown. The spaces within a line are tidied, and a line that shows nothing is dropped. Its limit of 500 characters counts what was typed.
 - Wordings that look the same count as one, even if they were pasted with different spaces, hyphens or hidden characters.
 - "Don't write" has a spelling on each line. Lines are tidied like wordings, and those that show nothing are dropped. Of those that look the same, taking ' and ’ as one, the first is kept. The limits count what's left. A list may have its own wording with other capitals or accents.

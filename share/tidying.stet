@@ -1,12 +1,12 @@
 // How what someone typed is cleaned up.
 import unicode
-import ./appearance { is_visible, spelling_of }
+import ./appearance { is_spacing, is_visible, spelling_of }
 
 // Leaves one plain space between words, since pasted text often brings others.
 pub fn tidy(text: Str) -> Text {
   var spaced = ""
   for char in unicode.trim(text).chars {
-    spaced.push_char(if char.is_space() { ' ' } else { char })
+    spaced.push_char(if is_spacing(char) { ' ' } else { char })
   }
 
   spaced.split(' ').list().filter(word => not word.is_empty()).join(" ")

@@ -95,11 +95,17 @@ pub data Heading { name: TermName, kind: Kind }
 export mutation correct(_: Staff, edit db: State, id: Text, change: Edit<Heading>) -> Heading {
   saved = access.term(db, id)
   typed = change.over(Heading { name: saved.name, kind: saved.kind })
-  if not is_visible(typed.name) { fail calls.invalid("Give the term a name.") }
-  name = tidy(typed.name)
+  name = corrected_name(typed.name, saved)
   if is_taken(db, name, saved) { fail calls.invalid("Another term already has that name.") }
   db.terms.put(id, Term { name, kind: typed.kind })
   Heading { name, kind: typed.kind }
+}
+
+// A name that wasn't touched stays as it was saved, since tidying it might make it another term's.
+fn corrected_name(typed: TermName, saved: Term) -> TermName {
+  if typed == saved.name { return typed }
+  if not is_visible(typed) { fail calls.invalid("Give the term a name.") }
+  tidy(typed)
 }
 
 // Two terms that already share a name may each keep it, so long as they aren't spelled the same.

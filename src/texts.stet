@@ -1,6 +1,6 @@
 // What people may type. A form shows the message that follows each `where`.
 import unicode
-import ../share/appearance { is_visible }
+import ../share/appearance { is_hidden, is_visible }
 import ../share/tidying { tidy }
 
 pub type TermName = Text
@@ -27,8 +27,9 @@ pub type NewRemark = RemarkText where is_visible(it), "Write something, in up to
 // of quote or dash for another, so this ignores the kind. Turkish pairs i with İ and ı with I, so
 // all four are one letter.
 pub fn name_key(name: Str) -> Text {
+  shown = tidy(unicode.split_where(name, is_hidden).join(""))
   var key = ""
-  for char in spelling_key(name).chars { key.push_char(plain_mark(char)) }
+  for char in unicode.name_key(shown).chars { key.push_char(plain_mark(char)) }
 
   // In small letters, İ is an i with a dot of its own.
   unicode.nfc(key.replace("ı", "i").replace("i\u{307}", "i"))
@@ -41,8 +42,9 @@ table plain_mark(char: Char) -> Char {
   else                                   => char
 }
 
-// This is the same for two names that differ only in case, spacing or invisible characters.
+// This is the same for two names that differ only in what Unicode calls case, spacing or ignorable.
 // A unique index has it, so if it made any more names one, a server might not start on saved data.
 pub fn spelling_key(name: Str) -> Text {
-  unicode.name_key(tidy(unicode.split_where(name, unicode.is_default_ignorable).join("")))
+  shown = unicode.split_where(name, unicode.is_default_ignorable).join("")
+  unicode.name_key(unicode.words(shown).join(" "))
 }

@@ -1,6 +1,7 @@
 // Finds whole words in a story, whatever their case and accents, and however they're spaced.
 import text_search { Span }
 import unicode
+import ../../share/appearance { is_hidden, is_spacing, is_visible }
 import ../../share/tidying { is_line_break }
 import ./word_edges { is_whole, keycap, starts_with_word }
 
@@ -16,7 +17,11 @@ pub data Holders { hanging: List<Size>, all: List<Size> = [], in_any_case: List<
 // Takes each wording, folded, to the groups that have it. A story is looked up in this, so that the
 // time for a keystroke doesn't grow with the number of wordings. A key has no space after a hyphen,
 // since a line break there may stand for a space or for none.
-pub type Lexicon { groups: Map<Text, List<Holders>> = Map(), sizes: Set<Size> = Set(), longest: Size = 0 }
+pub type Lexicon {
+  groups: Map<Text, List<Holders>> = Map(),
+  sizes: Set<Size> = Set(),
+  longest: Size = 0,
+}
 
 pub fn Lexicon.new(groups: [List<Text>]) -> Lexicon {
   var lexicon = Lexicon {}
@@ -109,8 +114,12 @@ fn text_after(parts: [Str], text: Str) -> Str? {
 
   var rest = text
   for part in parts {
-    (gap, next_line) = unicode.split_prefix_where(rest, char => char.is_space())
-    rest = try if is_one_break(gap) { next_line.strip_prefix(part.trim()) } else { rest.strip_prefix(part) }
+    (gap, next_line) = unicode.split_prefix_where(rest, is_spacing)
+    rest = try if is_one_break(gap) {
+      next_line.strip_prefix(part.trim())
+    } else {
+      rest.strip_prefix(part)
+    }
   }
 
   rest
@@ -133,7 +142,9 @@ type Searchable {
 fn Searchable.new(story: Str) -> Searchable {
   var searchable = Searchable {}
   for piece in pieces_of(story) {
-    folded = fold_piece(story[piece.start..piece.end])
+    text = story[piece.start..piece.end]
+    folded = fold_piece(text)
+    if folded.is_empty() and not is_visible(text) { continue }
     if folded == " " and searchable.folded.ends_with("-") {
       searchable.left_out[searchable.folded.size] = piece
       continue
@@ -167,12 +178,20 @@ fn Searchable.on_one_line(self, story: Str, from: Size, to: Size, hanging: [Size
 type PieceKind = word | gap | mark
 
 // An invisible character, such as a soft hyphen, goes with the piece that it follows. So does the
-// box that makes a keycap.
+// box that makes a keycap. A control character does so only in a gap, since it may part two words.
 fn pieces_of(story: Str) -> List<Span> {
   var pieces = List<Span>(), start = 0, open = PieceKind.mark
   for (at, char) in unicode.char_indices(story) {
     if unicode.is_default_ignorable(char) or char == keycap { continue }
-    kind = if starts_with_word(story[at..]) { PieceKind.word } else if char.is_space() { :gap } else { :mark }
+    if open is :gap and is_hidden(char) { continue }
+    kind = if starts_with_word(story[at..]) {
+      PieceKind.word
+    } else if is_spacing(char) {
+      :gap
+    } else {
+      :mark
+    }
+
     if kind != open or kind is :mark {
       pieces.push(Span { start, end: at })
       (start, open) = (at, kind)
@@ -186,10 +205,10 @@ fn pieces_of(story: Str) -> List<Span> {
 // A wording may run across any gap but a blank line.
 fn fold_piece(piece: Str) -> Text {
   var rest = piece
-  if not (rest.next_char() is some(first) and first.is_space()) { return fold(piece) }
+  if not (rest.next_char() is some(first) and is_spacing(first)) { return fold(piece) }
   if piece.bytes.count(byte => byte == '\n') < 2 { " " } else { "\n" }
 }
 
 fn fold(text: Str) -> Text {
-  text_search.fold(unicode.split_where(text, unicode.is_default_ignorable).join(""))
+  text_search.fold(unicode.split_where(text, is_hidden).join("").replace("\u{2800}", " "))
 }

@@ -1,0 +1,2 @@
+
+3566040077 18042 44 2 5013
