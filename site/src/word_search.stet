@@ -46,10 +46,11 @@ pub fn Lexicon.new(groups: [List<Text>]) -> Lexicon {
 }
 
 fn key_of(wording: Str) -> (Text, List<Size>) {
-  var key = "", hanging = List<Size>()
+  var key = "", hanging = List<Size>(), is_after_hyphen = false
   for word in fold(wording).words() {
-    if key.ends_with("-") { hanging.push(key.size) } else if not key.is_empty() { key.add(" ") }
+    if is_after_hyphen { hanging.push(key.size) } else if not key.is_empty() { key.add(" ") }
     key.add(word)
+    is_after_hyphen = word.ends_with("-")
   }
 
   (key, hanging)
@@ -140,12 +141,12 @@ type Searchable {
 }
 
 fn Searchable.new(story: Str) -> Searchable {
-  var searchable = Searchable {}
+  var searchable = Searchable {}, is_after_hyphen = false
   for piece in pieces_of(story) {
     text = story[piece.start..piece.end]
     folded = fold_piece(text)
     if folded.is_empty() and not is_visible(text) { continue }
-    if folded == " " and searchable.folded.ends_with("-") {
+    if folded == " " and is_after_hyphen {
       searchable.left_out[searchable.folded.size] = piece
       continue
     }
@@ -153,6 +154,7 @@ fn Searchable.new(story: Str) -> Searchable {
     searchable.starts[searchable.folded.size] = piece.start
     searchable.folded.add(folded)
     searchable.ends[searchable.folded.size] = piece.end
+    if not folded.is_empty() { is_after_hyphen = folded == "-" }
   }
 
   searchable
