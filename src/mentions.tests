@@ -92,3 +92,9 @@ test "the count of the rest starts after 50, and leaves out a discussion that ca
     expect theirs.more == 0
   })
 }
+
+test "a stray accent before the words doesn't spoil a search" {
+  play(() => {
+    expect found_by(port_desk().dana, "\u{301} the harbor") == ["exclusion zone", "bombing"]
+  })
+}
