@@ -15,7 +15,7 @@ const names: [Str] = ["apron", "Cafe", "Café", "Pier 9", "Pier 10", "Zone"]
 const opening_order: [Size] = [4, 1, 5, 0, 2, 3]
 
 const words: [Str] = ["as", "sea", "ease", "see", "a"]
-const gaps: [Str] = [" ", "  ", "\n", "\u{a0}", " \r\n\r\n"]
+const gaps: [Str] = [" ", "  ", "\n", "\u{a0}", " \r\n\r\n", " \u{301} "]
 
 table forms_of(letter: Char) -> [Str] {
   'a'  => ["a", "A", "á", "A\u{30a}"]

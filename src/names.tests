@@ -56,6 +56,16 @@ test "the form offers a term whatever kind of quote or dash is typed" with test_
   })
 }
 
+test "the form offers a term whatever stray accent is typed beside it" with test_tabs {
+  play(() => {
+    dana = editor("Dana", :day)
+    _ = dana.send(opening("Harbor town", "Varnek", 22))
+    tab = dana.open_tab("/post")
+    tab.type("Term", each("\u{301} harbor", "town \u{301}"))
+    expect tab.is_visible("Replace the wording for Harbor town")
+  })
+}
+
 test "nobody takes a colleague's name, by renaming or by invitation" with test_tabs {
   play(() => {
     (eve, ed, chief) = (editor("Eve", :evening), editor("Ed", :evening), signed_in("chief"))

@@ -34,3 +34,14 @@ test "it takes three characters, not counting what's ignored" {
   expect read_phrase(each("", "     ", "de", " de ", "éé", "ße", "e\u{301}e\u{301}")) is none
   expect read_phrase(each("\u{301}\u{301}\u{301}", "de\u{200b}", "\u{ad} \u{ad} \u{ad}")) is none
 }
+
+test "whatever a search ignores is ignored as a word of its own too, on either side" {
+  for code in 0..0x1_0000 {
+    stray = Char.of(code) else continue
+    if not finds("har{stray}bor", "harbor") { continue }
+    expect (stray, finds("{stray} the {stray} {stray} harbor {stray}", "The harbor"))
+      == (stray, true)
+    expect (stray, finds("the harbor", "The {stray} harbor")) == (stray, true)
+    expect (stray, read_phrase("{stray} de {stray}") is none) == (stray, true)
+  }
+}
