@@ -73,7 +73,7 @@
 - A post that contradicts another term is told the spelling, as it was typed, and that term. A replacement there only clears the way once it's ratified, or the old ruling lapses. Rulings on one term may disagree, and two terms may list the same spelling.
 - "Not:" has the list of the ruling in force, in order, and then the term's other wordings, newest first, leaving out any that the list has. The search, the terms that the form offers and Check copy treat them all alike, but only Check copy heeds capitals.
 - The search box on Wordings also fills "Mentioned in", under the table. That has each ruling, even a lapsed or replaced one, whose guidance has what was typed, and for an editor each whose grounds, reasons for objections or comments do. A reason counts even if its objection was taken back.
-- What was typed has to come as one run within one text, and may be part of a word. Capitals, accents, hidden characters, the kind of quote or dash, and spaces at either end are ignored. Any spaces or line breaks between words count as one space.
+- What was typed has to come as one run within one text, and may be part of a word. Capitals, accents even on no letter, hidden characters, the kind of quote or dash, and spaces at either end are ignored. Any spaces or line breaks between words count as one space.
 - "Mentioned in" takes three characters, not counting what's ignored. With fewer, or with nothing to list, it has no heading.
 - While it has lines, or is still waiting for the server, and the table has no rows, the line "No term matches." takes the table's place. That's so even if a filter emptied the table.
 - Each of its lines has the term's name, the ruling's wording and that ruling's own status, and leads to the term's screen. They go by term name, as the table does, and within a term the newest comes first. It shows the first 50 and says how many more there are. It keeps itself up to date, and the Status and Kind filters don't apply to it.

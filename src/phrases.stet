@@ -16,5 +16,9 @@ pub fn read_phrase(typed: Str) -> Phrase? {
 
 pub fn Phrase.is_in(self, text: Str) -> Bool { plain_form(text).contains(@plain) }
 
-// This has no capitals, accents or hidden characters, and one space between words.
-fn plain_form(text: Str) -> Text { text_search.fold(appearance(text)) }
+// This has no capitals, accents or hidden characters, and one space between words. Folding a stray
+// accent away leaves the spaces that were around it.
+fn plain_form(text: Str) -> Text {
+  folded = text_search.fold(appearance(text))
+  if folded.contains("  ") { folded.words().list().join(" ") } else { folded.trim() }
+}

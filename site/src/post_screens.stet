@@ -51,7 +51,7 @@ view TermField(entries: List<Entry>, on.pick: Entry) {
   // Folding every spelling takes too long to do at each keystroke, or whenever a countdown changes.
   live texts = entries.map(entry => [entry.term, entry.wording else ""] + entry.avoid)
   live folded = @texts.map(group => group.map(text => text_search.fold(text)))
-  live similar = if @typed.is_blank() { [] } else { first_matches(entries, @folded, @typed.trim()) }
+  live similar = if @typed.is_blank() { [] } else { first_matches(entries, @folded, @typed) }
 
   <div>
     <label>
@@ -73,7 +73,7 @@ view TermField(entries: List<Entry>, on.pick: Entry) {
 }
 
 fn first_matches(entries: [Entry], folded: [List<Text>], typed: Str) -> List<Entry> {
-  wanted = text_search.fold(typed)
+  wanted = Text(text_search.fold(typed).trim())
   var found = List<Entry>()
   for i, texts in folded {
     if found.size < 8 and texts.any(text => text.contains(wanted)) { found.push(entries[i]) }
