@@ -1,7 +1,7 @@
 // Finds the wordings in a story that aren't in force.
 import text_search { Span }
 import unicode
-import ../../share/appearance { spelling_of }
+import ../../share/appearance { is_spacing, spelling_of }
 import ../../src/stylebook { Entry }
 import ./word_search { Found, Holders, Lexicon, find_exactly, is_in_capitals }
 
@@ -58,7 +58,10 @@ fn exact_mentions(story: Str, entries: [Entry]) -> List<Mention> {
     if entry.wording is some(wording) { in_force.get_or_insert(wording, []).push(term) }
   }
 
+  // Thousands of wordings may start with "al-", so this rules out most before they're looked for.
+  unspaced = unicode.split_where(story, is_spacing).join("")
   for text, terms in in_force {
+    if not unspaced.contains(text.replace(" ", "").replace("\u{2800}", "")) { continue }
     for span in find_exactly(story, text) {
       mentions.push(Mention { span, text, is_right: true, terms })
     }
