@@ -9,9 +9,15 @@ A web app for a news desk's wording decisions. An editor's ruling takes effect a
 - **Check copy** marks the wrong wordings in a pasted story, gives advice for each term, and warns of wordings that are about to change.
 - **People** is where a desk chief invites people, puts them on shifts and sets the hours.
 
-Check copy finds a form that's in capitals, such as "IS", only where the story has it in capitals too, so it leaves "is" alone. It can't know what a word means, so that has two limits:
-- A headline such as "MAYOR IS SAFE" is still marked.
-- "ISIS" doesn't find "Isis" unless that's listed too.
+Check copy finds a form that's in capitals, such as "IS", only where the story has it in capitals too, so it leaves "is" alone. It can't know what a word means, so a headline such as "MAYOR IS SAFE" is still marked.
+
+It has limits, and **can't find these spellings:**
+- One that the desk has never listed or used, apart from a wording with the wrong accents. "al-Qaeda" doesn't find "al Qaeda", "al- Qaeda", or the same name with a Cyrillic а.
+- Small letters for a form in capitals. "ISIS" doesn't find "Isis" unless that's listed too.
+- A word that was split only to fit the line, as "Ki-" and "ev", or a form that has a blank line in it, or a stray accent between its words.
+- One that touches a letter, as in "Kievs", "#KievNews" or "US$bn". That includes a Chinese, Japanese or Thai name within a sentence, and a Korean one with its particle.
+- One whose own letter or digit touches a digit, as "$US" does in "$US5".
+- One that's also a wording in force on another term, or part of one, even with other capitals. A dropped "Turkey" passes while "turkey" is in force.
 
 NOTES.md has the rules.
 
@@ -34,7 +40,7 @@ Sign in at http://127.0.0.1:8080 as that first desk chief. On People, put yourse
 
 It also proves what the server accepts, of text that isn't blank or too long:
 - A post is accepted exactly when it's from an editor, its expiry is in range, its list is within the limits and hasn't its own wording, it contradicts no other term, and its term is new or they've seen that term's latest ruling. It then becomes the term's newest ruling.
-- No ruling in force lists a wording that's in force on another term. That's true of a new desk and of one from before lists, and stays true after any post, any vote and any passing of time.
+- No ruling in force lists a wording that's in force on another term. That's true of a new desk and of one from before lists, and stays true after any post, any vote and any passing of time. It isn't proved of lists that an earlier release saved, which may differ from a wording only by a Turkish i, a braille blank or a control character.
 - An editor can vote, or take a vote back, exactly when the ruling is still open and they're from outside its author's shift, with two exceptions. Support is refused if the objections have changed since they looked. So is anything that would ratify the ruling, unless they've agreed to that on the current objections. Noticing that the objections have changed, and that the page asks "Ratify?" before it sends an agreement, are only tested.
 - The vote is saved as it was cast. The ruling is then ratified exactly when its own votes have at least two supporters, and more support than objections. An objection never ratifies it.
 
@@ -54,7 +60,7 @@ And it proves what the server sends, starting from the saved rows. Whatever is a
 
 Of Check copy's marks, it proves only that they don't overlap, that each names a term, and that none lies within words that were found to be right. It doesn't prove that a wrong wording is marked, or that one in force is left alone.
 
-**No proof covers how text is read or compared.** Tidying what was typed, splitting a list into spellings, and telling whether two names or wordings are the same, or whether a text has what was searched for, are only tested. So a search can still miss a ruling, and Check copy a wrong word. REVIEWS.md has cases of both.
+**No proof covers how text is read or compared.** Tidying what was typed, splitting a list into spellings, and telling whether two names or wordings are the same, or whether a text has what was searched for, are only tested. So a search can still miss a ruling, and Check copy a wrong word. Check copy's known limits are above, and a search misses words that have a zero-width joiner or non-joiner where the typed ones don't.
 
 These proofs take the store's word for how it finds and orders rows, and take the server's clock as right: if it's set back, a lapsed ruling comes back, and can be ratified. They say nothing of a call that panics, and they stop before what the page draws.
 
@@ -65,14 +71,17 @@ Everything else is only tested, by `stet test --scripts`: all that the page draw
 - src/mentions_model.tests draws desks whose texts have any mix of capitals, accents and spacing, and checks an editor's and a reporter's searches against a plain model.
 - site/src/copy_check.tests builds wordings from odd characters, and checks that one in force is never marked when it has a space on each side.
 - site/src/capitals.tests draws desks and stories in any mix of cases, and checks the marks, advice and warnings against a plain model.
-- Other tests cover stale screens, races, lost replies, crashes, clock changes, and the built server with 3,000 terms that have the longest lists, with 3,000 rulings on one, with 30,000 of the longest comments, and on an earlier release's data that has names in common.
+- site/src/wrapping.tests draws hyphenated forms and stories that are wrapped anywhere, and checks the marks against a plain model. site/src/word_edges.tests tries every emoji, and each sort of neighbor, beside a form.
+- src/texts.tests tries every letter's capitals in a name, and the spaces, control characters and hidden characters up to U+FFFF in names, wordings and lists.
+- src/typed_ruling.tests types at random on Post a ruling, picks a term that's offered, and reads the replacement form back. It also looks for the grounds after someone else signs in.
+- Other tests cover stale screens, races, lost replies, crashes, clock changes, and the built server with 3,000 terms that have the longest lists, with 3,000 rulings on one, with 30,000 of the longest comments, and on earlier releases' data that has names in common and blank wordings.
 
 The page loads every term at once. With 3,000 that list ten spellings each, timed by hand, a post takes 2 ms, Wordings and Check copy open in under 0.5 s, and checking 800 words takes 0.1 s. That becomes 1 s if all 3,000 terms give advice. With the longest lists, Check copy takes 2 s to open or to take in a new wording, or 3 s if they're all in capitals, and the first search of Wordings takes 2 s. Handover loads every open ruling and draws 50 at a time. With 6,000 it opens in 0.7 s, or about 2 s if they have the longest text or are all on one term, and leaving takes 0.3 s.
 
 The server reads every text for each search, and again every two seconds while it's in the box. With 3,000 terms of ten comments each, that takes 0.1 s if a comment has 150 characters. If they all have the full 1,000, it takes 0.3 to 0.6 s in English, 0.8 s in Russian and 1.0 to 1.1 s in Chinese.
 
 ## Reading the code
-Start with src/ruling.stet and src/voting.stet for ratification, src/history.stet for what's in force, src/spellings.stet and src/contradictions.stet for the lists, src/mentions.stet and src/phrases.stet for "Mentioned in", src/state.stet for the saved data and its rules, and src/access.stet for who may do what. The page is in site/src/, and share/outlook.stet has its readings of a forecast. src/busy_desk.tests sets up the desk that most page tests read back.
+Start with src/ruling.stet and src/voting.stet for ratification, src/history.stet for what's in force, src/spellings.stet and src/contradictions.stet for the lists, src/mentions.stet and src/phrases.stet for "Mentioned in", src/state.stet for the saved data and its rules, and src/access.stet for who may do what. The page is in site/src/, and share/outlook.stet has its readings of a forecast. share/appearance.stet, share/tidying.stet and src/texts.stet say when two texts are the same. src/busy_desk.tests sets up the desk that most page tests read back.
 
 The page uses Stet's look, data table, dialogs, toasts, tabs, menus, tooltips, combobox, icons and relative times. It leaves out three parts that might seem to fit:
 - Relative times aren't used for countdowns, since they call 1h 59m "1 hour", and go by the device's clock.

@@ -256,3 +256,18 @@ test "a control character in a story doesn't join a spelling to the next word" {
   expect flagged("of\u{1}Kiev\u{1}and Kiev\u{2800}too", [ruled("Kyiv", ["Kiev"])])
     == ["Kiev", "Kiev"]
 }
+
+test "the limits that README.md gives are real" {
+  (listed, story) = each(
+    ("al-Qaeda", "al Qaeda, al- Qaeda, \u{430}l-Qaeda"),
+    ("Kiev region", "Kiev\n\nregion, Kiev \u{301} region"),
+    ("Kiev", "Kievs #KievNews"),
+    ("US$", "US$bn"),
+    ("基辅", "在基辅市"),
+    ("키예프", "키예프에서"),
+    ("$US", "$US5"),
+    ("Turkey", "Talks in Turkey"),
+  )
+
+  expect flagged(story, [ruled(none, [listed]), ruled("turkey", [])]).is_empty()
+}
