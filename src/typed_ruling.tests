@@ -113,12 +113,12 @@ fn Step.take_in(self, tab: BrowserTab, number: Int, edit expected: Form) {
       tab.type("Good until", expected.until)
     }
     :end_of_shift => {
-      tab.click("End of the Overnight shift")
+      tab.press_in("End of the Overnight shift", "enter")
       expected.until = "2027-03-02T06:00"
     }
     :refusal => {
       tab.type("Term", "Harbor town")
-      tab.click("Post ruling")
+      tab.press_in("Post ruling", "enter")
     }
   }
 }
@@ -132,7 +132,10 @@ test "whatever was last in each field is on the replacement form, even after a r
       Step.all[rng.below(Step.all.size)].take_in(tab, rng.below(lists.size), edit expected)
     }
 
-    pick_offer(tab)
+    // Keys need no layout, so the test runs in the simulated browser.
+    tab.type("Term", "Harbor town")
+    tab.press("down")
+    tab.press("enter")
     expect form_in(tab) == expected
     tab.reload()
     expect form_in(tab) == expected
