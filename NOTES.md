@@ -64,7 +64,7 @@
 - A term can't be given a name that differs from another's only in case, spacing or the kind of quote or dash: ' ‘ ’ are one character, as are " “ ”, and as are hyphens and en and em dashes, and i, I, ı and İ are one letter. Names are shown as typed. A term is never removed or merged.
 - Two terms that were saved with such names both keep working. A chief can correct either, but not to the other's very spelling. A name that isn't touched stays as it was saved.
 - Any editor can comment on any ruling, even a closed one. Nothing in a discussion can be edited or removed.
-- A name, a wording or a remark has to have something visible in it. Wherever text is tidied or compared, the braille blank, U+2800, is a space, and a control character that isn't spacing is hidden. In a story, such a character can still part two words.
+- A name, a wording or a remark has to have something visible in it. In those, and in lists and guidance, the braille blank, U+2800, is a space, and a control character that isn't spacing is hidden. In a story, such a character can still part two words.
 - Guidance keeps its line breaks wherever it's shown. The spaces within a line are tidied, and a line that shows nothing is dropped. Its limit of 500 characters counts what was typed.
 - Wordings that look the same count as one, even if they were pasted with different spaces, hyphens or hidden characters.
 - "Don't write" has a spelling on each line. Lines are tidied like wordings, and those that show nothing are dropped. Of those that look the same, taking ' and ’ as one, the first is kept. The limits count what's left. A list may have its own wording with other capitals or accents.
