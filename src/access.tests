@@ -1,14 +1,10 @@
-import calls { Seen }
 import server/access_test { Customer }
 import server/scenarios { Reply, TestClient, anonymous }
 import server/two_worlds
 import ./account { signed_in }
-import ./desk { editor, monday_at, objecting, opening, replacing, reporter, supporting }
+import ./desk { commenting, editor, objecting, opening, replacing, reporter, supporting }
 import ./main { play }
 import ./people { invited }
-import ./posting { Proposal }
-import ./texts { RemarkText }
-import ./discussion
 
 // The whole desk works on the same data, so this tests only what each kind of person is refused. It
 // finds each export by itself, including any that's added later.
@@ -92,15 +88,12 @@ fn newsroom() -> Newsroom {
 fn discuss(author: TestClient, term_id: Str, secret: Str) -> Reply {
   expect post_twice(author, term_id, grounds: secret).status() == 200
   author.send(objecting(term_id, 1, secret))
-  author.post_call(Server.discussion.comment(RulingId { term_id, number: 1 }, secret))
+  author.post_call(commenting(term_id, 1, secret))
 }
 
-fn post_twice(author: TestClient, term_id: Str, grounds: RemarkText?) -> Reply {
-  proposal = Proposal { wording: "Orla", grounds, expires_at: monday_at(20) }
-  _ = author.send(Server.posting.open_term("The river", :place, proposal))
-  author.post_call(
-    Server.posting.replace_wording(Seen.of(RulingId { term_id, number: 1 }), proposal)
-  )
+fn post_twice(author: TestClient, term_id: Str, grounds: Text?) -> Reply {
+  _ = author.send(opening("The river", "Orla", 20, grounds: grounds))
+  author.post_call(replacing(term_id, 1, "Orla", 20, grounds: grounds))
 }
 
 // This is called twice, on one server.

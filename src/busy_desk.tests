@@ -1,9 +1,6 @@
 // A desk in the middle of a story, for the tests that read the screens back, and for screenshots.
-import calls { Seen }
 import server/scenarios { TestClient }
-import ../share/kinds { Kind }
-import ./desk { editor, monday_at, objecting, replacing, reporter, supporting, wait_until }
-import ./posting { Proposal }
+import ./desk { editor, objecting, opening, replacing, reporter, supporting, wait_until }
 
 pub data BusyDesk {
   dana: TestClient,
@@ -29,10 +26,11 @@ pub fn busy_desk() -> BusyDesk {
   (dana, omar) = (editor("Dana Okafor", :day), editor("Omar Haddad", :overnight))
   (eve, eli) = (editor("Eve Lindqvist", :evening), editor("Eli Tanaka", :evening))
 
-  blast = open(dana, "Event at the port", :event, "port incident", 22)
-  town = open(dana, "Harbor town", :place, "Varnik", 22)
-  union = open(dana, "Dockers' union", :group, "United Dockworkers", 22, "UDW on second reference.")
-  _ = open(dana, "Closed area", :other, "exclusion zone", 12)
+  blast = dana.send(opening("Event at the port", "port incident", 22, kind: :event))
+  town = dana.send(opening("Harbor town", "Varnik", 22))
+  initials = "UDW on second reference."
+  union = dana.send(opening("Dockers' union", "United Dockworkers", 22, initials, kind: :group))
+  _ = dana.send(opening("Closed area", "exclusion zone", 12, kind: :other))
   wait_until(10)
   for id in [blast, town, union] {
     _ = (eve.send(supporting(id, 1)), omar.send(supporting(id, 1)))
@@ -45,28 +43,10 @@ pub fn busy_desk() -> BusyDesk {
   wait_until(14)
   eve.send(objecting(blast, 3, "Only the harbor master says so, and off the record."))
   eve.send(replacing(blast, 3, "explosion", 17, "Don't imply a cause until police give one."))
-  _ = open(
-    eli,
-    "Port director",
-    :person,
-    "Ilse Maršík",
-    30,
-    "Keep both accents, even in headlines.",
-  )
+  accents = "Keep both accents, even in headlines."
+  _ = eli.send(opening("Port director", "Ilse Maršík", 30, accents, kind: :person))
   _ = (dana.send(supporting(blast, 4)), eli.send(supporting(town, 2)))
   rita = reporter()
   wait_until(15)
   BusyDesk { dana, eve, omar, rita, blast, town }
-}
-
-fn open(
-  author: TestClient,
-  term: Str,
-  kind: Kind,
-  wording: Str,
-  until: Int,
-  guidance: Str = "",
-) -> Text {
-  proposal = Proposal { wording, guidance, expires_at: monday_at(until) }
-  author.send(Server.posting.open_term(term, kind, proposal))
 }

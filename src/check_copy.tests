@@ -1,11 +1,8 @@
-import calls { Seen }
 import test_tabs { BrowserTab, css }
 import server/scenarios { becomes_true }
 import ./account { signed_in }
-import ./desk { editor, monday_at, opening, replacing, reporter, supporting, wait_until }
+import ./desk { editor, opening, replacing, reporter, supporting, wait_until }
 import ./main { play }
-import ./posting { Proposal }
-import ./state { RulingId }
 import ./spellings { open_harbor_town }
 
 with scenarios, test_tabs
@@ -64,11 +61,9 @@ test "a story is warned of the wordings that are about to change, and the warnin
     }
 
     dana.send(replacing(town, 1, "Varnek", 16))
-    until_half_past = Proposal { wording: "explosion", expires_at: monday_at(16) + 30m }
-    port = dana.send(Server.posting.open_term("Event at the port", :event, until_half_past))
+    port = dana.send(opening("Event at the port", "explosion", 16, kind: :event, minutes: 30))
     for (term_id, wording) in [(port, "explosion"), (union, "United Dockworkers")] {
-      again = Proposal { wording, expires_at: monday_at(15) + 30m }
-      dana.send(Server.posting.replace_wording(Seen.of(RulingId { term_id, number: 1 }), again))
+      dana.send(replacing(term_id, 1, wording, 15, minutes: 30))
     }
 
     warnings: List<Text> = [

@@ -2,8 +2,10 @@
 import calls { ExportCall, Seen }
 import time
 import server/scenarios { TestClient }
+import ../share/kinds { Kind }
 import ../share/shifts { Shift }
 import ../share/statuses { Status }
+import ./discussion
 import ./people { invited }
 import ./posting { Proposal }
 import ./state { RulingId }
@@ -20,15 +22,20 @@ pub fn monday_at(hour: Int) -> Moment {
 
 pub fn wait_until(hour: Int) { scenarios.wait(monday_at(hour) - Clock.now()) }
 
+// The ruling expires `minutes` after the hour `until`.
 pub fn opening(
   term: Str,
   wording: Str,
   until: Int,
   guidance: Str = "",
   dont_write: Str = "",
+  grounds: Text? = none,
+  kind: Kind = :place,
+  minutes: Int = 0,
 ) -> ExportCall<Text> {
-  proposal = Proposal { wording, dont_write, guidance, expires_at: monday_at(until) }
-  Server.posting.open_term(term, :place, proposal)
+  expires_at = monday_at(until) + 1m * minutes
+  proposal = Proposal { wording, dont_write, guidance, grounds, expires_at }
+  Server.posting.open_term(term, kind, proposal)
 }
 
 // `latest` is the number of the newest ruling that the editor has seen.
@@ -39,8 +46,11 @@ pub fn replacing(
   until: Int,
   guidance: Str = "",
   dont_write: Str = "",
+  grounds: Text? = none,
+  minutes: Int = 0,
 ) -> ExportCall<()> {
-  proposal = Proposal { wording, dont_write, guidance, expires_at: monday_at(until) }
+  expires_at = monday_at(until) + 1m * minutes
+  proposal = Proposal { wording, dont_write, guidance, grounds, expires_at }
   Server.posting.replace_wording(Seen.of(RulingId { term_id, number: latest }), proposal)
 }
 
@@ -56,6 +66,10 @@ pub fn supporting_with(ballot: Ballot) -> ExportCall<Status> {
 
 pub fn objecting(term_id: Str, number: Int, reason: Str = "I disagree.") -> ExportCall<()> {
   Server.voting.object(RulingId { term_id, number }, reason)
+}
+
+pub fn commenting(term_id: Str, number: Int, text: Str) -> ExportCall<()> {
+  Server.discussion.comment(RulingId { term_id, number }, text)
 }
 
 pub fn wording_of(reader: TestClient, term_id: Str) -> Text? {

@@ -1,9 +1,8 @@
 import server/scenarios { TestClient }
 import ./account { signed_in }
-import ./desk { editor, monday_at, objecting, opening, reporter }
+import ./desk { commenting, editor, objecting, opening, reporter }
 import ./main { play }
 import ./people { invited }
-import ./posting { Proposal }
 import ./terms
 
 with scenarios
@@ -16,17 +15,11 @@ fn discussion_for(reader: TestClient, term_id: Str) -> List<Text> {
 test "editors read the grounds, objections and comments in order, and a reporter reads none" {
   play(() => {
     (dana, eve, rita) = (editor("Dana", :day), editor("Eve", :evening), reporter())
-    proposal = Proposal {
-      wording: "Varnek",
-      grounds: "The mayor says so.",
-      expires_at: monday_at(12),
-    }
-
-    town = dana.send(Server.posting.open_term("The town", :place, proposal))
+    town = dana.send(opening("The town", "Varnek", 12, grounds: "The mayor says so."))
     eve.send(objecting(town, 1, "The atlas differs."))
-    commenting = Server.discussion.comment(RulingId { term_id: town, number: 1 }, "It's old.")
-    dana.send(commenting)
-    expect rita.send(commenting) fails e and e.kind is :forbidden
+    answer = commenting(town, 1, "It's old.")
+    dana.send(answer)
+    expect rita.send(answer) fails e and e.kind is :forbidden
 
     expect discussion_for(rita, town).is_empty()
     expect discussion_for(eve, town) == [
@@ -50,7 +43,7 @@ test "an editor who leaves their shift loses the discussion, and a chief needs a
 
 test "nobody can comment on a ruling before it exists" {
   play(() => {
-    commenting = Server.discussion.comment(RulingId { term_id: "town", number: 1 }, "First!")
-    expect editor("Dana", :day).send(commenting) fails e and e.kind is :not_found
+    expect editor("Dana", :day).send(commenting("town", 1, "First!")) fails e
+      and e.kind is :not_found
   })
 }

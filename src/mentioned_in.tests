@@ -2,11 +2,10 @@
 import test_tabs { BrowserTab, css }
 import server/scenarios { becomes_true }
 import ./account { signed_in }
-import ./desk { editor, monday_at, objecting, opening, replacing, reporter, wait_until }
+import ./desk { commenting, editor, objecting, opening, replacing, reporter, wait_until }
 import ./people { invited }
-import ./posting { Proposal }
 import ./main { play }
-import ./mentions { PortDesk, comment, port_desk }
+import ./port_desk { PortDesk, port_desk }
 
 with scenarios, test_tabs
 
@@ -85,8 +84,7 @@ test "a wording is found by the table, and isn't a mention" {
 test "the Status and Kind filters apply only to the table" {
   play(() => {
     PortDesk { dana, area, .. } = port_desk()
-    proposal = Proposal { wording: "police chief", expires_at: monday_at(22) }
-    _ = dana.send(Server.posting.open_term("Top officer", :person, proposal))
+    _ = dana.send(opening("Top officer", "police chief", 22, kind: :person))
     dana.send(replacing(area, 1, "police cordon", 22))
     tab = dana.open_tab("/")
     expect search_for(tab, "police") == [explosion, blast]
@@ -109,7 +107,7 @@ test "the list follows a comment and a lapse, with no more typing" {
     scenarios.wait(12h - 1m)
     tab = dana.open_tab("/")
     expect search_for(tab, "deputy") == [director]
-    comment(eve, port, 3, "The deputy mayor agrees.")
+    eve.send(commenting(port, 3, "The deputy mayor agrees."))
     expect becomes_true(5s, () => lines_in(tab) == [explosion, director])
     wait_until(22)
     expect becomes_true(5s, () => tab.texts(css(".mentions .badge")) == ["Lapsed", "Lapsed"])

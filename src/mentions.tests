@@ -1,43 +1,12 @@
-import calls { Seen }
 import server/scenarios { TestClient, anonymous }
 import ./account { signed_in }
-import ./desk { editor, monday_at, objecting, opening, replacing, reporter, supporting, wait_until }
+import ./desk { commenting, editor, opening, reporter, supporting }
 import ./main { play }
 import ./people { invited }
-import ./posting { Proposal }
-import ./discussion
+import ./port_desk { PortDesk, port_desk }
 import ./voting
 
 with scenarios
-
-pub data PortDesk { dana: TestClient, eve: TestClient, rita: TestClient, port: Text, area: Text }
-
-// This leaves the clock at 10:00, when "blast" has just lapsed.
-pub fn port_desk() -> PortDesk {
-  (dana, eve) = (editor("Dana", :day), editor("Eve", :evening))
-  port = dana.send(opening("Event at the port", "blast", 10, "Police haven't given a cause."))
-  bombing = Proposal {
-    wording: "bombing",
-    grounds: "The harbor master told us.",
-    expires_at: monday_at(22),
-  }
-
-  dana.send(Server.posting.replace_wording(Seen.of(RulingId { term_id: port, number: 1 }), bombing))
-  dana.send(replacing(port, 2, "explosion", 22, "Don't imply a cause\nuntil police give one."))
-
-  area = dana.send(opening("Closed area", "exclusion zone", 22))
-  eve.send(objecting(area, 1, "Only the Harbor Master calls it that"))
-  comment(dana, area, 1, "The harbor master has it in writing.")
-
-  director = dana.send(opening("Port director", "Ilse Maršík", 22))
-  comment(eve, director, 1, "Her deputy, Šimon, spelled it for us.")
-  wait_until(10)
-  PortDesk { dana, eve, rita: reporter(), port, area }
-}
-
-pub fn comment(author: TestClient, term_id: Str, number: Int, text: Str) {
-  author.send(Server.discussion.comment(RulingId { term_id, number }, text))
-}
 
 fn found_by(reader: TestClient, typed: Str) -> List<Text> {
   reader.send(Server.mentions.search(typed)).lines.map(line => line.wording)
@@ -84,7 +53,8 @@ test "the count of the rest starts after 50, and leaves out a discussion that ca
   play(() => {
     (dana, rita) = (editor("Dana", :day), reporter())
     for n in 1..=50 { _ = dana.send(opening("T{n}", "w{n}", 22, "Attribute it.")) }
-    comment(dana, dana.send(opening("T0", "w0", 22)), 1, "Attribute it to the harbor master.")
+    unguided = dana.send(opening("T0", "w0", 22))
+    dana.send(commenting(unguided, 1, "Attribute it to the harbor master."))
     searching = Server.mentions.search("attribute")
     (hers, theirs) = (dana.send(searching), rita.send(searching))
     expect hers.lines.map(it => it.term) == List.filled_by(50, i => "T{i}") and hers.more == 1

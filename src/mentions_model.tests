@@ -1,13 +1,11 @@
 // Draws desks whose texts are in any mix of capitals, accents and spacing, and holds the search to
 // a plain model, which knows each text as it was before it was dressed up.
-import calls { Seen }
 import random
 import server/scenarios { TestClient }
 import ../share/statuses { Status }
-import ./desk { editor, monday_at, objecting, reporter, wait_until }
+import ./desk { commenting, editor, objecting, opening, replacing, reporter, wait_until }
 import ./main { play }
-import ./mentions { Line, Mentions, comment }
-import ./posting { Proposal }
+import ./mentions { Line, Mentions }
 import ./state { RulingId }
 
 // These are in order. The two that sort alike are always opened in this order too.
@@ -45,22 +43,17 @@ fn draw_term(edit rng: random.Rng, name: Str, dana: TestClient, eve: TestClient)
     (wording, guidance) = (draw_text(edit rng), draw_text(edit rng))
     remarks = List.filled_by(rng.below(4), _ => draw_text(edit rng))
     status = if rng.below(2) == 0 { Status.lapsed } else { Status.provisional }
-    proposal = Proposal {
-      wording,
-      guidance: dressed(edit rng, guidance),
-      grounds: remarks.get(2).map(grounds => dressed(edit rng, grounds)),
-      expires_at: monday_at(if status is :lapsed { 10 } else { 22 }),
-    }
-
+    until = if status is :lapsed { 10 } else { 22 }
+    typed = dressed(edit rng, guidance)
+    grounds = remarks.get(2).map(plain => dressed(edit rng, plain))
     if number == 1 {
-      term_id = dana.send(Server.posting.open_term(name, :place, proposal))
+      term_id = dana.send(opening(name, wording, until, typed, grounds: grounds))
     } else {
-      latest = Seen.of(RulingId { term_id, number: number - 1 })
-      dana.send(Server.posting.replace_wording(latest, proposal))
+      dana.send(replacing(term_id, number - 1, wording, until, typed, grounds: grounds))
     }
 
     if remarks.size > 0 {
-      comment(dana, term_id, number, dressed(edit rng, remarks[0]))
+      dana.send(commenting(term_id, number, dressed(edit rng, remarks[0])))
     }
 
     if remarks.size > 1 {

@@ -8,11 +8,10 @@ import ../share/statuses { Status }
 import ./account { signed_in }
 import ./cards { Card, Standing }
 import ./changes { Event }
-import ./desk { monday_at, objecting, wait_until }
+import ./desk { monday_at, objecting, opening, replacing, wait_until }
 import ./handover
 import ./main { play }
 import ./people { invited }
-import ./posting { Proposal }
 import ./state { RulingId }
 import ./stylebook { Deadline, Entry, Lapse }
 import ./terms
@@ -148,20 +147,16 @@ fn Day.post(
 ) {
   (author, expiry) = (@people[who], @hour + hours)
   guidance: Text = "Note {@log.size}."
-  proposal = Proposal {
-    wording: word.name,
-    dont_write: list.join("\n"),
-    guidance,
-    expires_at: monday_at(expiry),
-  }
-
   found = @terms.find_where(term => term.name == subject.name)
   is_allowed = hours > 0
     and not list.has(word.name)
     and not @terms.any(
       term => term.name != subject.name and term.contradicts(word.name, list, @hour)
     )
-  accepted = send_post(author.client, subject, found.map(i => @terms[i]), proposal) catch refusal {
+  known = found.map(i => @terms[i])
+  accepted = send_post(
+    author.client, subject, known, word.name, expiry, guidance, list,
+  ) catch refusal {
     expect refusal.kind is :forbidden | :invalid
     expect author.shift is none or not is_allowed
     return
@@ -178,10 +173,18 @@ fn Day.post(
 }
 
 // Returns the term's id.
-fn send_post(author: TestClient, subject: Subject, known: PlainTerm?, proposal: Proposal) -> Text {
-  term = known else return author.send(Server.posting.open_term(subject.name, :place, proposal))
-  latest = RulingId { term_id: term.id, number: term.rulings.size }
-  author.send(Server.posting.replace_wording(Seen.of(latest), proposal))
+fn send_post(
+  author: TestClient,
+  subject: Subject,
+  known: PlainTerm?,
+  wording: Str,
+  until: Int,
+  guidance: Str,
+  list: [Text],
+) -> Text {
+  lines = list.join("\n")
+  term = known else return author.send(opening(subject.name, wording, until, guidance, lines))
+  author.send(replacing(term.id, term.rulings.size, wording, until, guidance, lines))
   term.id
 }
 

@@ -1,10 +1,11 @@
 import test_tabs { BrowserTab, css }
 import server/scenarios { TestClient }
-import ./desk { editor, objecting, opening, replacing, reporter, supporting, wait_until }
+import ./desk {
+  commenting, editor, objecting, opening, replacing, reporter, supporting, wait_until,
+}
 import ./main { play }
 import ./state { RulingId }
 import ./terms
-import ./discussion
 import ./voting
 
 with scenarios, test_tabs
@@ -77,7 +78,7 @@ test "an editor is listed once, by their newest vote on the wording and its late
       eve.send(objecting(port, number, reason))
     }
 
-    eve.send(Server.discussion.comment(second, "A comment."))
+    eve.send(commenting(port, 2, "A comment."))
     expect listed_for(dana, port) == ["Eve: Late."]
     _ = eve.send(Server.voting.take_back(second, none))
     expect listed_for(dana, port) == ["Eve: Oldest ruling."]

@@ -3,12 +3,9 @@ import server/scenarios { TestClient }
 import ../share/appearance { appearance }
 import ../share/tidying { spellings_in }
 import ./account { signed_in }
-import ./desk { editor, monday_at, objecting, opening, replacing }
-import ./discussion
+import ./desk { commenting, editor, objecting, opening, replacing }
 import ./main { play }
 import ./people
-import ./posting { Proposal }
-import ./state { RulingId }
 import ./terms { Heading }
 
 // Sends the call with `text` in place of "TEXT", which its types might not let a test do.
@@ -20,8 +17,6 @@ test "a name, a wording or a remark is accepted just if there's something to see
   play(() => {
     (dana, eve, chief) = (editor("Dana", :day), editor("Eve", :evening), signed_in("chief"))
     town = dana.send(opening("The town", "Varnek", 12))
-    first = RulingId { term_id: town, number: 1 }
-    with_grounds = Proposal { wording: "Orla", grounds: "TEXT", expires_at: monday_at(12) }
     heading = Heading { name: "The town", kind: :place }
     correction = Edit.of(copy heading, Heading { ..heading, name: "TEXT TEXT" })
     for (text, status) in [
@@ -37,10 +32,9 @@ test "a name, a wording or a remark is accepted just if there's something to see
       expect status_with(text, dana, opening("TEXT", "Orla", 12)) == status
       expect status_with(text, dana, opening("The river", "TEXT", 12)) == status
       expect status_with(text, dana, replacing(town, 1, "TEXT", 12)) == status
-      expect status_with(text, dana, Server.posting.open_term("Hill", :place, with_grounds))
-        == status
+      expect status_with(text, dana, opening("Hill", "Orla", 12, grounds: "TEXT")) == status
       expect status_with(text, eve, objecting(town, 1, "TEXT")) == status
-      expect status_with(text, eve, Server.discussion.comment(first, "TEXT")) == status
+      expect status_with(text, eve, commenting(town, 1, "TEXT")) == status
       expect status_with(text, eve, Server.account.rename(Edit.of("Eve", "TEXT"))) == status
       expect status_with(text, chief, Server.terms.correct(town, correction)) == status
       expect status_with(text, chief, Server.people.invite("TEXT TEXT", "a@example.com", none))
