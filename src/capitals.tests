@@ -1,23 +1,13 @@
 // Check copy tells "IS" from "is", and the rest of the app doesn't.
-import test_tabs { BrowserTab, css }
+import test_tabs { css }
 import server/scenarios { becomes_true }
 import ./account { signed_in }
-import ./desk { editor, opening, replacing, reporter, wait_until }
+import ./desk {
+  Form, Report, editor, fill_form, opening, replacing, report_on, reporter, wait_until,
+}
 import ./main { play }
-import ./spellings { fill_form }
 
 with scenarios, test_tabs
-
-data Report { marks: List<Text> = [], advice: List<Text> = [], warnings: List<Text> = [] }
-
-fn report_on(tab: BrowserTab, story: Str) -> Report {
-  tab.type("Your story", story)
-  Report {
-    marks: tab.texts(css("mark")),
-    advice: tab.texts(css(".advice")),
-    warnings: tab.texts(css(".change")),
-  }
-}
 
 // Dana posts these at 15:00. Returns the id of "Militant group".
 fn rule_on_abbreviations() -> Text {
@@ -73,7 +63,7 @@ test "the search, the form's offers and the refusal of a contradiction ignore ca
     tab.type("Term", "isis")
     expect tab.is_visible("Replace the wording for Militant group")
 
-    form = fill_form(eve, "The goddess", "Isis", "")
+    form = fill_form(eve, "The goddess", Form { wording: "Isis" })
     form.click("Post ruling")
     expect form.has_text(css(".field-error"), "“Militant group” says not to write “Isis”.")
   })

@@ -1,17 +1,12 @@
-import test_tabs { BrowserTab, css }
+import test_tabs { css }
 import server/scenarios { becomes_true }
 import ./account { signed_in }
-import ./desk { editor, opening, replacing, reporter, supporting, wait_until }
+import ./desk {
+  Report, editor, open_harbor_town, opening, replacing, report_on, reporter, supporting, wait_until,
+}
 import ./main { play }
-import ./spellings { open_harbor_town }
 
 with scenarios, test_tabs
-
-fn rita_checks(story: Str) -> BrowserTab {
-  tab = reporter().open_tab("/check")
-  tab.type("Your story", story)
-  tab
-}
 
 test "words that are wrong under two terms get advice from both, and one mark" {
   play(() => {
@@ -22,10 +17,13 @@ test "words that are wrong under two terms get advice from both, and one mark" {
     wait_until(16)
     _ = editor("Eve", :evening)
       .send(opening("Quarry accident", "rockfall", 22, dont_write: "blast"))
-    tab = rita_checks("The blast")
-    expect tab.texts(css("mark")) == ["blast"] and tab.is_visible("1 wording to look at")
-    expect tab.texts(css(".advice"))
-      == ["For “blast” (once), write explosion", "For “blast” (once), write rockfall"]
+    tab = reporter().open_tab("/check")
+    expect report_on(tab, "The blast") == Report {
+      marks: ["blast"],
+      advice: ["For “blast” (once), write explosion", "For “blast” (once), write rockfall"],
+    }
+
+    expect tab.is_visible("1 wording to look at")
   })
 }
 
@@ -35,18 +33,19 @@ test "each term gets one piece of advice, with its wrong forms and its guidance"
     port = opening("Event at the port", "explosion", 22, dont_write: "bombing\nbombings")
     _ = signed_in("Dana").send(port)
     story = "Two bombings hit Varneck. Warnek and Varneck police called one a bombing."
-    tab = rita_checks(story)
-    expect tab.texts(css("mark")) == ["bombings", "Varneck", "Warnek", "Varneck", "bombing"]
+    tab = reporter().open_tab("/check")
+    report = report_on(tab, story)
+    expect report.marks == ["bombings", "Varneck", "Warnek", "Varneck", "bombing"]
     expect tab.is_visible("5 wordings to look at") and tab.texts(css(".proof")) == [story]
-    expect tab.texts(css(".advice")) == [
+    expect report.advice == [
       "For “bombings” (once), “bombing” (once), write explosion",
       "For “Varneck” (twice), “Warnek” (once), write Varnek",
     ]
 
     expect tab.texts(css(".list a")) == ["Event at the port", "Harbor town"]
     expect tab.texts(css("li:last-child .guidance-line")) == ["The council's spelling."]
-    tab.type("Your story", "Warnek, Warnek, Warnek")
-    expect tab.texts(css(".advice")) == ["For “Warnek” (3 times), write Varnek"]
+    expect report_on(tab, "Warnek, Warnek, Warnek").advice
+      == ["For “Warnek” (3 times), write Varnek"]
   })
 }
 
@@ -71,14 +70,14 @@ test "a story is warned of the wordings that are about to change, and the warnin
       "explosion lapses at Mon 4:30 PM, with nothing to follow.",
     ]
 
-    tab = rita_checks("United Dockworkers said an explosion hit Varnek")
-    expect tab.count(css("mark")) == 0 and tab.is_visible("No outdated wordings were found.")
-    expect tab.is_visible("About to change") and tab.texts(css(".change")) == warnings
-    tab.type("Your story", "United Dockworkers said nothing")
+    tab = reporter().open_tab("/check")
+    expect report_on(tab, "United Dockworkers said an explosion hit Varnek") == Report { warnings }
+    expect tab.is_visible("No outdated wordings were found.") and tab.is_visible("About to change")
+    expect report_on(tab, "United Dockworkers said nothing") == Report {}
     expect not tab.is_visible("About to change")
-    tab.type("Your story", "United Dockworkers said an explosion hit Varnik")
-    expect tab.texts(css("mark")) == ["Varnik"] and tab.is_visible("1 wording to look at")
-    expect tab.texts(css(".change")) == warnings
+    report = report_on(tab, "United Dockworkers said an explosion hit Varnik")
+    expect report.marks == ["Varnik"] and tab.is_visible("1 wording to look at")
+    expect report.warnings == warnings
 
     for voter in voters { _ = voter.send(supporting(town, 2)) }
     expect becomes_true(5s, () => tab.texts(css(".change")) == warnings[1..])
@@ -93,8 +92,8 @@ test "a warning comes two hours before the change, and not before a lapse that c
     dana.send(replacing(director, 2, "Marshik", 10))
     dana.send(replacing(director, 3, "Maršík", 11))
     scenarios.wait(59m)
-    tab = rita_checks("MARŠÍK: Maršík spoke.")
-    expect tab.count(css(".change")) == 0
+    tab = reporter().open_tab("/check")
+    expect report_on(tab, "MARŠÍK: Maršík spoke.") == Report {}
     wait_until(10)
     expect becomes_true(5s, () => {
       tab.texts(css(".change")) == ["Maršík gives way to “Marsik” at Mon 12:00 PM."]
@@ -107,11 +106,11 @@ test "a wrong form that's let through brings no warning, and checking needs no n
     dana = editor("Dana", :day)
     _ = dana.send(opening("Harbor town", "Varnek", 10, dont_write: "Varneck"))
     _ = dana.send(opening("Mayor", "Ana Varneck", 22))
-    tab = rita_checks("Ana Varneck spoke.")
-    expect tab.count(css(".change")) == 0
+    tab = reporter().open_tab("/check")
+    expect report_on(tab, "Ana Varneck spoke.") == Report {}
     tab.set_network(:offline)
-    tab.type("Your story", "Ana Varneck spoke in Varneck.")
-    expect tab.texts(css(".change")) == ["Varnek lapses at Mon 10:00 AM, with nothing to follow."]
+    expect report_on(tab, "Ana Varneck spoke in Varneck.").warnings
+      == ["Varnek lapses at Mon 10:00 AM, with nothing to follow."]
     expect tab.value("Your story") == "Ana Varneck spoke in Varneck."
   })
 }
@@ -119,11 +118,11 @@ test "a wrong form that's let through brings no warning, and checking needs no n
 test "a spelling is found when a line breaks at its hyphen" {
   play(() => {
     _ = editor("Dana", :day).send(opening("Group", "al-Qaida", 22, dont_write: "al-Qaeda\nQaida"))
-    tab = rita_checks("ties to al-\n  Qaeda")
-    expect tab.texts(css("mark")) == ["al- Qaeda"]
-    expect tab.texts(css(".advice")) == ["For “al-Qaeda” (once), write al-Qaida"]
+    tab = reporter().open_tab("/check")
+    expect report_on(tab, "ties to al-\n  Qaeda")
+      == Report { marks: ["al- Qaeda"], advice: ["For “al-Qaeda” (once), write al-Qaida"] }
     for story in ["ties to al-\n  Qaida", "ties to al-\n\nQaeda", "ties to al- Qaeda"] {
-      tab.type("Your story", story)
+      expect report_on(tab, story) == Report {}
       expect tab.is_visible("No outdated wordings were found.")
     }
   })

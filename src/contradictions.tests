@@ -1,9 +1,11 @@
 import tasks
 import test_tabs { css }
 import server/scenarios { kill, start }
-import ./desk { editor, opening, replacing, reporter, supporting, wait_until }
+import ./desk {
+  Form, editor, fill_form, list_field, open_harbor_town, opening, replacing, report_on, reporter,
+  supporting, wait_until,
+}
 import ./main { play }
-import ./spellings { fill_form, list_field, marks_in, open_harbor_town }
 import ./stylebook
 
 with scenarios, test_tabs
@@ -19,7 +21,7 @@ test "a post that contradicts another term is told which, and the form keeps wha
   play(() => {
     _ = open_harbor_town()
     eve = editor("Eve", :evening)
-    tab = fill_form(eve, "Port city", wording, typed)
+    tab = fill_form(eve, "Port city", Form { wording, list: typed })
     tab.click("Post ruling")
     expect tab.texts(css(".field-error")) == ["A ruling on “Harbor town” {reason} {remedy}"]
     expect (tab.value("Term"), tab.value("Wording")) == ("Port city", wording)
@@ -34,7 +36,7 @@ test "only a whole wording on another term is a contradiction" {
     eve = editor("Eve", :evening)
     town = eve.send(Server.stylebook.entries())[0].id
     mayor = eve.send(opening("Mayor", "Ana Varneck", 22, dont_write: "Warnek"))
-    expect marks_in(reporter(), "Ana Varneck left Varneck") == ["Varneck"]
+    expect report_on(reporter().open_tab("/check"), "Ana Varneck left Varneck").marks == ["Varneck"]
     eve.send(replacing(town, 1, "Varneck", 22, dont_write: "Varnek"))
 
     form = eve.open_tab("/terms/{mayor}/replace")

@@ -1,25 +1,17 @@
 import test_tabs { css }
 import server/scenarios
-import ./desk { editor, opening, replacing, reporter }
+import ./desk { Form, editor, fill_form, opening, replacing, reporter }
 import ./main { play }
 import ./stylebook
 
 with scenarios, test_tabs
 
-// Dana posts this guidance by the form. Returns her term's address.
-fn post_guidance(typed: Str) -> Text {
-  tab = editor("Dana", :day).open_tab("/post")
-  tab.type("Term", "The port")
-  tab.type("Wording", "Varnek")
-  tab.paste("Guidance for reporters (optional)", typed)
-  tab.click("Post ruling")
-  tab.address()
-}
-
 test "guidance keeps its line breaks wherever it's shown" {
   play(() => {
-    term = post_guidance("First mention:  Port of Varnek\n\nAfter that: the port")
-    rita = reporter()
+    guidance = "First mention:  Port of Varnek\n\nAfter that: the port"
+    tab = fill_form(editor("Dana", :day), "The port", Form { wording: "Varnek", guidance })
+    tab.click("Post ruling")
+    (term, rita) = (tab.address(), reporter())
     expect rita.send(Server.stylebook.entries())[0].guidance.lines().size == 2
 
     // A term's screen has it in the panel and on the card.
@@ -74,7 +66,8 @@ test "guidance may have 500 characters, counting its line breaks" {
   longest = "é\n".repeat(249) + "éé"
   play(() => {
     is_too_long = each(false, true)
-    _ = post_guidance(if is_too_long { longest + "é" } else { longest })
+    form = Form { wording: "Varnek", guidance: if is_too_long { longest + "é" } else { longest } }
+    fill_form(editor("Dana", :day), "The port", form).click("Post ruling")
     saved = reporter().send(Server.stylebook.entries()).first()?.guidance
     expect if is_too_long { saved is none } else { saved == longest }
   })

@@ -6,7 +6,9 @@ import zone
 import server/scenarios { kill, start, wait }
 import ./account { sign_in_by_form, signed_in }
 import ./busy_desk { busy_desk }
-import ./desk { editor, opening, replacing, reporter, wait_until, wording_of }
+import ./desk {
+  editor, grounds_field, guidance_field, opening, replacing, reporter, wait_until, wording_of,
+}
 import ./main { play }
 import ./hours
 import ./schedule { Schedule }
@@ -82,7 +84,7 @@ test "a new ruling is good until the next shift ends, and is posted once on a ba
     tab.click("Post a ruling")
     tab.type("Term", "The town")
     tab.type("Wording", "Varnek")
-    tab.type("Grounds, which only editors see (optional)", "The mayor says so.")
+    tab.type(grounds_field, "The mayor says so.")
     expect tab.has_text(css(".consequence"), "by Mon 10:00 PM, it lapses and no wording is left.")
     tab.set_network(each(:lost_reply(1), :repeat(5s)))
     tab.click("Post ruling")
@@ -104,8 +106,8 @@ test "what's typed as guidance reaches a reporter, and what's typed as grounds d
     }
 
     tab.type("Wording", "Orla")
-    tab.type("Guidance for reporters (optional)", "Follow the atlas.")
-    tab.type("Grounds, which only editors see (optional)", "The mayor told me.")
+    tab.type(guidance_field, "Follow the atlas.")
+    tab.type(grounds_field, "The mayor told me.")
     tab.click("Post ruling")
     expect tab.texts(css(".remark p")) == ["The mayor told me."]
 

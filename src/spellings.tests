@@ -1,32 +1,14 @@
-import test_tabs { BrowserTab, css }
+import test_tabs { css }
 import server/scenarios { TestClient, becomes_true }
-import ./desk { editor, objecting, opening, replacing, reporter, supporting, wait_until }
+import ./desk {
+  Form, editor, fill_form, form_in, list_field, objecting, open_harbor_town, opening, replacing,
+  report_on, reporter, supporting, wait_until,
+}
 import ./main { play }
 import ./stylebook
 import ./terms
 
 with scenarios, test_tabs
-
-pub const list_field = "Don't write (optional)"
-
-pub fn fill_form(author: TestClient, term: Str, wording: Str, dont_write: Str) -> BrowserTab {
-  tab = author.open_tab("/post")
-  tab.type("Term", term)
-  tab.type("Wording", wording)
-  tab.paste(list_field, dont_write)
-  tab.type("Guidance for reporters (optional)", "The council's spelling.")
-  tab.type("Good until", "2027-03-01T22:00")
-  tab
-}
-
-// Dana posts this by the form, at 15:00. Returns the term's address.
-pub fn open_harbor_town() -> Text {
-  wait_until(15)
-  typed = "Varneck\n\n Varneck \nWarnek\nvarnek"
-  tab = fill_form(editor("Dana", :day), "Harbor town", "Varnek", typed)
-  tab.click("Post ruling")
-  tab.address()
-}
 
 test "a reporter sees a ruling's list on its card" {
   play(() => {
@@ -36,14 +18,6 @@ test "a reporter sees a ruling's list on its card" {
         == ["Don't write: Varneck · Warnek · varnek"]
     }
   })
-}
-
-pub fn marks_in(reader: TestClient, story: Str) -> List<Text> {
-  tab = reader.open_tab("/check")
-  tab.type("Your story", story)
-  marks = tab.texts(css("mark"))
-  tab.close()
-  marks
 }
 
 fn not_lines(reader: TestClient) -> List<Text> {
@@ -66,7 +40,7 @@ test "Wordings, the search, the form and Check copy treat a listed spelling as a
     form = eve.open_tab("/post")
     form.type("Term", "warnek")
     expect form.is_visible("Replace the wording for Harbor town")
-    expect marks_in(rita, "Varneck, WARNEK, varnek, VARNEK, Varnecker")
+    expect report_on(rita.open_tab("/check"), "Varneck, WARNEK, varnek, VARNEK, Varnecker").marks
       == ["Varneck", "WARNEK", "varnek"]
   })
 }
@@ -85,11 +59,13 @@ test "a list lapses and returns with its ruling" {
     form.click("Post ruling")
     form.close()
     expect not_lines(rita) == ["Not: Varneck · Varnik"]
-    expect marks_in(rita, "Varneck or Warnik") == ["Varneck"]
+    early = rita.open_tab("/check")
+    expect report_on(early, "Varneck or Warnik").marks == ["Varneck"]
+    early.close()
 
     wait_until(16)
     expect not_lines(rita) == ["Not: Varnek · Warnik"]
-    expect marks_in(rita, "Varneck or Warnik") == ["Warnik"]
+    expect report_on(rita.open_tab("/check"), "Varneck or Warnik").marks == ["Warnik"]
   })
 }
 
@@ -120,7 +96,8 @@ test "the replacement form starts with the list in force, or else the newest, an
     later.close()
 
     wait_until(11)
-    expect marks_in(dana, "Varnik Warnik Varnek Warnek") == ["Varnik", "Varnek"]
+    expect report_on(dana.open_tab("/check"), "Varnik Warnik Varnek Warnek").marks
+      == ["Varnik", "Varnek"]
     form = dana.open_tab("/terms/{town}/replace")
     is_cleared = each(false, true)
     if is_cleared { form.type(list_field, "") }
@@ -179,13 +156,12 @@ test "a list that's refused makes no term, and leaves the form as it was typed" 
   play(() => {
     wait_until(15)
     dana = editor("Dana", :day)
-    tab = fill_form(dana, "The union", "Dockers' union", typed)
+    form = Form { wording: "Dockers' union", list: typed, guidance: "The council's spelling." }
+    tab = fill_form(dana, "The union", form)
     tab.click("Post ruling")
     expect tab.texts(css(".field-error")) == [message]
     expect dana.send(Server.stylebook.entries()).is_empty()
-    expect tab.value("Term") == "The union" and tab.value("Wording") == "Dockers' union"
-    expect tab.value(list_field) == typed and tab.value("Good until") == "2027-03-01T22:00"
-    expect tab.value("Guidance for reporters (optional)") == "The council's spelling."
+    expect tab.value("Term") == "The union" and form_in(tab) == form
   })
 }
 
@@ -194,7 +170,8 @@ test "a list may have 20 spellings of 160 characters, not counting repeats or pa
   play(() => {
     wait_until(15)
     dana = editor("Dana", :day)
-    tab = fill_form(dana, "The union", "Dockers' union", " {longest.join(" \n")}\n{longest[0]}")
+    list: Text = " {longest.join(" \n")}\n{longest[0]}"
+    tab = fill_form(dana, "The union", Form { wording: "Dockers' union", list })
     tab.click("Post ruling")
     id = dana.send(Server.stylebook.entries())[0].id
     expect dana.send(Server.terms.detail(id)).rulings[0].dont_write == longest

@@ -1,7 +1,7 @@
 import test_tabs { css }
 import server/scenarios { becomes_true }
 import ./busy_desk { busy_desk }
-import ./desk { editor, opening, replacing, reporter, supporting, wait_until }
+import ./desk { editor, opening, replacing, report_on, reporter, supporting, wait_until }
 import ./main { play }
 
 with scenarios, test_tabs
@@ -67,16 +67,16 @@ test "a story is checked against the wordings in force, and again when one lapse
     scenarios.wait(59m)
     tab = rita.open_tab("/check")
     story = "A bombing in Varnek, said Ilse Marsik, near the exclusion zone."
-    tab.type("Your story", story)
+    report = report_on(tab, story)
     expect tab.texts(css(".proof")) == [story]
-    expect tab.texts(css("mark")) == ["bombing", "Ilse Marsik", "exclusion zone"]
-    expect tab.texts(css(".advice")) == [
+    expect report.marks == ["bombing", "Ilse Marsik", "exclusion zone"]
+    expect report.advice == [
       "For “bombing” (once), write explosion",
       "For “Ilse Marsik” (once), write Ilse Maršík",
       "For “exclusion zone” (once), ask the desk. This term has lapsed.",
     ]
 
-    tab.type("Your story", "An explosion in Varnek.")
+    expect report_on(tab, "An explosion in Varnek.").marks.is_empty()
     expect tab.is_visible("No outdated wordings were found.")
     wait_until(16)
     expect becomes_true(

@@ -3,34 +3,27 @@ import random
 import test_tabs { BrowserTab }
 import server/scenarios { TestClient }
 import ./account { sign_in_by_form, signed_in }
-import ./desk { editor, opening, reporter, wait_until, wording_of }
+import ./desk {
+  Form, editor, fill_form, form_in, grounds_field, guidance_field, list_field, opening, reporter,
+  wait_until, wording_of,
+}
 import ./main { play }
 import ./people { invited }
-import ./spellings { list_field }
 
 with scenarios, test_tabs
 
-const guidance_field = "Guidance for reporters (optional)"
-const grounds_field = "Grounds, which only editors see (optional)"
 const offer = "Replace the wording for Harbor town"
 
-data Form {
-  wording: Text = "",
-  list: Text = "Warnik",
-  guidance: Text = "",
-  grounds: Text = "",
-  until: Text = "2027-03-01T22:00",
+const typed_form = Form {
+  wording: "Port Varnek",
+  list: "Warnek\nWarnik",
+  guidance: "Two words.",
+  grounds: "The mayor said so.",
+  until: "2027-03-01T19:00",
 }
 
-fn form_in(tab: BrowserTab) -> Form {
-  Form {
-    wording: tab.value("Wording"),
-    list: tab.value(list_field),
-    guidance: tab.value(guidance_field),
-    grounds: tab.value(grounds_field),
-    until: tab.value("Good until"),
-  }
-}
+// The replacement form has this when nothing is carried to it.
+const fresh_form = Form { list: "Warnik" }
 
 // Returns Dana and the term's id, at 15:00.
 fn harbor_town() -> (TestClient, Text) {
@@ -38,15 +31,6 @@ fn harbor_town() -> (TestClient, Text) {
   dana = editor("Dana", :day)
   town = dana.send(opening("Harbor town", "Varnek", 22, dont_write: "Warnik"))
   (dana, town)
-}
-
-fn fill_in(tab: BrowserTab) {
-  tab.type("Term", "Harbor town")
-  tab.type("Wording", "Port Varnek")
-  tab.paste(list_field, "Warnek\nWarnik")
-  tab.type(guidance_field, "Two words.")
-  tab.type(grounds_field, "The mayor said so.")
-  tab.type("Good until", "2027-03-01T19:00")
 }
 
 fn pick_offer(tab: BrowserTab) {
@@ -57,19 +41,11 @@ fn pick_offer(tab: BrowserTab) {
 test "a typed ruling comes with its editor to the replacement form, and waits for her press" {
   play(() => {
     ((dana, town), rita) = (harbor_town(), reporter())
-    tab = dana.open_tab("/post")
-    fill_in(tab)
+    tab = fill_form(dana, "Harbor town", typed_form)
     tab.click("Post ruling")
     expect tab.is_visible("That term already has a ruling. Open it to propose a replacement.")
     pick_offer(tab)
-    expect form_in(tab) == Form {
-      wording: "Port Varnek",
-      list: "Warnik\nWarnek",
-      guidance: "Two words.",
-      grounds: "The mayor said so.",
-      until: "2027-03-01T19:00",
-    }
-
+    expect form_in(tab) == Form { ..typed_form, list: "Warnik\nWarnek" }
     expect tab.address() == "/terms/{town}/replace" and wording_of(rita, town) == "Varnek"
     tab.click("Post ruling")
     expect wording_of(rita, town) == "Port Varnek"
@@ -126,7 +102,7 @@ fn Step.take_in(self, tab: BrowserTab, number: Int, edit expected: Form) {
 test "whatever was last in each field is on the replacement form, even after a reload" (seed: u32) {
   set_time_limit(5m)
   play(() => {
-    var rng = random.new(seed), expected = Form {}
+    var rng = random.new(seed), expected = fresh_form
     tab = harbor_town().0.open_tab("/post")
     for _ in 0..rng.below(10) {
       Step.all[rng.below(Step.all.size)].take_in(tab, rng.below(lists.size), edit expected)
@@ -146,8 +122,7 @@ test "a replacement form that's opened any other way has nothing of the typed ru
   play(() => {
     (dana, town) = harbor_town()
     _ = dana.send(opening("The river", "Orla", 22, dont_write: "Warnik"))
-    tab = dana.open_tab("/post")
-    fill_in(tab)
+    tab = fill_form(dana, "Harbor town", typed_form)
     if each(false, true) {
       pick_offer(tab)
       tab.click("Cancel")
@@ -163,9 +138,9 @@ test "a replacement form that's opened any other way has nothing of the typed ru
     tab.click("Wordings")
     tab.click(test_tabs.css("td .term", text: each("Harbor town", "The river")))
     tab.click("Propose a replacement")
-    expect form_in(tab) == Form {}
+    expect form_in(tab) == fresh_form
     tab.visit("/terms/{town}/replace")
-    expect form_in(tab) == Form {}
+    expect form_in(tab) == fresh_form
   })
 }
 
@@ -173,8 +148,7 @@ test "typed grounds aren't in the address, or shown to the next person who signs
   play(() => {
     _ = (harbor_town(), editor("Eve", :evening))
     (omar, omar_id) = invited("Omar", :overnight)
-    tab = omar.open_tab("/post")
-    fill_in(tab)
+    tab = fill_form(omar, "Harbor town", typed_form)
     pick_offer(tab)
     address = tab.address()
     expect not address.contains("mayor")
