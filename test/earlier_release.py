@@ -4,43 +4,31 @@
 The release before that rule wrote earlier_data/. It has the terms "Dockers' union" and "Dockers’
 union", each with one lapsed ruling, and two editors who are both named Eve.
 """
-import datetime
 import pathlib
 import shutil
 
-from built_server import CHIEF, call, is_refused, signed_in
+from built_server import call, correction, is_refused, proposal, sign_in, signed_in, support_newest
 
-EDITORS = ["eve@example.com", "ed@example.com"]
-
-
-def sign_in(email):
-    call("account/sign_in", email=email, password=CHIEF["password"])
+CURLY = "Dockers’ union"
 
 
 def replace_and_ratify(term_id):
-    tomorrow = datetime.datetime.now(datetime.timezone.utc) + datetime.timedelta(days=1)
-    proposal = {"wording": "the dockers", "expires_at": f"{tomorrow:%FT%TZ}"}
-    sign_in(CHIEF["email"])
-    call("posting/replace_wording", seen={"term_id": term_id, "number": 1}, proposal=proposal)
-    for email, status in zip(EDITORS, ["provisional", "ratified"]):
-        sign_in(email)
-        ballot = call("terms/detail", id=term_id)["rulings"][0]["my_vote"]["ballot"]
-        assert call("voting/support", seen=ballot, agreed_to=ballot) == status
-
-
-def correction(name):
-    was = {"name": "Dockers’ union", "kind": "group"}
-    return {"was": was, "now": {"name": name, "kind": "other"}}
+    sign_in("chief")
+    seen = {"term_id": term_id, "number": 1}
+    call("posting/replace_wording", seen=seen, proposal=proposal("the dockers"))
+    for person, status in [("eve", "provisional"), ("ed", "ratified")]:
+        sign_in(person)
+        assert support_newest(term_id) == status
 
 
 shutil.copytree(pathlib.Path(__file__).parent / "earlier_data", "data")
 with signed_in():
     terms = {entry["term"]: entry["id"] for entry in call("stylebook/entries")}
-    assert list(terms) == ["Dockers' union", "Dockers’ union"]
-    curly = terms["Dockers’ union"]
+    assert list(terms) == ["Dockers' union", CURLY]
+    curly = terms[CURLY]
     assert [card["dont_write"] for card in call("terms/detail", id=curly)["rulings"]] == [[]]
-    assert is_refused("terms/correct", id=curly, change=correction("Dockers' union"))
-    call("terms/correct", id=curly, change=correction("Dockers’ Union"))
+    assert is_refused("terms/correct", id=curly, change=correction(CURLY, "Dockers' union", "group"))
+    call("terms/correct", id=curly, change=correction(CURLY, "Dockers’ Union", "group"))
     for term_id in terms.values():
         replace_and_ratify(term_id)
 

@@ -1,12 +1,11 @@
 #!/usr/bin/env python3
 """Gives the built server 3,000 terms of the longest text, and reads each screen's data back."""
-import datetime
 import statistics
-import time
 
-from built_server import call, is_refused, signed_in
+from built_server import is_refused, proposal, read, signed_in, timed
 
 TERMS = 3000
+WORDING = "é" * 160
 
 # A post takes a few milliseconds. Comparing it with every saved spelling would take far longer.
 POST_LIMIT_SECONDS = 0.1
@@ -18,37 +17,26 @@ def spellings(number):
 
 
 def fill_stylebook():
-    tomorrow = datetime.datetime.now(datetime.timezone.utc) + datetime.timedelta(days=1)
-    proposal = {"wording": "é" * 160, "guidance": "é" * 500, "expires_at": f"{tomorrow:%FT%TZ}"}
     times = []
     for number in range(TERMS):
-        proposal["dont_write"] = "\n".join(spellings(number))
-        started = time.monotonic()
-        call("posting/open_term", name=f"{number:0100}", kind="place", proposal=proposal)
-        times.append(time.monotonic() - started)
+        longest = proposal(WORDING, guidance="é" * 500, dont_write="\n".join(spellings(number)))
+        _, seconds = timed("posting/open_term", name=f"{number:0100}", kind="place", proposal=longest)
+        times.append(seconds)
     typical = statistics.median(times[-100:])
     print(f"posting/open_term: {typical:.3f} s")
     assert typical < POST_LIMIT_SECONDS
 
-    for clash in [{"wording": spellings(7)[-1]}, {"dont_write": proposal["wording"]}]:
-        clashing = {**proposal, "wording": "new", "dont_write": "", **clash}
+    for clashing in [proposal(spellings(7)[-1]), proposal("new", dont_write=WORDING)]:
         assert is_refused("posting/open_term", name="new", kind="place", proposal=clashing)
-
-
-def timed(export, **arguments):
-    started = time.monotonic()
-    result = call(export, **arguments)
-    print(f"{export}: {time.monotonic() - started:.2f} s")
-    return result
 
 
 with signed_in():
     fill_stylebook()
-    assert [entry["avoid"] for entry in timed("stylebook/entries")] == [
+    assert [entry["avoid"] for entry in read("stylebook/entries")] == [
         spellings(number) for number in range(TERMS)
     ]
-    assert len(timed("handover/open_rulings")) == TERMS
-    assert len(timed("handover/day_ahead")["tracks"]) == TERMS
-    assert len(timed("changes/recent")) == TERMS
-    assert timed("handover/count_awaiting_me") == 0
-    assert timed("mentions/search", typed="E" * 500)["more"] == TERMS - 50
+    assert len(read("handover/open_rulings")) == TERMS
+    assert len(read("handover/day_ahead")["tracks"]) == TERMS
+    assert len(read("changes/recent")) == TERMS
+    assert read("handover/count_awaiting_me") == 0
+    assert read("mentions/search", typed="E" * 500)["more"] == TERMS - 50

@@ -1,10 +1,8 @@
 #!/usr/bin/env python3
 """Gives the built server 3,000 terms with ten of the longest comments each, and times a search."""
-import datetime
-import time
 from concurrent.futures import ThreadPoolExecutor
 
-from built_server import call, signed_in
+from built_server import call, proposal, read, signed_in
 
 TERMS = 3000
 COMMENTS = 10
@@ -19,23 +17,15 @@ def name(number):
 
 def discuss(number):
     """The words to find are at the end of the term's last comment, so every text is read."""
-    tomorrow = datetime.datetime.now(datetime.timezone.utc) + datetime.timedelta(days=1)
-    proposal = {"wording": "é" * 160, "guidance": FILLER[:500], "expires_at": f"{tomorrow:%FT%TZ}"}
-    term_id = call("posting/open_term", name=name(number), kind="place", proposal=proposal)
+    longest = proposal("é" * 160, guidance=FILLER[:500])
+    term_id = call("posting/open_term", name=name(number), kind="place", proposal=longest)
     for ending in [""] * (COMMENTS - 1) + [f" Ask Harbor\nMaster {number}."]:
         text = (FILLER + ending)[-1000:]
         call("discussion/comment", id={"term_id": term_id, "number": 1}, text=text)
 
 
 def search(typed):
-    """The best of five tries counts, since the machine may be busy."""
-    times = []
-    for _ in range(5):
-        started = time.monotonic()
-        found = call("mentions/search", typed=typed)
-        times.append(time.monotonic() - started)
-    print(f"mentions/search for {typed[:20]!r}: {min(times):.2f} s")
-    assert min(times) < LIMIT_SECONDS
+    found = read("mentions/search", tries=5, limit_seconds=LIMIT_SECONDS, typed=typed)
     return [line["term"] for line in found["lines"]], found["more"]
 
 
