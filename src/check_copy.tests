@@ -127,3 +127,20 @@ test "a spelling is found when a line breaks at its hyphen" {
     }
   })
 }
+
+test "the kind of dash counts in a list and in a story, but not against another term" {
+  play(() => {
+    wait_until(15)
+    dana = editor("Dana", :day)
+    _ = dana.send(opening("The war", "Israel-Hamas war", 22, dont_write: "Israel–Hamas war"))
+    tab = reporter().open_tab("/check")
+    expect report_on(tab, "Israel–\nHamas war") == Report {
+      marks: ["Israel– Hamas war"],
+      advice: ["For “Israel–Hamas war” (once), write Israel-Hamas war"],
+    }
+
+    expect report_on(tab, "Israel-\nHamas war") == Report {}
+    expect dana.send(opening("Gaza", "Gaza war", 22, dont_write: "ISRAEL—HAMAS WAR")) fails e
+      and e.message.contains("“The war” says to write “ISRAEL—HAMAS WAR”.")
+  })
+}

@@ -1,6 +1,6 @@
 import test_tabs { css }
 import server/scenarios
-import ./desk { Form, editor, fill_form, opening, replacing, reporter }
+import ./desk { Form, editor, fill_form, opening, replacing, reporter, wait_until }
 import ./main { play }
 import ./stylebook
 
@@ -59,6 +59,18 @@ test "what's saved as guidance has each typed line that has words, with one spac
     dana = editor("Dana", :day)
     dana.send(replacing(dana.send(opening("The port", "Varnik", 22)), 1, "Varnek", 22, typed))
     expect dana.send(Server.stylebook.entries())[0].guidance == wanted.join("\n")
+  })
+}
+
+test "the braille blank is saved as a space, in guidance and in a list" {
+  play(() => {
+    wait_until(15)
+    dana = editor("Dana", :day)
+    guidance = "Two\u{2800}\u{2800}words.\n\u{2800}\nKeep both."
+    list = "Port\u{2800}Warnek\nPort Warnek\n\u{2800}"
+    _ = dana.send(opening("Harbor town", "Port Varnek", 22, guidance, dont_write: list))
+    saved = dana.send(Server.stylebook.entries())[0]
+    expect saved.guidance == "Two words.\nKeep both." and saved.avoid == ["Port Warnek"]
   })
 }
 

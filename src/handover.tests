@@ -92,6 +92,19 @@ test "a quiet desk has nothing to hand over" {
   })
 }
 
+test "an editor who has objected to the only ruling has nothing waiting" {
+  play(() => {
+    wait_until(15)
+    (dana, eve) = (editor("Dana", :day), editor("Eve", :evening))
+    tab = eve.open_tab("/changes")
+    expect tab.is_visible("Nothing has changed.")
+    eve.send(objecting(dana.send(opening("Harbor town", "Varnek", 22)), 1))
+    tab.visit("/handover")
+    expect tab.is_visible("Waiting for your vote (0)") and tab.is_visible("All (1)")
+    expect tab.is_visible("Nothing is waiting for your vote.") and tab.count(css("nav .badge")) == 0
+  })
+}
+
 // ## A big story
 
 // "Term 0" lapses first, but is posted last. Returns the terms' ids.

@@ -2,7 +2,7 @@ import test_tabs { css, role }
 import server/scenarios { TestClient, anonymous, checkpoint }
 import ../share/shifts { Shift }
 import ./account { email_of, mailed_code, signed_in }
-import ./desk { editor, opening, supporting }
+import ./desk { editor, objecting, opening, supporting, wait_until }
 import ./main { play }
 import ./people
 import ./reset
@@ -45,6 +45,28 @@ test "a chief invites an editor, and later moves, promotes and disables them"
     office.click("Account of Eve")
     office.click("Disable")
     expect eve.send(Server.account.me()) fails e and e.kind is :signed_out
+  })
+}
+
+test "an editor who is enabled again has to sign in, and still has her shift and her objection"
+    with scenarios, test_tabs {
+  play(() => {
+    wait_until(15)
+    (dana, eve) = (editor("Dana", :day), editor("Eve", :evening))
+    town = dana.send(opening("Harbor town", "Varnek", 22))
+    eve.send(objecting(town, 1, "The atlas differs."))
+    office = signed_in("chief").open_tab("/people")
+    for choice in ["Disable", "Enable"] {
+      office.click("Account of Eve")
+      office.click(choice)
+    }
+
+    expect eve.send(Server.account.me()) fails e and e.kind is :signed_out
+    tab = signed_in("Eve").open_tab("/terms/{town}")
+    expect tab.has_text(css(".me"), "Evening editor")
+    expect tab.texts(css(".votes"))
+      == ["Object Eve Evening To ratify 2 more from outside the Day shift"]
+    expect tab.texts(css(".remark p")) == ["The atlas differs."]
   })
 }
 

@@ -68,6 +68,21 @@ test "an objection follows a wording that looks the same on its term, even after
   })
 }
 
+test "another kind of apostrophe makes another wording, which nobody has objected to" {
+  play(() => {
+    wait_until(15)
+    (dana, eve) = (editor("Dana", :day), editor("Eve", :evening))
+    union = dana.send(opening("The union", "Dockers' union", 22))
+    eve.send(objecting(union, 1))
+    dana.send(replacing(union, 1, "Dockers’ union", 22))
+    tab = dana.open_tab("/terms/{union}")
+    expect tab.texts(css(".ruling h3")) == ["Dockers’ union", "Dockers' union"]
+    expect not tab.is_visible("Objected before")
+    tab.click("Wordings")
+    expect tab.texts(css(".avoid")) == ["Not: Dockers' union"]
+  })
+}
+
 test "an editor is listed once, by their newest vote on the wording and its latest reason" {
   play(() => {
     (dana, eve) = (editor("Dana", :day), editor("Eve", :evening))

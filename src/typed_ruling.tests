@@ -54,6 +54,33 @@ test "a typed ruling comes with its editor to the replacement form, and waits fo
   })
 }
 
+test "an empty expiry becomes the suggested one, Back starts afresh, and Forward doesn't" {
+  play(() => {
+    form = Form { wording: "Port Varnek", grounds: "The mayor said so.", until: "" }
+    tab = fill_form(harbor_town().0, "Harbor town", form)
+    pick_offer(tab)
+    filled = Form { ..form, list: "Warnik", until: "2027-03-01T22:00" }
+    expect form_in(tab) == filled
+    tab.back()
+    expect tab.address() == "/post" and tab.value("Term") == "" and form_in(tab) == Form {}
+    tab.forward()
+    expect form_in(tab) == filled
+  })
+}
+
+test "the form offers the first eight terms that match, by name or by wording" {
+  play(() => {
+    wait_until(15)
+    dana = editor("Dana", :day)
+    for n in 1..=10 { _ = dana.send(opening("Pier {n}", "Berth {n}", 22)) }
+    (tab, offers) = (dana.open_tab("/post"), test_tabs.css("[role=listbox] [role=option]"))
+    tab.type("Term", "pier")
+    expect tab.texts(offers) == List.filled_by(8, i => "Replace the wording for Pier {i + 1}")
+    tab.type("Term", "berth 10")
+    expect tab.texts(offers) == ["Replace the wording for Pier 10"]
+  })
+}
+
 type Step = wording | list | guidance | grounds | typed_time | end_of_shift | refusal
 
 // Each has its lines as they're typed, and then what the replacement form should have.
