@@ -70,8 +70,8 @@ Everything else is only tested, by `stet test --scripts`: all that the page draw
 - src/access.tests varies grounds, objections and comments, and compares every reply to a reporter, two former editors and a visitor.
 - src/mentions_model.tests draws desks whose texts have any mix of capitals, accents and spacing, and checks an editor's and a reporter's searches against a plain model.
 - site/src/copy_check.tests builds wordings from odd characters, and checks that one in force is never marked when it has a space on each side.
-- site/src/capitals.tests draws desks and stories in any mix of cases, and checks the marks, advice and warnings against a plain model.
-- site/src/wrapping.tests draws hyphenated forms and stories that are wrapped anywhere, and checks the marks against a plain model. site/src/word_edges.tests tries every emoji, and each sort of neighbor, beside a form.
+- site/src/capitals_model.tests draws desks and stories in any mix of cases, and checks the marks, advice and warnings against a plain model.
+- site/src/wrapping_model.tests draws hyphenated forms and stories that are wrapped anywhere, and checks the marks against a plain model. site/src/word_edges.tests tries every emoji, and each sort of neighbor, beside a form.
 - src/texts.tests tries every letter's capitals in a name, and the spaces, control characters and hidden characters up to U+FFFF in names, wordings and lists.
 - src/typed_ruling.tests types at random on Post a ruling, picks a term that's offered, and reads the replacement form back. It also looks for the grounds after someone else signs in.
 - Other tests cover stale screens, races, lost replies, crashes, clock changes, and the built server with 3,000 terms that have the longest lists, with 3,000 rulings on one, with 30,000 of the longest comments, and on earlier releases' data that has names in common and blank wordings.

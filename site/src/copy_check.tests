@@ -1,3 +1,6 @@
+// What Check copy marks, by subject. What may touch a form is in word_edges.tests, and
+// capitals_model.tests and wrapping_model.tests hold it to plain models.
+
 pub fn ruled(wording: Text?, avoid: List<Text>) -> Entry {
   Entry {
     id: "",
@@ -16,9 +19,11 @@ pub fn problems_in(story: Str, entries: [Entry]) -> List<Mention> {
   problems_among(mentions_in(story, entries, Lexicon(entries.map(wordings_of))))
 }
 
-fn flagged(story: Str, entries: [Entry]) -> List<Text> {
+pub fn flagged(story: Str, entries: [Entry]) -> List<Text> {
   problems_in(story, entries).map(problem => problem.text)
 }
+
+// ## Which forms are marked
 
 test "an old wording is flagged in any case, but not inside another word" {
   expect flagged("KIEV: Kiev's Kievan past. Kyiv, KYIV", [ruled("Kyiv", ["Kiev"])])
@@ -36,6 +41,21 @@ test "a wrong form that only shares some words with a wording in force is flagge
   expect flagged("The gas blast site", entries) == ["blast site"]
   expect flagged("A natural gas blast", entries) == ["natural gas"]
 }
+
+test "the problems in any story are in order, and don't overlap" (picks: List<u8>) {
+  pieces = ["é", "e", "e\u{301}", "İ", "ß", "'", "’", " ", "\n"]
+  story = picks.map(pick => Text(pieces[Int(pick) % pieces.size])).join("")
+  var reached = 0
+  for problem in problems_in(story, [
+    ruled("é", ["e e", "ss", "i'"]),
+    ruled(none, ["e", "\u{301}"]),
+  ]) {
+    expect reached <= problem.span.start < problem.span.end
+    reached = problem.span.end
+  }
+}
+
+// ## Capitals and accents
 
 test "accents count, and so do capitals that the desk has ruled against" {
   expect flagged("Marsik and Maršík", [ruled("Maršík", [])]) == ["Marsik"]
@@ -64,6 +84,48 @@ test "a wording in force that's in capitals lets through its small letters, unle
     == ["Start"]
 }
 
+test "the wording in force isn't flagged in a dateline's capitals" {
+  expect flagged("GIESSEN, Giessen", [ruled("Gießen", [])]) == ["Giessen"]
+  expect flagged("IŞIK, ISIK", [ruled("Işık", [])]) == ["ISIK"]
+  expect flagged("DİYARBAKIR, DIYARBAKIR, Diyarbakir", [ruled("Diyarbakır", [])]) == ["Diyarbakir"]
+}
+
+test "Turkish capitals pass as others do, with a ß or beside English ones, unless they're listed" {
+  expect flagged("GİESSEN, Gİessen", [ruled("Gießen", [])]) == ["Gİessen"]
+  expect flagged("DİYARBAKIR AIRPORT", [ruled("Diyarbakır Airport", [])]).is_empty()
+  expect flagged("DİYARBAKIR DIYARBAKIR", [ruled("Diyarbakır", ["DİYARBAKIR"])]) == ["DİYARBAKIR"]
+}
+
+// These are the ways to write each letter of a wording, by English or Turkish rules, and then a way
+// that makes it another letter.
+const recasings: [(Str, [Str], Str)] = [
+  ("i", ["i", "I", "İ", "I\u{307}"], "ı"),
+  ("ı", ["ı", "I"], "i"),
+  ("ı", ["ı", "I"], "İ"),
+  ("İ", ["İ", "i", "I"], "ı"),
+  ("I", ["I", "ı", "i"], "í"),
+  ("ş", ["ş", "Ş"], "S"),
+]
+
+test "a wording passes in any mix of capitals, and not with a letter changed" (
+  picks: [(u8, u8); 4],
+  changed: u8,
+) {
+  var wording = "r", recased = "R", misspelled = "R"
+  for i, (letter, way) in picks {
+    (own, ways, other) = recasings[Int(letter) % recasings.size]
+    written = ways[Int(way) % ways.size]
+    wording.add(own)
+    recased.add(written)
+    misspelled.add(if i == Int(changed) % picks.size { other } else { written })
+  }
+
+  entries = [ruled(wording, [])]
+  expect flagged("{recased} {misspelled}", entries) == [misspelled]
+}
+
+// ## Spacing and line breaks
+
 test "a line break or a curly apostrophe doesn't hide a wording" {
   entry = ruled("Dockers' Hall", ["Workers' Hall", "Hall"])
   expect flagged("Workers’\nHall, Dockers’ Hall", [entry]) == ["Workers’ Hall"]
@@ -76,41 +138,8 @@ test "an old wording is found across extra spaces, and after a word that ends as
   expect flagged("closing Sing Sing", entries) == ["Sing Sing"]
 }
 
-test "the wording in force isn't flagged for a difference that nobody can see" {
-  expect flagged("Mars\u{30c}i\u{301}k", [ruled("Maršík", [])]).is_empty()
-  expect flagged("Kyiv", [ruled("Kyiv\u{200e}", [])]).is_empty()
-  expect flagged("al\u{2011}Qaeda", [ruled("al-Qaeda", [])]).is_empty()
-}
-
-test "the wording in force isn't flagged in a dateline's capitals" {
-  expect flagged("GIESSEN, Giessen", [ruled("Gießen", [])]) == ["Giessen"]
-  expect flagged("IŞIK, ISIK", [ruled("Işık", [])]) == ["ISIK"]
-  expect flagged("DİYARBAKIR, DIYARBAKIR, Diyarbakir", [ruled("Diyarbakır", [])]) == ["Diyarbakir"]
-}
-
-type Source = typed | decomposed | typeset | from_the_web | from_a_file
-
-// Each of these looks the same on the screen.
-fn Source.write(self, text: Str) -> Text {
-  match self {
-    :typed => text
-    :decomposed => unicode.nfd(text)
-    :typeset => text.replace(" ", "\u{a0}").replace("-", "\u{2011}").replace("r", "r\u{ad}")
-    :from_the_web => "\u{200e}{text.replace(" ", "\u{200b} ")}\u{200e}"
-    :from_a_file => "\u{1}{text.replace(" ", "\u{2800}\u{1} ").replace("r", "r\u{9f}")}"
-  }
-}
-
-test "what's flagged depends on how the words look, and not on where they were copied from" {
-  (of_ruling, of_story) = (each(Source.all), each(Source.all))
-  entry = ruled(of_ruling.write("Groß-Gérau Port"), [of_ruling.write("groß-gérau port")])
-  for right in ["Groß-Gérau Port", "Groß-Gérau port", "GROSS-GÉRAU PORT"] {
-    expect flagged("At {of_story.write(right)}.", [entry]).is_empty()
-  }
-
-  for wrong in ["groß-gérau port", "Groß-Gerau Port", "Gross-Gérau Port", "GROSS-GERAU PORT"] {
-    expect flagged("At {of_story.write(wrong)}.", [entry]).size == 1
-  }
+test "a word that was split only to fit the line passes" {
+  expect flagged(each("Ki-\nev", "Ki\u{ad}\nev"), [ruled("Kyiv", ["Kiev"])]).is_empty()
 }
 
 type Word = sing | closing | gas | blast
@@ -153,18 +182,40 @@ test "just the old wordings are found, however a story is laid out" (words: List
   expect problems_in(story, entries).map(problem => problem.span) == expected
 }
 
-test "the problems in any story are in order, and don't overlap" (picks: List<u8>) {
-  pieces = ["é", "e", "e\u{301}", "İ", "ß", "'", "’", " ", "\n"]
-  story = picks.map(pick => Text(pieces[Int(pick) % pieces.size])).join("")
-  var reached = 0
-  for problem in problems_in(story, [
-    ruled("é", ["e e", "ss", "i'"]),
-    ruled(none, ["e", "\u{301}"]),
-  ]) {
-    expect reached <= problem.span.start < problem.span.end
-    reached = problem.span.end
+// ## Differences that nobody can see
+
+test "the wording in force isn't flagged for a difference that nobody can see" {
+  expect flagged("Mars\u{30c}i\u{301}k", [ruled("Maršík", [])]).is_empty()
+  expect flagged("Kyiv", [ruled("Kyiv\u{200e}", [])]).is_empty()
+  expect flagged("al\u{2011}Qaeda", [ruled("al-Qaeda", [])]).is_empty()
+}
+
+type Source = typed | decomposed | typeset | from_the_web | from_a_file
+
+// Each of these looks the same on the screen.
+fn Source.write(self, text: Str) -> Text {
+  match self {
+    :typed => text
+    :decomposed => unicode.nfd(text)
+    :typeset => text.replace(" ", "\u{a0}").replace("-", "\u{2011}").replace("r", "r\u{ad}")
+    :from_the_web => "\u{200e}{text.replace(" ", "\u{200b} ")}\u{200e}"
+    :from_a_file => "\u{1}{text.replace(" ", "\u{2800}\u{1} ").replace("r", "r\u{9f}")}"
   }
 }
+
+test "what's flagged depends on how the words look, and not on where they were copied from" {
+  (of_ruling, of_story) = (each(Source.all), each(Source.all))
+  entry = ruled(of_ruling.write("Groß-Gérau Port"), [of_ruling.write("groß-gérau port")])
+  for right in ["Groß-Gérau Port", "Groß-Gérau port", "GROSS-GÉRAU PORT"] {
+    expect flagged("At {of_story.write(right)}.", [entry]).is_empty()
+  }
+
+  for wrong in ["groß-gérau port", "Groß-Gerau Port", "Gross-Gérau Port", "GROSS-GERAU PORT"] {
+    expect flagged("At {of_story.write(wrong)}.", [entry]).size == 1
+  }
+}
+
+// ## A wording in force, just as the desk has it
 
 test "a wording in force that was pasted with a joiner or an accent at its edge isn't flagged" {
   wording = each("\u{200c}Port Varnek", "\u{fe0f}Port Varnek", "Port Varnek \u{301}")
@@ -198,64 +249,7 @@ fn near_misses(wording: Text) -> List<Text> {
     + unicode.words(wording).map(word => Text(word))
 }
 
-test "a word that was split only to fit the line passes" {
-  expect flagged(each("Ki-\nev", "Ki\u{ad}\nev"), [ruled("Kyiv", ["Kiev"])]).is_empty()
-}
-
-test "a spelling is flagged right after an emoji, on the name alone" {
-  entries = [ruled("Kyiv", ["Kiev"])]
-  expect flagged("⚡\u{fe0f}Kiev was hit", entries) == ["Kiev"]
-  expect flagged("▶\u{fe0f}KIEV (Reuters)", entries) == ["KIEV"]
-  expect flagged("⚠\u{fe0f}Kiev", entries) == ["Kiev"]
-  expect flagged("⚡\u{fe0f}Kievan Rus", entries).is_empty()
-  expect flagged("Ki\u{ad}ev", entries) == ["Ki\u{ad}ev"]
-}
-
-test "a digit may touch a form's symbol" {
-  entries = [ruled("U.S.", ["US"]), ruled("percent", ["%"]), ruled("US$", [])]
-  story = "US$5 million, up 5% in the US"
-  expect problems_in(story, entries).map(it => (it.span.start, it.text)) == [(18, "%"), (27, "US")]
-  expect flagged("US5", entries).is_empty()
-}
-
-// These are the ways to write each letter of a wording, by English or Turkish rules, and then a way
-// that makes it another letter.
-const recasings: [(Str, [Str], Str)] = [
-  ("i", ["i", "I", "İ", "I\u{307}"], "ı"),
-  ("ı", ["ı", "I"], "i"),
-  ("ı", ["ı", "I"], "İ"),
-  ("İ", ["İ", "i", "I"], "ı"),
-  ("I", ["I", "ı", "i"], "í"),
-  ("ş", ["ş", "Ş"], "S"),
-]
-
-test "a wording passes in any mix of capitals, and not with a letter changed" (
-  picks: [(u8, u8); 4],
-  changed: u8,
-) {
-  var wording = "r", recased = "R", misspelled = "R"
-  for i, (letter, way) in picks {
-    (own, ways, other) = recasings[Int(letter) % recasings.size]
-    written = ways[Int(way) % ways.size]
-    wording.add(own)
-    recased.add(written)
-    misspelled.add(if i == Int(changed) % picks.size { other } else { written })
-  }
-
-  entries = [ruled(wording, [])]
-  expect flagged("{recased} {misspelled}", entries) == [misspelled]
-}
-
-test "Turkish capitals pass as others do, with a ß or beside English ones, unless they're listed" {
-  expect flagged("GİESSEN, Gİessen", [ruled("Gießen", [])]) == ["Gİessen"]
-  expect flagged("DİYARBAKIR AIRPORT", [ruled("Diyarbakır Airport", [])]).is_empty()
-  expect flagged("DİYARBAKIR DIYARBAKIR", [ruled("Diyarbakır", ["DİYARBAKIR"])]) == ["DİYARBAKIR"]
-}
-
-test "a control character in a story doesn't join a spelling to the next word" {
-  expect flagged("of\u{1}Kiev\u{1}and Kiev\u{2800}too", [ruled("Kyiv", ["Kiev"])])
-    == ["Kiev", "Kiev"]
-}
+// ## What can't be found
 
 test "the limits that README.md gives are real" {
   (listed, story) = each(

@@ -1,6 +1,27 @@
 // What may touch a form in a story.
 import text_search { Span }
-import ./copy_check { problems_in, ruled }
+import ./copy_check { flagged, problems_in, ruled }
+
+test "a spelling is flagged right after an emoji, on the name alone" {
+  entries = [ruled("Kyiv", ["Kiev"])]
+  expect flagged("⚡\u{fe0f}Kiev was hit", entries) == ["Kiev"]
+  expect flagged("▶\u{fe0f}KIEV (Reuters)", entries) == ["KIEV"]
+  expect flagged("⚠\u{fe0f}Kiev", entries) == ["Kiev"]
+  expect flagged("⚡\u{fe0f}Kievan Rus", entries).is_empty()
+  expect flagged("Ki\u{ad}ev", entries) == ["Ki\u{ad}ev"]
+}
+
+test "a digit may touch a form's symbol" {
+  entries = [ruled("U.S.", ["US"]), ruled("percent", ["%"]), ruled("US$", [])]
+  story = "US$5 million, up 5% in the US"
+  expect problems_in(story, entries).map(it => (it.span.start, it.text)) == [(18, "%"), (27, "US")]
+  expect flagged("US5", entries).is_empty()
+}
+
+test "a control character in a story doesn't join a spelling to the next word" {
+  expect flagged("of\u{1}Kiev\u{1}and Kiev\u{2800}too", [ruled("Kyiv", ["Kiev"])])
+    == ["Kiev", "Kiev"]
+}
 
 fn characters_with(property: Str) -> List<Char> {
   ranges = unicode.property_ranges(property) else panic("Unicode has that property")
