@@ -81,7 +81,7 @@ The page loads every term at once. With 3,000 that list ten spellings each, time
 The server reads every text for each search, and again every two seconds while it's in the box. With 3,000 terms of ten comments each, that takes 0.1 s if a comment has 150 characters. If they all have the full 1,000, it takes 0.3 to 0.6 s in English, 0.8 s in Russian and 1.0 to 1.1 s in Chinese.
 
 ## Reading the code
-Start with src/ruling.stet and src/voting.stet for ratification, src/history.stet for what's in force, src/spellings.stet and src/contradictions.stet for the lists, src/mentions.stet and src/phrases.stet for "Mentioned in", src/state.stet for the saved data and its rules, and src/access.stet for who may do what. The page is in site/src/, and share/outlook.stet has its readings of a forecast. share/appearance.stet, share/tidying.stet and src/texts.stet say when two texts are the same. src/busy_desk.tests sets up the desk that most page tests read back.
+Start with src/ruling.stet and src/voting.stet for ratification, src/history.stet for what's in force, src/spellings.stet and src/contradictions.stet for the lists, src/mentions.stet and src/phrases.stet for "Mentioned in", src/state.stet for the saved data and its rules, and src/access.stet for who may do what. The page is in site/src/, and share/outlook.stet has its readings of a forecast. share/sameness.stet says when two texts are the same. src/busy_desk.tests sets up the desk that most page tests read back.
 
 The page uses Stet's look, data table, dialogs, toasts, tabs, menus, tooltips, combobox, icons and relative times. It leaves out three parts that might seem to fit:
 - Relative times aren't used for countdowns, since they call 1h 59m "1 hour", and go by the device's clock.

@@ -1,11 +1,11 @@
 // Signing in, and a user's own account.
 import calls { Edit }
 import server/backend { Password, Session, Tx, User }
-import ../share/appearance { is_visible }
+import ../share/characters { is_visible }
+import ../share/sameness { name_key }
 import ../share/shifts { Shift }
 import ./roles
 import ./state { database, State }
-import ./texts { name_key }
 
 pub type UserName = state.UserName
 

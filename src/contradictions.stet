@@ -1,10 +1,10 @@
 // One term's list mustn't have another term's wording, for as long as both could be in force.
 part proofs/contradictions
 
+import ../share/sameness { name_key }
 import ./history { in_force, wording_at }
 import ./ruling { Posting, Ruling }
 import ./state { RulingKey, State }
-import ./texts { name_key }
 
 // `spelling` is as the new ruling has it, and `term_id` is the other term's.
 pub data Contradiction { spelling: Text, term_id: Text, is_listed_there: Bool }

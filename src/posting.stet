@@ -1,9 +1,10 @@
 // Posting a provisional ruling, on a new term or in place of an earlier wording.
 import calls { Seen }
 import server/backend { Now, Tx, User }
+import ../share/dont_write { spellings_in }
 import ../share/kinds { Kind }
 import ../share/limits { max_provisional_days, max_provisional_time, warning_time }
-import ../share/tidying { spellings_in, tidy, tidy_lines }
+import ../share/tidying { tidy, tidy_lines }
 import ./access { Editor }
 import ./contradictions { fits_in }
 import ./discussion { add_remark }

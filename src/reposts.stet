@@ -1,5 +1,5 @@
 // Who objected to a wording before it was posted again. These aren't votes, so only cards use them.
-import ../share/appearance { appearance }
+import ../share/sameness { appearance }
 import ./ruling { Ruling, Votes }
 
 // Takes an editor's id to the position of a ruling that they voted on.

@@ -1,8 +1,8 @@
 // A ruling's "Don't write" list, and how it's read from what an editor typed.
 import calls
-import ../share/appearance { spelling_of }
+import ../share/dont_write { spellings_in }
 import ../share/limits { max_spellings }
-import ../share/tidying { spellings_in }
+import ../share/sameness { spelling_of }
 import ./texts { Wording }
 
 // The list that a ruling with this wording gets, or a refusal.

@@ -5,12 +5,13 @@ import server/saved_state
 import server/store
 import ../share/kinds { Kind }
 import ../share/limits { max_provisional_time }
+import ../share/sameness { name_key, strict_name_key }
 import ../share/shifts { Shift }
 import ./contradictions
 import ./roles { Role }
 import ./ruling { Ruling, Votes }
 import ./schedule { Schedule }
-import ./texts { RemarkText, TermName, name_key, spelling_key }
+import ./texts { RemarkText, TermName }
 
 pub type UserName = Text
   where not it.is_blank() and it.char_count() <= 100, "Enter a name of up to 100 characters."
@@ -28,14 +29,15 @@ pub NameIndexes is store.Indexes<Text, UserName> {
 // Something that the desk has to find words for.
 pub data Term { name: TermName, kind: Kind }
 
-// `name` can't be unique, since an earlier release let in terms that differ only by a quote or a
-// dash. `State.rules` stops any more.
-pub data TermIndexes { name: store.Index<Text>, spelling: store.Index<Text> }
+// `name` can't be unique, since earlier releases let in terms that differ only by a quote, a dash,
+// a Turkish i, a braille blank or a control character. `State.rules` stops any more, and
+// `strict_name` keeps those that are saved apart.
+pub data TermIndexes { name: store.Index<Text>, strict_name: store.Index<Text> }
 
 pub TermIndexes is store.Indexes<Text, Term> {
   fn add_keys(edit self, _id: Text, term: Term) {
     @name.add(name_key(term.name))
-    @spelling.add_unique(spelling_key(term.name))
+    @strict_name.add_unique(strict_name_key(term.name))
   }
 }
 

@@ -1,8 +1,8 @@
 // The one current wording for each term, which is what reporters look up.
 import server/backend { Now, User }
-import ../share/appearance { appearance, spelling_of }
 import ../share/kinds { Kind }
 import ../share/limits { warning_time }
+import ../share/sameness { appearance, spelling_of }
 import ../share/statuses { Status }
 import ./history { in_force, period_from, wording_at }
 import ./ruling { Ruling }

@@ -1,9 +1,10 @@
 // One term: what's in force, what follows, and how it came to that.
 import calls { Edit }
 import server/backend { Now, Staff, User }
-import ../share/appearance { is_visible }
+import ../share/characters { is_visible }
 import ../share/kinds { Kind }
 import ../share/outlook { Outlook, bars_of, covers, is_in_order, returning_at }
+import ../share/sameness { name_key, strict_name_key }
 import ../share/tidying { tidy }
 import ./access
 import ./cards { Card, cards_of }
@@ -11,7 +12,7 @@ import ./history { forecast, in_force, is_undecided, wording_at }
 import ./ruling { Ruling }
 import ./state { State, Term }
 import ./stylebook { Entry }
-import ./texts { TermName, name_key, spelling_key }
+import ./texts { TermName }
 
 pub fn outlook_of(rulings: [Ruling], now: Moment) -> List<Outlook> {
   claim is_in_order(result, now)
@@ -111,6 +112,6 @@ fn corrected_name(typed: TermName, saved: Term) -> TermName {
 // Two terms that already share a name may each keep it, so long as they aren't spelled the same.
 fn is_taken(db: State, name: Str, saved: Term) -> Bool {
   if name_key(name) != name_key(saved.name) { return db.has_term_named(name) }
-  spelling = spelling_key(name)
-  spelling != spelling_key(saved.name) and db.terms.count_by(it => it.spelling, spelling) > 0
+  key = strict_name_key(name)
+  key != strict_name_key(saved.name) and db.terms.count_by(it => it.strict_name, key) > 0
 }

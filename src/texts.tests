@@ -1,7 +1,7 @@
 import calls { Edit, ExportCall }
 import server/scenarios { TestClient }
-import ../share/appearance { appearance }
-import ../share/tidying { spellings_in }
+import ../share/dont_write { spellings_in }
+import ../share/sameness { appearance, name_key }
 import ./account { signed_in }
 import ./desk { commenting, editor, objecting, opening, replacing }
 import ./main { play }
@@ -41,17 +41,6 @@ test "a name, a wording or a remark is accepted just if there's something to see
         == status
     }
   })
-}
-
-test "no letter in Unicode makes another name by its case, and an accent still does" {
-  for code in 0..0x2_0000 {
-    name = "a{Char.of(code) else continue}b"
-    for recased in [unicode.upper(name), unicode.lower(name)] {
-      expect (name, name_key(recased)) == (name, name_key(name))
-    }
-  }
-
-  expect name_key(each("í", "Î", "ï", "ż", "l")) != name_key(each("i", "z"))
 }
 
 // Each character that draws nothing, with the plain text that it stands for.

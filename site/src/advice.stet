@@ -1,6 +1,6 @@
 // What a reporter is told about the wordings in a story.
 import text_search
-import ../../share/appearance { appearance }
+import ../../share/sameness { appearance }
 import ../../src/stylebook { Entry }
 import ./copy_check { Mention }
 

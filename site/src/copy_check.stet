@@ -1,7 +1,8 @@
 // Finds the wordings in a story that aren't in force.
 import text_search { Span }
 import unicode
-import ../../share/appearance { is_spacing, spelling_of }
+import ../../share/characters { without_spacing }
+import ../../share/sameness { spelling_of }
 import ../../src/stylebook { Entry }
 import ./word_search { Found, Holders, Lexicon, find_exactly, is_in_capitals }
 
@@ -59,7 +60,7 @@ fn exact_mentions(story: Str, entries: [Entry]) -> List<Mention> {
   }
 
   // Thousands of wordings may start with "al-", so this rules out most before they're looked for.
-  unspaced = unicode.split_where(story, is_spacing).join("")
+  unspaced = without_spacing(story)
   for text, terms in in_force {
     if not unspaced.contains(text.replace(" ", "").replace("\u{2800}", "")) { continue }
     for span in find_exactly(story, text) {

@@ -3,7 +3,7 @@
 import form_state
 import locale
 import router
-import ../../share/tidying { spellings_in }
+import ../../share/dont_write { spellings_in }
 
 pub data TypedRuling {
   wording: Text = "",

@@ -1,8 +1,8 @@
 // Finds whole words in a story, whatever their case and accents, and however they're spaced.
 import text_search { Span }
 import unicode
-import ../../share/appearance { is_hidden, is_spacing, is_visible }
-import ../../share/tidying { is_line_break }
+import ../../share/characters { is_hidden, is_line_break, is_spacing, is_visible }
+import ../../share/sameness { story_key }
 import ./word_edges { is_whole, keycap, starts_with_word }
 
 // As "IS", "U.S." and "G7" are.
@@ -47,7 +47,7 @@ pub fn Lexicon.new(groups: [List<Text>]) -> Lexicon {
 
 fn key_of(wording: Str) -> (Text, List<Size>) {
   var key = "", hanging = List<Size>(), is_after_hyphen = false
-  for word in fold(wording).words() {
+  for word in story_key(wording).words() {
     if is_after_hyphen { hanging.push(key.size) } else if not key.is_empty() { key.add(" ") }
     key.add(word)
     is_after_hyphen = word.ends_with("-")
@@ -207,10 +207,6 @@ fn pieces_of(story: Str) -> List<Span> {
 // A wording may run across any gap but a blank line.
 fn fold_piece(piece: Str) -> Text {
   var rest = piece
-  if not (rest.next_char() is some(first) and is_spacing(first)) { return fold(piece) }
+  if not (rest.next_char() is some(first) and is_spacing(first)) { return story_key(piece) }
   if piece.bytes.count(byte => byte == '\n') < 2 { " " } else { "\n" }
-}
-
-fn fold(text: Str) -> Text {
-  text_search.fold(unicode.split_where(text, is_hidden).join("").replace("\u{2800}", " "))
 }
