@@ -1,6 +1,6 @@
 import ../../src/stylebook { Deadline, Lapse }
 import ./copy_check { mentions_in, problems_in, ruled, wordings_of }
-import ./word_search { Lexicon }
+import ./lexicon { Lexicon }
 
 fn named(term: Str, wording: Text?, avoid: List<Text>) -> Entry {
   Entry { ..ruled(wording, avoid), term }

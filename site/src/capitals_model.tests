@@ -4,7 +4,7 @@ import random
 import text_search { Span }
 import ./advice { about_to_change, advice_on, lapsing }
 import ./copy_check { mentions_in, problems_among, ruled, wordings_of }
-import ./word_search { Lexicon }
+import ./lexicon { Lexicon }
 
 table Stem | small: Str | title: Str | capitals: Str {
   aid      | "aid"      | "Aid"      | "AID"

@@ -4,7 +4,7 @@ import ./advice { WrongForm, about_to_change, advice_on }
 import ./copy_check { Mention, mentions_in, problems_among, wordings_of }
 import ./layout { Shell }
 import ./parts { GuidanceLines, day_and_time }
-import ./word_search { Lexicon }
+import ./lexicon { Lexicon }
 
 view CheckScreen() at "/check" in Shell {
   live entries = await Server.stylebook.entries()

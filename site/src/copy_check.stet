@@ -4,7 +4,8 @@ import unicode
 import ../../share/characters { without_spacing }
 import ../../share/sameness { spelling_of }
 import ../../src/stylebook { Entry }
-import ./word_search { Found, Holders, Lexicon, find_exactly, is_in_capitals }
+import ./exact_search { find_exactly }
+import ./lexicon { Found, Holders, Lexicon, is_in_capitals }
 
 // `terms` has the positions of the entries that these words are right under, or if there are none,
 // of those that they're wrong under. A form in capitals counts only for words in capitals, so "is"

@@ -138,6 +138,20 @@ test "an old wording is found across extra spaces, and after a word that ends as
   expect flagged("closing Sing Sing", entries) == ["Sing Sing"]
 }
 
+test "two of the rarer line breaks aren't a blank line between words, nor a wrap after a hyphen" {
+  entries = [ruled(none, ["Kiev region", "al-Qaeda"])]
+  rare = each("\u{2028}", "\u{c}")
+  expect flagged("Kiev{rare}region, al-{rare}Qaeda", entries) == ["Kiev region", "al-Qaeda"]
+  expect flagged("Kiev{rare}{rare}region, al-{rare}{rare}Qaeda", entries) == ["Kiev region"]
+}
+
+test "a wording in force may be wrapped after a rare dash, where a wrong form isn't found" {
+  dash = each("\u{2015}", "\u{5be}")
+  (wrapped, whole) = ("Tel{dash}\nAviv", "Tel{dash}Aviv")
+  expect flagged(wrapped, [ruled(whole, ["Aviv"])]).is_empty()
+  expect flagged("{wrapped}, {whole}", [ruled(none, [whole])]) == [whole]
+}
+
 test "a word that was split only to fit the line passes" {
   expect flagged(each("Ki-\nev", "Ki\u{ad}\nev"), [ruled("Kyiv", ["Kiev"])]).is_empty()
 }
