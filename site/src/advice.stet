@@ -2,23 +2,22 @@
 import text_search
 import ../../share/sameness { appearance }
 import ../../src/stylebook { Entry }
-import ./copy_check { Mention }
+import ./copy_check { Findings }
+import ./marks { Mark }
 
 pub data WrongForm { text: Text, count: Size = 0 }
 
 // `term` is the position of an entry.
 pub data Advice { key term: Size, forms: List<WrongForm> }
 
-// There's one for each term, in the order that they're first mentioned, and then by name.
-pub fn advice_on(problems: [Mention], entries: [Entry]) -> List<Advice> {
+// There's one for each term, in the order that they're first marked, and then by name.
+pub fn advice_on(marks: [Mark], entries: [Entry]) -> List<Advice> {
   var first_at = Map<Size, Size>(), forms = Map<Size, Map<Text, WrongForm>>()
-  for problem in problems {
-    look = appearance(problem.text)
-    for term in problem.terms {
-      _ = first_at.get_or_insert(term, problem.span.start)
-      forms
-        .get_or_insert(term, Map())
-        .get_or_insert(look, WrongForm { text: problem.text }).count += 1
+  for mark in marks {
+    look = appearance(mark.text)
+    for term in mark.terms {
+      _ = first_at.get_or_insert(term, mark.span.start)
+      forms.get_or_insert(term, Map()).get_or_insert(look, WrongForm { text: mark.text }).count += 1
     }
   }
 
@@ -28,10 +27,10 @@ pub fn advice_on(problems: [Mention], entries: [Entry]) -> List<Advice> {
 
 // The entries whose wording the story uses or is told to use, and that will soon change. The
 // soonest comes first.
-pub fn about_to_change(mentions: [Mention], problems: [Mention], entries: [Entry]) -> List<Entry> {
-  var terms = Set<Size>()
-  for mention in mentions.filter(it => it.is_right) + problems {
-    for term in mention.terms { _ = terms.add(term) }
+pub fn about_to_change(findings: Findings, entries: [Entry]) -> List<Entry> {
+  var terms = copy findings.used
+  for mark in findings.marks {
+    for term in mark.terms { _ = terms.add(term) }
   }
 
   var changing = List<Entry>()

@@ -1,13 +1,12 @@
 import ../../src/stylebook { Deadline, Lapse }
-import ./copy_check { mentions_in, problems_in, ruled, wordings_of }
-import ./lexicon { Lexicon }
+import ./copy_check { findings_in, marks_in, ruled }
 
 fn named(term: Str, wording: Text?, avoid: List<Text>) -> Entry {
   Entry { ..ruled(wording, avoid), term }
 }
 
 fn advice_lines(story: Str, entries: [Entry]) -> List<Text> {
-  advice_on(problems_in(story, entries), entries).map(piece => {
+  advice_on(marks_in(story, entries), entries).map(piece => {
     "{entries[piece.term].term}: {piece.forms.map(it => "{it.text} {it.count}").join(", ")}"
   })
 }
@@ -56,6 +55,6 @@ test "each term that's used is warned of once, soonest first and then by name" {
     lapsing("Zoo", "escape", 10),
   ]
 
-  mentions = mentions_in("A gas blast. GAS BLAST", entries, Lexicon(entries.map(wordings_of)))
-  expect about_to_change(mentions, [], entries).map(it => it.term) == ["docks", "Quarry", "Airport"]
+  findings = findings_in("A gas blast. GAS BLAST", entries)
+  expect about_to_change(findings, entries).map(it => it.term) == ["docks", "Quarry", "Airport"]
 }

@@ -3,8 +3,7 @@
 import random
 import text_search { Span }
 import ./advice { about_to_change, advice_on, lapsing }
-import ./copy_check { mentions_in, problems_among, ruled, wordings_of }
-import ./lexicon { Lexicon }
+import ./copy_check { findings_in, ruled }
 
 table Stem | small: Str | title: Str | capitals: Str {
   aid      | "aid"      | "Aid"      | "AID"
@@ -102,9 +101,10 @@ fn expect_fair_check(words: [Word], terms: [Term]) {
   })
 
   story = text_of(words)
-  mentions = mentions_in(story, entries, Lexicon(entries.map(wordings_of)))
-  marks = problems_among(mentions)
-  Log.line("{story} against {entries.map(it => wordings_of(it).join(", ")).join(" | ")}")
+  findings = findings_in(story, entries)
+  marks = findings.marks
+  desk = entries.map(it => "{it.wording else "nothing"}, not {it.avoid.join(", ")}")
+  Log.line("{story} against {desk.join(" | ")}")
 
   places = places_in(words, terms)
   allowed = places.filter(place => place.is_allowed)
@@ -119,7 +119,7 @@ fn expect_fair_check(words: [Word], terms: [Term]) {
 
   told_to_use = advised.filter(i => terms[i].wording is not none)
   warned = Set.of(told_to_use + places.flat_map(place => place.uses)).keys().sorted()
-  expect about_to_change(mentions, marks, entries).map(it => it.term) == warned.map(i => "{i}")
+  expect about_to_change(findings, entries).map(it => it.term) == warned.map(i => "{i}")
 
   // Wrong words go unmarked only if a mark is in their way.
   for Place { span, .. } in wrong {

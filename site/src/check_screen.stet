@@ -1,21 +1,21 @@
 // A reporter checks a story here before filing it. The story is never sent to the server.
 import ../../src/stylebook { Entry }
 import ./advice { WrongForm, about_to_change, advice_on }
-import ./copy_check { Mention, mentions_in, problems_among, wordings_of }
+import ./copy_check { Checker, forms_of }
 import ./layout { Shell }
+import ./marks { Mark }
 import ./parts { GuidanceLines, day_and_time }
-import ./lexicon { Lexicon }
 
 view CheckScreen() at "/check" in Shell {
   live entries = await Server.stylebook.entries()
   var story = ""
 
-  // The entries change as their countdowns do, and this keeps that from remaking the lexicon.
-  live wordings = @entries.map(wordings_of)
-  live lexicon = Lexicon(@wordings)
-  live mentions = mentions_in(@story, @entries, @lexicon)
-  live problems = problems_among(@mentions)
-  live changing = about_to_change(@mentions, @problems, @entries)
+  // The entries change as their countdowns do, and this keeps that from remaking the checker.
+  live forms = @entries.map(forms_of)
+  live checker = Checker(@forms)
+  live findings = @checker.check(@story)
+  live marks = @findings.marks
+  live changing = about_to_change(@findings, @entries)
 
   <title>"Check copy"</title>
   <header>
@@ -31,12 +31,12 @@ view CheckScreen() at "/check" in Shell {
     <div class="stack">
       if @story.is_blank() {
         <p class="empty">"Anything that needs changing will be marked here."</p>
-      } else if @problems.is_empty() {
+      } else if @marks.is_empty() {
         <div class="alert success" role="status">"No outdated wordings were found."</div>
       } else {
-        <h2>"{@problems.size.with_noun("wording", "wordings")} to look at"</h2>
+        <h2>"{@marks.size.with_noun("wording", "wordings")} to look at"</h2>
         <ul class="list">
-          for piece in advice_on(@problems, @entries) {
+          for piece in advice_on(@marks, @entries) {
             <TermAdvice forms={piece.forms} entry={@entries[piece.term]}/>
           }
         </ul>
@@ -47,7 +47,7 @@ view CheckScreen() at "/check" in Shell {
           for entry in @changing { <Warning entry={entry}/> }
         </ul>
       }
-      if not @problems.is_empty() { <MarkedStory story={@story} problems={@problems}/> }
+      if not @marks.is_empty() { <MarkedStory story={@story} marks={@marks}/> }
     </div>
   </div>
 }
@@ -94,12 +94,12 @@ view Warning(entry: Entry) {
   </li>
 }
 
-view MarkedStory(story: Str, problems: List<Mention>) {
+view MarkedStory(story: Str, marks: List<Mark>) {
   <div class="card proof">
-    for i, problem in problems key i {
-      {story[(problems.get(i - 1)?.span.end else 0)..problem.span.start]}
-      <mark>{story[problem.span.start..problem.span.end]}</mark>
+    for i, mark in marks key i {
+      {story[(marks.get(i - 1)?.span.end else 0)..mark.span.start]}
+      <mark>{story[mark.span.start..mark.span.end]}</mark>
     }
-    {story[(problems.last()?.span.end else 0)..]}
+    {story[(marks.last()?.span.end else 0)..]}
   </div>
 }

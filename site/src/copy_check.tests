@@ -1,5 +1,7 @@
 // What Check copy marks, by subject. What may touch a form is in word_edges.tests, and
 // capitals_model.tests and wrapping_model.tests hold it to plain models.
+import text_search { Span }
+import unicode
 
 pub fn ruled(wording: Text?, avoid: List<Text>) -> Entry {
   Entry {
@@ -15,12 +17,14 @@ pub fn ruled(wording: Text?, avoid: List<Text>) -> Entry {
   }
 }
 
-pub fn problems_in(story: Str, entries: [Entry]) -> List<Mention> {
-  problems_among(mentions_in(story, entries, Lexicon(entries.map(wordings_of))))
+pub fn findings_in(story: Str, entries: [Entry]) -> Findings {
+  Checker(entries.map(forms_of)).check(story)
 }
 
+pub fn marks_in(story: Str, entries: [Entry]) -> List<Mark> { findings_in(story, entries).marks }
+
 pub fn flagged(story: Str, entries: [Entry]) -> List<Text> {
-  problems_in(story, entries).map(problem => problem.text)
+  marks_in(story, entries).map(mark => mark.text)
 }
 
 // ## Which forms are marked
@@ -42,16 +46,13 @@ test "a wrong form that only shares some words with a wording in force is flagge
   expect flagged("A natural gas blast", entries) == ["natural gas"]
 }
 
-test "the problems in any story are in order, and don't overlap" (picks: List<u8>) {
+test "the marks in any story are in order, and don't overlap" (picks: List<u8>) {
   pieces = ["é", "e", "e\u{301}", "İ", "ß", "'", "’", " ", "\n"]
   story = picks.map(pick => Text(pieces[Int(pick) % pieces.size])).join("")
   var reached = 0
-  for problem in problems_in(story, [
-    ruled("é", ["e e", "ss", "i'"]),
-    ruled(none, ["e", "\u{301}"]),
-  ]) {
-    expect reached <= problem.span.start < problem.span.end
-    reached = problem.span.end
+  for mark in marks_in(story, [ruled("é", ["e e", "ss", "i'"]), ruled(none, ["e", "\u{301}"])]) {
+    expect reached <= mark.span.start < mark.span.end
+    reached = mark.span.end
   }
 }
 
@@ -193,7 +194,7 @@ test "just the old wordings are found, however a story is laid out" (words: List
   }
 
   entries = [ruled("Ossining", ["sing sing"]), ruled("gas blast", ["blast"])]
-  expect problems_in(story, entries).map(problem => problem.span) == expected
+  expect marks_in(story, entries).map(mark => mark.span) == expected
 }
 
 // ## Differences that nobody can see
@@ -246,7 +247,7 @@ test "a wording in force, as the desk has it, isn't flagged for anything that th
   entries = wordings.map(wording => ruled(wording, avoid)) + [ruled(none, avoid + wordings)]
   for wording in wordings {
     for story in ["Then {wording} came.", "Then {wording.replace("-", "-\n")} came."] {
-      expect problems_in(story, entries).map(problem => problem.span) == []
+      expect marks_in(story, entries).map(mark => mark.span) == []
     }
   }
 }

@@ -1,12 +1,44 @@
-// Looks for a wording's very text in a story.
+// Finds the wordings in force where a story has their very text. That keeps them from ever being
+// marked, even when the lexicon misses one that has a joiner or a stray accent at its edge.
 import text_search { Span }
 import unicode
-import ../../share/characters { is_spacing }
+import ../../share/characters { is_spacing, without_spacing }
+import ./lexicon { Forms }
 import ./line_breaks { is_dash, is_wrap }
+import ./verdicts { Sighting, Verdict }
 import ./word_edges { is_whole }
 
+type InForce { unspaced: Text, terms: List<Size> = [] }
+
+pub type ExactSearch { by_wording: Map<Text, InForce> = Map() }
+
+pub fn ExactSearch.new(terms: [Forms]) -> ExactSearch {
+  var search = ExactSearch {}
+  for term, forms in terms {
+    wording = forms.wording else continue
+    unspaced = without_spacing(wording)
+    search.by_wording.get_or_insert(wording, InForce { unspaced }).terms.push(term)
+  }
+
+  search
+}
+
+pub fn ExactSearch.find_in(self, story: Str) -> List<Sighting> {
+  unspaced_story = without_spacing(story)
+  var sightings = List<Sighting>()
+  for text, InForce { unspaced, terms } in @by_wording {
+    // Thousands of wordings may start with "al-", so this rules out most before they're looked for.
+    if not unspaced_story.contains(unspaced) { continue }
+    for span in spans_of(text, story) {
+      sightings.push(Sighting { span, text, verdict: Verdict { is_right: true, terms } })
+    }
+  }
+
+  sightings
+}
+
 // The places that have this very text, as whole words, even with a line break after a dash.
-pub fn find_exactly(story: Str, wording: Str) -> List<Span> {
+fn spans_of(wording: Str, story: Str) -> List<Span> {
   parts = cut_after_dashes(wording)
   var spans = List<Span>(), from = 0
   while not wording.is_empty() and story.bytes[from..].find_bytes(parts[0]) is some(offset) {

@@ -1,6 +1,6 @@
 // What may touch a form in a story.
 import text_search { Span }
-import ./copy_check { flagged, problems_in, ruled }
+import ./copy_check { flagged, marks_in, ruled }
 
 test "a spelling is flagged right after an emoji, on the name alone" {
   entries = [ruled("Kyiv", ["Kiev"])]
@@ -14,7 +14,7 @@ test "a spelling is flagged right after an emoji, on the name alone" {
 test "a digit may touch a form's symbol" {
   entries = [ruled("U.S.", ["US"]), ruled("percent", ["%"]), ruled("US$", [])]
   story = "US$5 million, up 5% in the US"
-  expect problems_in(story, entries).map(it => (it.span.start, it.text)) == [(18, "%"), (27, "US")]
+  expect marks_in(story, entries).map(it => (it.span.start, it.text)) == [(18, "%"), (27, "US")]
   expect flagged("US5", entries).is_empty()
 }
 
@@ -55,7 +55,7 @@ test "no emoji is part of the word beside it" {
   for emoji in all_emoji() {
     story = "a{emoji}Kiev{emoji}Kievan{emoji}chicken Kiev{emoji}Kyiv{emoji}"
     start = 1 + emoji.size
-    expect (emoji, problems_in(story, entries).map(mark => mark.span))
+    expect (emoji, marks_in(story, entries).map(mark => mark.span))
       == (emoji, [Span { start, end: start + 4 }])
   }
 }
@@ -79,8 +79,8 @@ fn expect_found(is_found: Bool, edge: Str, neighbor: Str, is_at_start: Bool) {
     form = if is_at_start { "{padding}{edge}q US" } else { "US q{edge}{padding}" }
     plain = if is_at_start { "{edge}q US" } else { "US q{edge}" }
     story = if is_at_start { "{neighbor}{plain}" } else { "{plain}{neighbor}" }
-    if_wrong = problems_in(story, [ruled(none, [form])]).size
-    if_right = problems_in(story, [ruled(form, []), ruled("U.S.", ["US"])]).size
+    if_wrong = marks_in(story, [ruled(none, [form])]).size
+    if_right = marks_in(story, [ruled(form, []), ruled("U.S.", ["US"])]).size
     expect (story, if_wrong, if_right) == if is_found { (story, 1, 0) } else { (story, 0, 1) }
   }
 }

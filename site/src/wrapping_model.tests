@@ -2,7 +2,7 @@
 // plain model, which reads both as words and the joints between them.
 import random
 import text_search { Span }
-import ./copy_check { problems_in, ruled }
+import ./copy_check { marks_in, ruled }
 
 // A form has only the first three. The third is as in "pre- and post-war".
 type Joint = space | hyphen | hanging_hyphen | line | hyphen_and_line | hyphen_and_paragraph
@@ -83,7 +83,7 @@ test "a form, right or wrong, is found wherever the story's lines break" (seed: 
     (text, spans) = story.write(edit rng)
     var entries = wrong.map(form => ruled(none, [form.write(edit rng).0]))
     entries.push(ruled(right.write(edit rng).0, []))
-    expect (text, problems_in(text, entries).map(mark => (mark.span, mark.terms.sorted())))
+    expect (text, marks_in(text, entries).map(mark => (mark.span, mark.terms.sorted())))
       == (text, expected_marks(story, spans, right, wrong))
   }
 }
