@@ -12,7 +12,7 @@ import ../../src/terms
 import ./layout { Shell }
 import ./proposal_fields { ProposalFields }
 import ./term_screen { WordingPanel }
-import ./typed_ruling { TypedRuling, carried_to, carry_to, enter_ruling }
+import ./typed_ruling { CarriedRuling, TypedRuling, carry_to, replacement_form_id }
 
 view NewRulingScreen() at "/post" in Shell {
   live stints = await Server.posting.later_stints()
@@ -86,19 +86,12 @@ view ReplacementScreen(id: Text) at "/terms/{id}/replace" in Shell {
   live stints = await Server.posting.later_stints()
   live detail = await Server.terms.detail(id)
   live decision = calls.deciding_on(RulingId { term_id: id, number: @detail.rulings.size })
+  live starting_list = list_to_start_with(@detail.rulings)
 
   // The list doesn't follow a lapse, or an editor could post one that she has never read.
   var typed = TypedRuling {
-    dont_write: starting_list(@detail.rulings).join("\n"),
+    dont_write: @starting_list.join("\n"),
     expires_at: @stints.first()?.ends_at,
-  }
-
-  task take_over {
-    carried = carried_to(id) else return
-    await enter_ruling("replacement", carried, starting_list(@detail.rulings))
-
-    // Just after the clocks go back, the field's text doesn't say which moment she chose.
-    if carried.expires_at is not none { @typed.expires_at = carried.expires_at }
   }
 
   <title>"Propose a replacement"</title>
@@ -108,13 +101,14 @@ view ReplacementScreen(id: Text) at "/terms/{id}/replace" in Shell {
   <div class="with-panel">
     <WordingPanel detail={@detail}/>
     <form
-      id="replacement"
+      id={replacement_form_id}
       class="card"
       on.submit={
         await Server.posting.replace_wording(@decision.seen, form)
         router.push("/terms/{id}")
       }
     >
+      <CarriedRuling term_id={id} starting_list={@starting_list} typed={edit @typed}/>
       <ProposalFields
         typed={edit @typed}
         stints={@stints}
@@ -126,7 +120,7 @@ view ReplacementScreen(id: Text) at "/terms/{id}/replace" in Shell {
 }
 
 // The list of the ruling in force, or of the newest if none is.
-fn starting_list(newest_first: [Card]) -> List<Text> {
+fn list_to_start_with(newest_first: [Card]) -> List<Text> {
   in_force = newest_first.find_where(card => card.standing is :in_force(_))
   newest_first[in_force else 0].dont_write
 }
