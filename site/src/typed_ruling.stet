@@ -37,6 +37,8 @@ pub const replacement_form_id = "replacement"
 // a reload or Forward. Text that was just assigned to `typed` would be lost.
 pub view CarriedRuling(term_id: Text, starting_list: List<Text>, edit typed: TypedRuling) {
   task fill_form {
+    restart on term_id
+
     (to, ruling) = @carried else return
     if to != term_id { return }
 
