@@ -4,7 +4,7 @@ import calls
 import server/private_rows
 import ../share/shifts { Shift }
 import ./ruling { Ruling }
-import ./state { Remark, RulingId, RulingKey, State, Term }
+import ./state { Remark, RemarkKey, RulingId, RulingKey, State, Term }
 
 // Only this module can make one, so code that takes an Editor can't skip the check.
 pub check Editor { pub readonly id: Text, pub readonly shift: Shift }
@@ -36,8 +36,6 @@ pub fn saved_ruling(db: State, id: RulingId) -> Ruling {
 
 // Each ruling's remarks in order, with their authors' ids.
 pub type Discussions = Map<RulingKey, List<(Text, Remark)>>
-
-pub type RemarkKey = (Text, Int, Int)
 
 // What a saved remark says, for claims.
 pub spec fn remark_at(db: State, key: RemarkKey) -> Remark? {

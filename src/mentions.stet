@@ -2,9 +2,9 @@
 import extra/text_order
 import server/backend { Now, User }
 import ../share/statuses { Status }
-import ./access { Discussions, RemarkKey }
+import ./access { Discussions }
 import ./phrases { Phrase, read_phrase }
-import ./state { RulingId, State }
+import ./state { RemarkKey, RulingId, State }
 
 const max_lines = 50
 

@@ -2,18 +2,15 @@
 // not even that there is one. Nothing calls this code. It covers each query that isn't only for
 // chiefs, so add a function for any new one.
 import server/backend { Now, User }
-import server/private_rows { Private }
-import server/store
 import ./account
 import ./changes
 import ./handover
 import ./mentions
 import ./posting
-import ./state { Remark, State }
+import ./state { Remarks, State }
 import ./stylebook
 import ./terms
 
-pub type Remarks = store.Table<(Text, Int, Int), Private<Remark>>
 pub type Proved = ProofOnly<Bool>
 
 type Outcome<T, E> = replied(T) | refused(E)

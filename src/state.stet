@@ -76,6 +76,12 @@ fn add_each(edit index: store.Index<Text>, spellings: [Text]) {
 pub type RemarkKind = grounds | objection | comment
 pub data Remark { kind: RemarkKind, text: RemarkText, at: Moment }
 
+// This is the ruling's key, and then the remark's place in its discussion.
+pub type RemarkKey = (Text, Int, Int)
+
+// Each row's owner is the editor who wrote it.
+pub type Remarks = store.Table<RemarkKey, Private<Remark>>
+
 pub type State {
   // By user id. Others are shown these, and not email addresses.
   pub names: store.Table<Text, UserName, store.InMemory, NameIndexes> = store.Table(),
@@ -85,9 +91,7 @@ pub type State {
   pub schedule: Schedule = Schedule {},
   pub terms: store.Table<Text, Term, store.InMemory, TermIndexes> = store.Table(),
   pub rulings: store.Table<RulingKey, Ruling, store.InMemory, RulingIndexes> = store.Table(),
-
-  // By the ruling's key, and then in order. Each row's owner is the editor who wrote it.
-  pub remarks: store.Table<(Text, Int, Int), Private<Remark>> = store.Table(),
+  pub remarks: Remarks = store.Table(),
 }
 
 pub State is store.Tables
@@ -222,91 +226,51 @@ pub State is saved_state.Stored {
 
   // This runs after every change, and `stet prove` shows that no mutation breaks a rule.
   fn rules(before: State, after: State, edit tx: saved_state.Tx) {
-    State { names, roster, schedule: hours, terms, rulings, remarks } = after
+    // A new table won't compile until it's listed here, and it should then have a rule.
+    State { names: _, roster: _, schedule: _, terms: _, rulings: _, remarks: _ } = after
     is_chief = tx.role >= Role.chief.rank()
+    change = Change { before, after, user_id: tx.user_id, is_chief, now: tx.now }
 
-    only_own_name = names.all_changes(before.names, (id, _, _) => id == tx.user_id)
-    kept_names = tx.keeps_rule("only a chief sets someone else's name", is_chief or only_own_name)
-    proved require kept_names
+    var kept = tx.keeps_rule("only a chief sets someone else's name", change.may_set_names())
+    proved require kept
 
-    are_unshared = names.all_changes(before.names, (_, old_name, new_name) => {
-      key = name_key(new_name else return true)
-      is_unchanged = old_name is some(name) and name_key(name) == key
-      is_chief_from_start_up = old_name is none and new_name == start_up_name
-      is_unchanged or is_chief_from_start_up or names.count_by(it => it.name, key) == 1
-    })
+    kept = tx.keeps_rule("nobody is given another account's name", change.shares_no_account_name())
+    proved require kept
 
-    kept_own_names = tx.keeps_rule("nobody is given another account's name", are_unshared)
-    proved require kept_own_names
+    kept = tx.keeps_rule("only a chief puts people on shifts", change.may_set_shifts())
+    proved require kept
 
-    same_roster = roster.all_changes(before.roster, (_, _, _) => false)
-    kept_roster = tx.keeps_rule("only a chief puts people on shifts", is_chief or same_roster)
-    proved require kept_roster
+    kept = tx.keeps_rule("only a chief sets the hours", change.may_set_hours())
+    proved require kept
 
-    kept_hours = tx.keeps_rule("only a chief sets the hours", is_chief or hours == before.schedule)
-    proved require kept_hours
+    kept =
+      tx.keeps_rule("a term is never removed, and only a chief renames it", change.may_edit_terms())
+    proved require kept
 
-    same_terms = terms.all_changes(before.terms, (_, old_term, term) => {
-      old_term is none or (term is not none and is_chief)
-    })
+    kept = tx.keeps_rule("a term isn't given another's name", change.shares_no_term_name())
+    proved require kept
 
-    kept_terms = tx.keeps_rule("a term is never removed, and only a chief renames it", same_terms)
-    proved require kept_terms
-
-    are_distinct = terms.all_new_values(
-      before.terms,
-      term => name_key(term.name),
-      key => terms.count_by(it => it.name, key) == 1,
+    kept = tx.keeps_rule(
+      "an editor posts a ruling in their own name, to expire soon",
+      change.posts_fairly(),
     )
+    proved require kept
 
-    kept_term_names = tx.keeps_rule("a term isn't given another's name", are_distinct)
-    proved require kept_term_names
+    kept =
+      tx.keeps_rule("a new ruling doesn't contradict another term", change.contradicts_nothing())
+    proved require kept
 
-    are_fair = rulings.all_changes(before.rulings, (key, old_ruling, new_ruling) => {
-      (none, some(added)) = (old_ruling, new_ruling) else return true
-      terms.has(key.0) and before.is_fair_posting(key, added, tx.user_id, tx.now)
-    })
+    kept = tx.keeps_rule("a ruling is never reworded, extended or removed", change.keeps_postings())
+    proved require kept
 
-    kept_posting =
-      tx.keeps_rule("an editor posts a ruling in their own name, to expire soon", are_fair)
-    proved require kept_posting
+    kept = tx.keeps_rule("voting ends when a ruling is ratified or expires", change.votes_in_time())
+    proved require kept
 
-    do_agree = rulings.all_changes(before.rulings, (key, old_ruling, new_ruling) => {
-      (none, some(added)) = (old_ruling, new_ruling) else return true
-      contradictions.find(after, key.0, added.posting, tx.now) is none
-    })
+    kept = tx.keeps_rule("an editor casts only their own vote", change.casts_own_vote())
+    proved require kept
 
-    kept_agreement = tx.keeps_rule("a new ruling doesn't contradict another term", do_agree)
-    proved require kept_agreement
-
-    are_fixed = rulings.all_changes(before.rulings, (_, old_ruling, new_ruling) => {
-      old_ruling is none or old_ruling?.posting == new_ruling?.posting
-    })
-
-    kept_record = tx.keeps_rule("a ruling is never reworded, extended or removed", are_fixed)
-    proved require kept_record
-
-    in_time = rulings.all_old_rows(before.rulings, saved => {
-      saved.ratified_at is none and tx.now < saved.posting.expires_at
-    })
-
-    kept_deadline = tx.keeps_rule("voting ends when a ruling is ratified or expires", in_time)
-    proved require kept_deadline
-
-    own_votes = rulings.all_changes(before.rulings, (_, old_ruling, new_ruling) => {
-      (some(saved), some(voted)) = (old_ruling, new_ruling) else return true
-      before.is_own_vote(saved.votes, voted.votes, tx.user_id)
-    })
-
-    kept_votes = tx.keeps_rule("an editor casts only their own vote", own_votes)
-    proved require kept_votes
-
-    own_remarks = remarks.all_changes(before.remarks, (_, old_remark, remark) => {
-      old_remark is none and remark?.owner == tx.user_id and before.roster.has(tx.user_id)
-    })
-
-    kept_remarks = tx.keeps_rule("an editor's remark is their own, and stays", own_remarks)
-    proved require kept_remarks
+    kept = tx.keeps_rule("an editor's remark is their own, and stays", change.adds_own_remarks())
+    proved require kept
   }
 
   // A start runs this too, with an empty `before`, on rows that may have come from a backup.
@@ -332,6 +296,81 @@ fn State.has_valid_rulings(self) -> Bool {
   claim result == @is_valid()
 
   @rulings.all().keys().all(key => @is_in_place(key))
+}
+
+// What `State.rules` judges. Each rule has a method, in the same order.
+type Change { before: read State, after: read State, user_id: Text, is_chief: Bool, now: Moment }
+
+fn Change.may_set_names(self) -> Bool {
+  @is_chief or @after.names.all_changes(@before.names, (id, _, _) => id == @user_id)
+}
+
+fn Change.shares_no_account_name(self) -> Bool {
+  @after.names.all_changes(@before.names, (_, old_name, new_name) => {
+    key = name_key(new_name else return true)
+    is_unchanged = old_name is some(name) and name_key(name) == key
+    is_chief_from_start_up = old_name is none and new_name == start_up_name
+    is_unchanged or is_chief_from_start_up or @after.names.count_by(it => it.name, key) == 1
+  })
+}
+
+fn Change.may_set_shifts(self) -> Bool {
+  @is_chief or @after.roster.all_changes(@before.roster, (_, _, _) => false)
+}
+
+fn Change.may_set_hours(self) -> Bool { @is_chief or @after.schedule == @before.schedule }
+
+fn Change.may_edit_terms(self) -> Bool {
+  @after.terms.all_changes(@before.terms, (_, old_term, new_term) => {
+    old_term is none or (new_term is not none and @is_chief)
+  })
+}
+
+fn Change.shares_no_term_name(self) -> Bool {
+  @after.terms.all_new_values(
+    @before.terms,
+    term => name_key(term.name),
+    key => @after.terms.count_by(it => it.name, key) == 1,
+  )
+}
+
+fn Change.posts_fairly(self) -> Bool {
+  @after.rulings.all_changes(@before.rulings, (key, old_ruling, new_ruling) => {
+    (none, some(added)) = (old_ruling, new_ruling) else return true
+    @after.terms.has(key.0) and @before.is_fair_posting(key, added, @user_id, @now)
+  })
+}
+
+fn Change.contradicts_nothing(self) -> Bool {
+  @after.rulings.all_changes(@before.rulings, (key, old_ruling, new_ruling) => {
+    (none, some(added)) = (old_ruling, new_ruling) else return true
+    contradictions.find(@after, key.0, added.posting, @now) is none
+  })
+}
+
+fn Change.keeps_postings(self) -> Bool {
+  @after.rulings.all_changes(@before.rulings, (_, old_ruling, new_ruling) => {
+    old_ruling is none or old_ruling?.posting == new_ruling?.posting
+  })
+}
+
+fn Change.votes_in_time(self) -> Bool {
+  @after.rulings.all_old_rows(@before.rulings, saved => {
+    saved.ratified_at is none and @now < saved.posting.expires_at
+  })
+}
+
+fn Change.casts_own_vote(self) -> Bool {
+  @after.rulings.all_changes(@before.rulings, (_, old_ruling, new_ruling) => {
+    (some(saved), some(voted)) = (old_ruling, new_ruling) else return true
+    @before.is_own_vote(saved.votes, voted.votes, @user_id)
+  })
+}
+
+fn Change.adds_own_remarks(self) -> Bool {
+  @after.remarks.all_changes(@before.remarks, (_, old_remark, new_remark) => {
+    old_remark is none and new_remark?.owner == @user_id and @before.roster.has(@user_id)
+  })
 }
 
 fn State.is_fair_posting(self, key: RulingKey, added: Ruling, user_id: Str, now: Moment) -> Bool {
