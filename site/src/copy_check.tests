@@ -264,7 +264,7 @@ fn near_misses(wording: Text) -> List<Text> {
     + unicode.words(wording).map(word => Text(word))
 }
 
-// ## What can't be found
+// ## Known limits
 
 test "the limits that README.md gives are real" {
   (listed, story) = each(
@@ -279,4 +279,9 @@ test "the limits that README.md gives are real" {
   )
 
   expect flagged(story, [ruled(none, [listed]), ruled("turkey", [])]).is_empty()
+}
+
+test "the right words that README.md says may be marked are" {
+  expect flagged("a male suspect", [ruled(none, ["Malé"])]) == ["male"]
+  expect flagged("a “special operation”", [ruled("\"special operation\"", [])]).size == 1
 }
